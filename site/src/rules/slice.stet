@@ -1,0 +1,36 @@
+// A slice is a flat shape, which may have several pieces and holes.
+import ../points { Point2 }
+
+pub data Counts { pieces: Int, holes: Int }
+
+// A closed loop that has the shape on its left. So it runs counterclockwise round a piece, and
+// clockwise round a hole.
+pub data Outline { points: List<Point2> }
+
+pub data Slice { outlines: List<Outline> = [] }
+
+// This is positive round a piece and negative round a hole.
+pub fn Outline.area(self) -> F64 {
+  // Measuring from a corner keeps the sign right for a speck that's far from the origin.
+  var twice = 0.0
+  for i in 2..@points.size {
+    twice += (@points[i - 1] - @points[0]).cross(@points[i] - @points[0])
+  }
+
+  twice / 2.0
+}
+
+pub fn Outline.is_hole(self) -> Bool { @area() < 0.0 }
+
+pub fn Slice.is_empty(self) -> Bool { @outlines.is_empty() }
+
+pub fn Slice.counts(self) -> Counts {
+  holes = @outlines.count(outline => outline.is_hole())
+  Counts { pieces: @outlines.size - holes, holes }
+}
+
+pub fn Slice.area(self) -> F64 {
+  var total = 0.0
+  for outline in @outlines { total += outline.area() }
+  total
+}
