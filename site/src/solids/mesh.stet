@@ -42,3 +42,44 @@ pub fn Mesh.volume(self) -> F64 {
 pub fn Mesh.warped(self, move: fn(Point3) -> Point3) -> Mesh {
   Mesh { points: @points.map(point => move(point)), faces: @faces }
 }
+
+pub fn Mesh.add_points(edit self, points: [Point3]) -> List<Int> {
+  first = @points.size
+  @points.extend(points)
+  List.filled_by(points.size, i => first + i)
+}
+
+// Adds a band of faces between two rings of points. They run counterclockwise as seen from beyond
+// the second.
+pub fn Mesh.join_rings(edit self, from: [Int], to: [Int], is_trim: Bool = false) {
+  for i in 0..from.size {
+    after = (i + 1) % from.size
+    @faces.push(Face { corners: [from[i], from[after], to[after], to[i]], is_trim })
+  }
+}
+
+// Paints the faces whose centers pass the test.
+pub fn Mesh.trimmed(self, is_trim: fn(Point3) -> Bool) -> Mesh {
+  faces = @faces.map(face => Face { ..face, is_trim: face.is_trim or is_trim(@center_of(face)) })
+  Mesh { points: @points, faces }
+}
+
+// The two meshes mustn't touch.
+pub fn Mesh.beside(self, other: Mesh) -> Mesh {
+  moved = other.faces.map(face => Face { ..face, corners: face.corners.map(i => i + @points.size) })
+  Mesh { points: @points + other.points, faces: @faces + moved }
+}
+
+// Centers the mesh on the origin, and scales it until its farthest point is at this radius.
+pub fn Mesh.fitted(self, radius: F64) -> Mesh {
+  var low = @points[0], high = @points[0]
+  for point in @points {
+    low = low.min(point)
+    high = high.max(point)
+  }
+
+  middle = (low + high) / 2.0
+  var farthest = 0.0
+  for point in @points { farthest = max(farthest, (point - middle).length()) }
+  @warped(point => (point - middle) * (radius / farthest))
+}
