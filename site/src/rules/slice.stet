@@ -1,5 +1,5 @@
 // A slice is a flat shape, which may have several pieces and holes.
-import ../points { Point2 }
+import ../points { Point2, heading }
 
 pub data Counts { pieces: Int, holes: Int }
 
@@ -33,4 +33,28 @@ pub fn Slice.area(self) -> F64 {
   var total = 0.0
   for outline in @outlines { total += outline.area() }
   total
+}
+
+// The point on which the slice would balance. An empty slice's is the origin.
+pub fn Slice.center(self) -> Point2 {
+  var moment = Point2.zero()
+  for outline in @outlines {
+    for i, from in outline.points {
+      to = outline.points[(i + 1) % outline.points.size]
+      moment += (from + to) * (from.cross(to) / 6.0)
+    }
+  }
+
+  if @area() > 0.0 { moment / @area() } else { Point2.zero() }
+}
+
+// The same shape, turned about its center and then carried until that center is at `place`.
+pub fn Slice.placed(self, place: Point2, turn: F64 = 0.0) -> Slice {
+  center = @center()
+  direction = heading(turn)
+  Slice {
+    outlines: @outlines.map(outline => Outline {
+      points: outline.points.map(point => (point - center).rotate(direction) + place),
+    }),
+  }
 }
