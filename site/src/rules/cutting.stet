@@ -25,7 +25,7 @@ pub fn cut(points: [Point3], triangles: [Triangle]) -> Slice {
 }
 
 // Where the line between two points on opposite sides of the plane goes through it.
-fn meeting_point(above: Point3, below: Point3) -> Point2 {
+pub fn meeting_point(above: Point3, below: Point3) -> Point2 {
   // The result is on that line to within rounding, unless the line all but lies in the plane.
   spec is_ordinary = above.z > 0.0
     and below.z <= 0.0

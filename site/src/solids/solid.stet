@@ -108,8 +108,8 @@ fn hand() -> Mesh {
   }
 
   thumb: List<(Point3, F64)> = [
-    (vec3(2.6, -0.2, 0.2), 0.95), (vec3(3.5, 0.8, 0.5), 0.9), (vec3(3.9, 2.0, 0.8), 0.85),
-    (vec3(4.1, 2.9, 0.9), 0.75),
+    (vec3(2.6, -0.2, 0.2), 0.95), (vec3(3.3, 0.6, 0.5), 1.0), (vec3(3.7, 1.5, 0.8), 0.95),
+    (vec3(4.0, 2.3, 0.9), 0.85),
   ]
   pull_limb(edit palm, vec3(1.8, -0.5, 0.0), thumb)
   smoothed(palm.trimmed(at => at.y < -1.2))
@@ -136,7 +136,10 @@ fn button() -> Mesh {
 // Pushes the edge of the button's square out to a circle.
 fn round_the_rim(at: Point3) -> Point3 {
   if at.xy().max_abs_component() < 2.0 { return vec3(at.x, at.y, at.z * 1.2) }
-  Point3.of(at.xy().normalize_or_zero() * 3.0, at.z * 1.8)
+
+  // Smoothing draws the square's corners in less than its sides, so they start farther in.
+  radius = 3.1 - 0.045 * min(at.x.abs(), at.y.abs()).powi(2)
+  Point3.of(at.xy().normalize_or_zero() * radius, at.z * 1.6)
 }
 
 fn knot() -> Mesh {
