@@ -64,7 +64,7 @@ fn cone() -> Mesh {
 fn teacup() -> Mesh {
   profile: List<(F64, F64)> = [
     (0.0, -0.72), (0.46, -0.78), (0.44, -0.62), (0.72, -0.46), (0.86, -0.2), (0.96, 0.24),
-    (0.99, 0.52), (1.06, 0.76), (0.88, 0.78), (0.78, 0.3), (0.56, -0.36), (0.0, -0.48),
+    (0.99, 0.52), (1.06, 0.76), (0.84, 0.78), (0.72, 0.3), (0.52, -0.32), (0.0, -0.44),
   ]
   var cup = lathe(profile, 12).trimmed(at => at.z > 0.6)
   path = limb([(1.24, 0.48, 0.62), (1.62, 0.44, 0.62), (1.66, -0.04, 0.62), (1.2, -0.36, 0.62)])
@@ -138,7 +138,7 @@ fn round_the_rim(at: Point3) -> Point3 {
   if at.xy().max_abs_component() < 2.0 { return vec3(at.x, at.y, at.z * 1.2) }
 
   // Smoothing draws the square's corners in less than its sides, so they start farther in.
-  radius = 3.1 - 0.045 * min(at.x.abs(), at.y.abs()).powi(2)
+  radius = 3.1 - 0.022 * min(at.x.abs(), at.y.abs()).powi(2)
   Point3.of(at.xy().normalize_or_zero() * radius, at.z * 1.6)
 }
 
