@@ -1,6 +1,9 @@
-import test_tabs { css, open_tab }
+import test_tabs { css, open_tab, wait }
 
-test "the cube is painted blue" with test_tabs {
-  color = open_tab("/").color_at(css("canvas"), 450.0, 130.0)
-  expect color.b > color.g > color.r
+test "the page opens on a town that floats in the dark" with test_tabs {
+  tab = open_tab("/")
+  tab.resize(1280, 800)
+  wait(100ms)
+  expect tab.color_at(css("canvas"), 5.0, 5.0).a == 0
+  expect tab.color_at(css("canvas"), 5.0, 795.0).a > 0
 }

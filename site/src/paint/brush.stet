@@ -54,13 +54,12 @@ pub fn Brush.dash(self, color: Str, width: F64) {
   @pen.set_line_dash(List<F64>())
 }
 
-// Paints whatever `paint` does, but more faintly.
+// Paints whatever `paint` does, but more faintly. These calls don't nest.
 pub fn Brush.faded(self, opacity: F64, paint: fn()) {
   if opacity <= 0.0 { return }
-  before = @pen.global_alpha
-  @pen.global_alpha = before * min(opacity, 1.0)
+  @pen.global_alpha = min(opacity, 1.0)
   paint()
-  @pen.global_alpha = before
+  @pen.global_alpha = 1
 }
 
 fn Brush.add_points(self, points: [Point2]) {

@@ -1,0 +1,18 @@
+// The visitor, as the town sees it and as it really is.
+import ../rules/slice { Slice }
+import ./brush { Brush, ink }
+
+const slice_color = "#f26b3a"
+
+pub fn paint_slice(brush: Brush, slice: Slice) {
+  brush.trace_slice(slice)
+  brush.fill(slice_color)
+  brush.stroke(ink, 0.022)
+}
+
+// The upper half of the solid hides its own slice, so the slice is shown again as if through glass.
+pub fn paint_slice_through_solid(brush: Brush, slice: Slice) {
+  brush.trace_slice(slice)
+  brush.faded(0.62, () => brush.fill(slice_color))
+  brush.stroke("#fff6e6", 0.018)
+}
