@@ -1,9 +1,58 @@
 import test_tabs { css, open_tab, wait }
+import ./playing { enter_town, picture, wait_for_tick }
 
-test "the page opens on a town that floats in the dark" with test_tabs {
+with test_tabs
+
+test "the page opens on a town that floats in the dark" {
   tab = open_tab("/")
   tab.resize(1280, 800)
   wait(100ms)
   expect tab.color_at(css("canvas"), 5.0, 5.0).a == 0
   expect tab.color_at(css("canvas"), 5.0, 795.0).a > 0
+}
+
+test "a key, the button or the picture freezes the visitor, which is then revealed" {
+  tab = enter_town()
+  tab.click("Call the visitor")
+  wait_for_tick(60)
+  expect picture(tab) == "The square, where the slice has 1 piece and no holes"
+  match each(0..4) {
+    0 => tab.key_down("space")
+    1 => tab.press("enter")
+    2 => tab.click("Freeze")
+    else => tab.click(css("canvas"))
+  }
+
+  wait(1.5s)
+  expect tab.is_visible("It was a finger.")
+}
+
+test "a press before the visitor arrives doesn't waste the attempt" {
+  tab = enter_town()
+  tab.click("Call the visitor")
+  tab.press("space")
+  tab.click("Freeze")
+  wait(1s)
+  expect picture(tab) == "The square, where the slice has no pieces and no holes"
+}
+
+test "pressing twice doesn't skip the reveal" {
+  tab = enter_town()
+  tab.click("Call the visitor")
+  wait_for_tick(60)
+  tab.press("space")
+  wait(300ms)
+  tab.press("space")
+  wait(1.5s)
+  expect tab.is_visible("It was a finger.")
+}
+
+test "a visitor that's never frozen is revealed all the same" {
+  tab = enter_town()
+  tab.click("Call the visitor")
+  wait_for_tick(600)
+  wait(1.5s)
+  expect tab.is_visible("It was a finger.")
+  tab.click("Next request")
+  expect tab.is_visible("A hexagonal table")
 }

@@ -1,37 +1,45 @@
-// The canvas, and the loop that paints it.
+// The canvas, and the loop that runs the game and paints it.
 import browser
+import ./game
 import ./paint/brush { Brush }
-import ./paint/camera { Camera }
-import ./paint/citizen { paint_crowd }
-import ./paint/facets { halves }
-import ./paint/glaze { paint_facets }
-import ./paint/sky { paint_sky }
-import ./paint/town { paint_buildings, paint_ground }
-import ./paint/visitor { paint_slice, paint_slice_through_solid }
-import ./rules/errand { Errand }
-import ./rules/pass { Pass, Tick }
+import ./scene { paint_scene }
+import ./viewpoint
+import ./words { counts_in_words }
+
+// A hidden tab gets no frames, so a long gap counts as a short one.
+const longest_frame = 0.1
+
+live description = match game.screen {
+  :welcome => "A teacup passes through a flat town"
+  :town => "The town from above"
+  :watching => "The square, where the slice has {counts_in_words(game.slice_on_show.counts())}"
+  :reveal => "The town from the side, with {game.attempt.request.pass.solid.title} passing through"
+}
 
 pub view Stage() {
   <canvas
     role="img"
-    aria-label="A teacup passes through a flat town"
+    aria-label={@description}
+    class={game.screen.name}
     on.mount={await animate(element)}
+    on.pointerdown={if event.button == 0 { game.freeze() }}
   ></canvas>
 }
 
+// The game moves on and is painted in the same frame, so a press keeps the slice that was seen.
 fn animate(canvas: HTMLCanvasElement) {
   pen = canvas.get_context("2d") else return
-  pass = Errand.pen.pass()
+  var last_frame = await Window.next_frame()
   loop {
-    seconds = (await Window.next_frame()) / 1000.0
-    camera = Camera { yaw: 0.1 * seconds, tilt: 1.2, span: 2.5 }
-    tick = (300.0 + 200.0 * (seconds * 0.5).sin()).to_int_clamped(0, 600)
-    paint(fitted_brush(canvas, pen, camera), camera, pass, tick, seconds)
+    paint_scene(fitted_brush(canvas, pen))
+    now = await Window.next_frame()
+    game.advance(min((now - last_frame) / 1000.0, longest_frame))
+    last_frame = now
   }
 }
 
 // Gives the canvas as many pixels as it has on the screen, up to a limit that keeps phones quick.
-fn fitted_brush(canvas: HTMLCanvasElement, pen: CanvasRenderingContext2D, camera: Camera) -> Brush {
+fn fitted_brush(canvas: HTMLCanvasElement, pen: CanvasRenderingContext2D) -> Brush {
   density = min(window.device_pixel_ratio, 2.0)
   (width, height) = (F64(canvas.client_width), F64(canvas.client_height))
   (columns, rows) =
@@ -41,18 +49,5 @@ fn fitted_brush(canvas: HTMLCanvasElement, pen: CanvasRenderingContext2D, camera
   pen.set_transform(density, 0, 0, density, 0, 0)
   pen.line_join = :round
   pen.line_cap = :round
-  Brush { pen, lens: camera.lens(width, height) }
-}
-
-fn paint(brush: Brush, camera: Camera, pass: Pass, tick: Tick, seconds: F64) {
-  slice = pass.slice_at(tick)
-  solid = halves(pass.points_at(tick), pass.mesh.faces, brush.lens)
-  paint_sky(brush, camera)
-  paint_facets(brush, solid.below, pass.solid)
-  paint_ground(brush, 1.0)
-  paint_buildings(brush, seconds)
-  paint_crowd(brush, slice.center(), seconds, 0.0)
-  paint_slice(brush, slice)
-  paint_facets(brush, solid.above, pass.solid)
-  paint_slice_through_solid(brush, slice)
+  Brush { pen, lens: viewpoint.camera.lens(width, height) }
 }

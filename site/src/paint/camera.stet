@@ -7,7 +7,8 @@ const eye_distance = 15.0
 
 // With no tilt the camera looks straight down, and the plane is seen without any perspective.
 // `span` is how many of the town's units fit between the middle and the picture's nearest edge.
-pub data Camera { yaw: F64 = 0.0, tilt: F64 = 0.0, span: F64 }
+// `depth` runs from 0, where only the plane is seen, to 1, where what's above and below it is too.
+pub data Camera { yaw: F64 = 0.0, tilt: F64 = 0.0, span: F64, depth: F64 = 0.0 }
 pub Camera is vector
 
 // A camera that's been fitted to a picture. Its three axes are directions in the town.

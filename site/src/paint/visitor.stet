@@ -11,8 +11,15 @@ pub fn paint_slice(brush: Brush, slice: Slice) {
 }
 
 // The upper half of the solid hides its own slice, so the slice is shown again as if through glass.
-pub fn paint_slice_through_solid(brush: Brush, slice: Slice) {
+pub fn paint_slice_through_solid(brush: Brush, slice: Slice, opacity: F64) {
   brush.trace_slice(slice)
-  brush.faded(0.62, () => brush.fill(slice_color))
-  brush.stroke("#fff6e6", 0.018)
+  brush.faded(0.66 * opacity, () => brush.fill(slice_color))
+  brush.faded(opacity, () => brush.stroke("#fff6e6", 0.018))
+}
+
+// The outline that a citizen has drawn on the ground, to show what's wanted.
+pub fn paint_chalk(brush: Brush, slice: Slice) {
+  brush.trace_slice(slice)
+  brush.fill("#2f62c41a")
+  brush.dash("#2f62c4", max(0.018, 1.3 / brush.lens.scale))
 }

@@ -1,0 +1,75 @@
+// The state of play. It goes round from the town, to watching the square, to the reveal.
+import ./rules/attempt { Attempt }
+import ./rules/errand { Errand }
+import ./rules/pass { Tick, last_tick, ticks_per_second }
+import ./viewpoint
+
+pub type Screen = welcome | town | watching | reveal
+
+// The camera takes this long to settle on the square, and the pass waits for it.
+const lead_in = 1.5
+
+// A second press that comes on the heels of the first mustn't skip the reveal.
+const unveiling = 1.2
+
+pub var screen = Screen.welcome
+pub var errand = Errand.rug
+
+// On the welcome screen, this only supplies the teacup that's on show.
+pub var attempt = Attempt(Frozen.of(Errand.pen.request()))
+
+pub var seconds = 0.0
+var screen_began_at = 0.0
+pub live seconds_on_screen = @seconds - @screen_began_at
+pub live is_unveiled = @screen == :reveal and @seconds_on_screen >= unveiling
+
+// The moment of the pass that's on show.
+pub live tick_on_show = match @screen {
+  :welcome => to_tick(270.0 + 230.0 * (@seconds * 0.4).sin())
+  :reveal if @attempt.outcome == :missed => @attempt.request.tick
+  else => @attempt.tick
+}
+
+pub live slice_on_show = @attempt.request.pass.slice_at(@tick_on_show)
+
+fn to_tick(ticks: F64) -> Tick { ticks.to_int_clamped(0, last_tick) }
+
+fn go_to(screen: Screen) {
+  @screen = screen
+  @screen_began_at = @seconds
+  match screen {
+    :welcome | :town => viewpoint.swing_to(viewpoint.whole_town, 1.4)
+    :watching => viewpoint.swing_to(viewpoint.square, lead_in - 0.3)
+    :reveal => viewpoint.swing_to(viewpoint.outside, 1.7, delay: 0.45)
+  }
+}
+
+pub fn choose(errand: Errand) {
+  @errand = errand
+  @attempt = Attempt(Frozen.of(errand.request()))
+  if @screen != :town { go_to(:town) }
+}
+
+pub fn choose_next() { choose(Errand.all[(Int(@errand) + 1) % Errand.all.size]) }
+
+pub fn start() {
+  @attempt = Attempt(@attempt.request)
+  go_to(:watching)
+}
+
+pub fn freeze() {
+  if @screen != :watching { return }
+  if @attempt.keep() is not none { go_to(:reveal) }
+}
+
+pub fn advance(seconds: F64) {
+  @seconds += seconds
+  viewpoint.advance(seconds)
+  if @screen == :watching { run_pass() }
+}
+
+fn run_pass() {
+  due = to_tick((@seconds_on_screen - lead_in) * F64(ticks_per_second))
+  if due > @attempt.tick { @attempt.advance(due - @attempt.tick) }
+  if @attempt.is_over() { go_to(:reveal) }
+}

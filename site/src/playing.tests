@@ -1,0 +1,15 @@
+// Steps that the page's tests share.
+import test_tabs { BrowserTab, css, open_tab, wait }
+
+pub fn enter_town() -> BrowserTab {
+  tab = open_tab("/")
+  tab.set_frame_rate(20)
+  tab.click("Enter the town")
+  tab
+}
+
+// Waits through the lead-in, and then until the pass is at this tick. At 20 frames a second, it
+// stops at every third one.
+pub fn wait_for_tick(tick: Int) { wait(Duration.from_ms(1510 + tick * 1000 / 60)) }
+
+pub fn picture(tab: BrowserTab) -> Text { tab.attribute(css("canvas"), "aria-label") else "" }

@@ -1,0 +1,37 @@
+// Where the camera is, and its swings from one place to another.
+import math { pi, tau }
+import ./paint/camera { Camera }
+import ./paint/town { square_radius, town_radius }
+
+pub const whole_town = Camera { span: town_radius * 1.04 }
+pub const square = Camera { span: square_radius * 1.02 }
+pub const outside = Camera { yaw: -0.45, tilt: 1.17, span: 2.5, depth: 1.0 }
+
+var start = outside
+var goal = outside
+
+// A swing is under way while `progress` is between 0 and 1.
+var progress = 1.0
+var duration = 1.0
+
+pub live camera = @start + (@goal - @start) * eased(@progress)
+
+pub fn eased(share: F64) -> F64 {
+  t = share.clamp(0.0, 1.0)
+  t * t * (3.0 - 2.0 * t)
+}
+
+pub fn swing_to(target: Camera, seconds: F64, delay: F64 = 0.0) {
+  // However far the view has turned, it comes back by the shorter way.
+  @start = Camera { ..@camera, yaw: (@camera.yaw + pi).floor_mod(tau) - pi }
+  @goal = target
+  @duration = seconds
+  @progress = -delay / seconds
+}
+
+pub fn advance(seconds: F64) {
+  @progress = min(@progress + seconds / @duration, 1.0)
+
+  // From outside, the view drifts round the solid, which makes its shape easier to read.
+  if @goal.depth > 0.0 { @goal.yaw -= 0.12 * seconds }
+}
