@@ -1,29 +1,28 @@
 import ./game
 import ./stage { Stage }
-import ./words { counts_in_words }
+import ./views/briefing { Briefing, Watching, Welcome }
+import ./views/result { Result }
+import ./views/tally { Tally }
 
 view Page() {
-  <main class="game dark" on.keydown={press(event)}>
-    <div class="panel">
+  <main class="game dark on-{game.screen.name}" on.keydown={press(event)}>
+    <header>
       <h1>"A Visitor " <em>"in Slices"</em></h1>
-      match game.screen {
-        :welcome => <button autofocus on.click={game.choose(:rug)}>"Enter the town"</button>
-        :town => {
-          <h2>{game.errand.thing}</h2>
-          <p class="wanted">{counts_in_words(game.attempt.request.wanted.counts())}</p>
-          <button autofocus on.click={game.start()}>"Call the visitor"</button>
-        }
-        :watching => <button autofocus on.pointerdown={game.freeze()} on.click={game.freeze()}>
-          "Freeze"
-        </button>
-        :reveal => if game.is_unveiled {
-          <h2>"It was {game.attempt.request.pass.solid.title}."</h2>
-          <button autofocus on.click={game.choose_next()}>"Next request"</button>
-          <button on.click={game.start()}>"Try again"</button>
-        }
+    </header>
+    <div class="stage">
+      <Stage/>
+      if game.screen == :watching {
+        <Tally counts={game.slice_on_show.counts()} wanted={game.request.wanted.counts()}></Tally>
       }
     </div>
-    <div class="stage"><Stage/></div>
+    <div class="panel">
+      match game.screen {
+        :welcome => <Welcome/>
+        :town => <Briefing/>
+        :watching => <Watching/>
+        :reveal => <Result/>
+      }
+    </div>
   </main>
 }
 

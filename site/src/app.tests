@@ -53,6 +53,6 @@ test "a visitor that's never frozen is revealed all the same" {
   wait_for_tick(600)
   wait(1.5s)
   expect tab.is_visible("It was a finger.")
-  tab.click("Next request")
+  tab.click("Skip for now")
   expect tab.is_visible("A hexagonal table")
 }

@@ -17,6 +17,7 @@ pub var errand = Errand.rug
 
 // On the welcome screen, this only supplies the teacup that's on show.
 pub var attempt = Attempt(Frozen.of(Errand.pen.request()))
+pub live request = @attempt.request
 
 pub var seconds = 0.0
 var screen_began_at = 0.0
@@ -26,11 +27,11 @@ pub live is_unveiled = @screen == :reveal and @seconds_on_screen >= unveiling
 // The moment of the pass that's on show.
 pub live tick_on_show = match @screen {
   :welcome => to_tick(270.0 + 230.0 * (@seconds * 0.4).sin())
-  :reveal if @attempt.outcome == :missed => @attempt.request.tick
+  :reveal if @attempt.outcome == :missed => @request.tick
   else => @attempt.tick
 }
 
-pub live slice_on_show = @attempt.request.pass.slice_at(@tick_on_show)
+pub live slice_on_show = @request.pass.slice_at(@tick_on_show)
 
 fn to_tick(ticks: F64) -> Tick { ticks.to_int_clamped(0, last_tick) }
 
@@ -53,7 +54,7 @@ pub fn choose(errand: Errand) {
 pub fn choose_next() { choose(Errand.all[(Int(@errand) + 1) % Errand.all.size]) }
 
 pub fn start() {
-  @attempt = Attempt(@attempt.request)
+  @attempt = Attempt(@request)
   go_to(:watching)
 }
 

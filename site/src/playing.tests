@@ -13,3 +13,20 @@ pub fn enter_town() -> BrowserTab {
 pub fn wait_for_tick(tick: Int) { wait(Duration.from_ms(1510 + tick * 1000 / 60)) }
 
 pub fn picture(tab: BrowserTab) -> Text { tab.attribute(css("canvas"), "aria-label") else "" }
+
+// Plays the request that's on show, presses at this tick, and waits for the reveal.
+pub fn freeze_at(tab: BrowserTab, tick: Int) {
+  tab.click(if tab.is_visible("Try again") { "Try again" } else { "Call the visitor" })
+  wait_for_tick(tick)
+  tab.press("space")
+  wait(1.3s)
+}
+
+pub fn tally(tab: BrowserTab) -> List<Text> { tab.texts(css(".tally dd")) }
+
+pub fn choose(tab: BrowserTab, thing: Str) {
+  while not tab.is_visible(css("h2", text: thing)) {
+    freeze_at(tab, 30)
+    tab.click("Skip for now")
+  }
+}

@@ -11,7 +11,7 @@ import ./viewpoint
 
 pub fn paint_scene(brush: Brush) {
   depth = viewpoint.camera.depth
-  kind = game.attempt.request.pass.solid
+  kind = game.request.pass.solid
   solid = solid_on_show(brush)
   paint_sky(brush, viewpoint.camera)
   brush.faded(depth, () => paint_facets(brush, solid.below, kind))
@@ -27,7 +27,7 @@ fn is_solid_shown() -> Bool { game.screen is :welcome | :reveal }
 
 fn solid_on_show(brush: Brush) -> Halves {
   if not is_solid_shown() { return Halves {} }
-  pass = game.attempt.request.pass
+  pass = game.request.pass
   halves(pass.points_at(game.tick_on_show), pass.mesh.faces, brush.lens)
 }
 
@@ -37,6 +37,6 @@ fn paint_square(brush: Brush) {
   paint_crowd(brush, game.slice_on_show.center(), game.seconds, joy)
   paint_slice(brush, game.slice_on_show)
   if game.screen != :welcome {
-    brush.faded(1.0 - viewpoint.camera.depth, () => paint_chalk(brush, game.attempt.request.wanted))
+    brush.faded(1.0 - viewpoint.camera.depth, () => paint_chalk(brush, game.request.wanted))
   }
 }

@@ -13,14 +13,13 @@ live description = match game.screen {
   :welcome => "A teacup passes through a flat town"
   :town => "The town from above"
   :watching => "The square, where the slice has {counts_in_words(game.slice_on_show.counts())}"
-  :reveal => "The town from the side, with {game.attempt.request.pass.solid.title} passing through"
+  :reveal => "The town from the side, with {game.request.pass.solid.title} passing through"
 }
 
 pub view Stage() {
   <canvas
     role="img"
     aria-label={@description}
-    class={game.screen.name}
     on.mount={await animate(element)}
     on.pointerdown={if event.button == 0 { game.freeze() }}
   ></canvas>

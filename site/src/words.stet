@@ -1,10 +1,41 @@
 // The sentences that are put together from figures.
+import ./rules/pass { ticks_per_second }
 import ./rules/slice { Counts }
+import ./rules/verdict { Verdict }
 
 pub fn counts_in_words(counts: Counts) -> Text {
-  "{amount(counts.pieces, "piece", "pieces")} and {amount(counts.holes, "hole", "holes")}"
+  "{pieces_in_words(counts)} and {holes_in_words(counts)}"
 }
 
-fn amount(count: Int, one: Str, many: Str) -> Text {
-  if count == 0 { "no {many}" } else { count.with_noun(one, many) }
+fn pieces_in_words(counts: Counts) -> Text {
+  if counts.pieces == 0 { "no pieces" } else { counts.pieces.with_noun("piece", "pieces") }
+}
+
+fn holes_in_words(counts: Counts) -> Text {
+  if counts.holes == 0 { "no holes" } else { counts.holes.with_noun("hole", "holes") }
+}
+
+// What a citizen says on being handed a slice.
+pub fn reply_to(verdict: Verdict, offered: Counts, wanted: Counts) -> Text {
+  if offered.pieces != wanted.pieces {
+    return "I asked for {pieces_in_words(wanted)}, and this has {pieces_in_words(offered)}."
+  }
+
+  if offered.holes != wanted.holes {
+    return "I asked for {holes_in_words(wanted)}, and this has {holes_in_words(offered)}."
+  }
+
+  match verdict.stars() {
+    0 => "The pieces and holes are right, but it isn't the shape I drew."
+    1 => "A little odd, but it will do. Thank you."
+    2 => "Handsome work! The neighbors will be envious."
+    else => "The very thing! Wherever do they come from?"
+  }
+}
+
+// How a press compares with the moment that the request was taken from.
+pub fn timing_in_words(ticks_late: Int) -> Text {
+  seconds = (F64(ticks_late.abs()) / F64(ticks_per_second)).to_fixed(2)
+  if ticks_late == 0 { return "On the instant" }
+  if ticks_late < 0 { "{seconds} s early" } else { "{seconds} s late" }
 }

@@ -1,0 +1,67 @@
+// The panel before and during a pass.
+import ../game
+import ../rules/errand { plea }
+import ../words { counts_in_words }
+import ./figures { Figure, Portrait }
+
+pub view Welcome() {
+  <section class="welcome">
+    <p class="lead">
+      "The citizens of this flat town have never seen a solid thing. When one falls through their square, they see only an outline that appears, changes and is gone."
+    </p>
+    <ol>
+      <li>
+        <strong>"Take a request. "</strong>"Someone needs a table, a pair of wheels or a sheep pen."
+      </li>
+      <li>
+        <strong>"Watch the outline, "</strong>
+        "and freeze it when it's right. Its pieces and holes must match exactly."
+      </li>
+      <li><strong>"Then step outside, "</strong>"and see what it really was."</li>
+    </ol>
+  </section>
+  <div class="actions">
+    <button class="primary" autofocus on.click={game.choose(:rug)}>"Enter the town"</button>
+  </div>
+}
+
+pub view Briefing() {
+  <RequestCard/>
+  <div class="actions">
+    <button class="primary" autofocus on.click={game.start()}>"Call the visitor"</button>
+  </div>
+}
+
+pub view Watching() {
+  <RequestCard/>
+  <div class="actions">
+    <button
+      class="primary freeze"
+      autofocus
+      on.pointerdown={if event.button == 0 { game.freeze() }}
+      on.click={game.freeze()}
+    >
+      "Freeze"
+    </button>
+  </div>
+  <p class="hint">"Or press Space, or tap the town. You get one press."</p>
+}
+
+view RequestCard() {
+  <section class="note request" aria-label="Request">
+    <div class="sketch"><Figure slice={game.request.wanted}/></div>
+    <hgroup>
+      <h2>{game.errand.thing}</h2>
+      <p class="wanted">{counts_in_words(game.request.wanted.counts())}</p>
+    </hgroup>
+    <Speech words={plea(game.errand)}/>
+  </section>
+}
+
+pub view Speech(words: Str) {
+  <figure class="speech">
+    <Portrait sides={game.errand.sides}/>
+    <blockquote>"“{words}”"</blockquote>
+    <figcaption>{game.errand.citizen}</figcaption>
+  </figure>
+}
