@@ -41,7 +41,7 @@ fn go_to(screen: Screen) {
   match screen {
     :welcome | :town => viewpoint.swing_to(viewpoint.whole_town, 1.4)
     :watching => viewpoint.swing_to(viewpoint.square, lead_in - 0.3)
-    :reveal => viewpoint.swing_to(viewpoint.outside, 1.7, delay: 0.45)
+    :reveal => viewpoint.swing_to(viewpoint.outside(@errand), 1.7, delay: 0.45)
   }
 }
 

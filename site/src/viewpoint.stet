@@ -2,13 +2,26 @@
 import math { pi, tau }
 import ./paint/camera { Camera }
 import ./paint/town { square_radius, town_radius }
+import ./rules/errand { Errand }
 
 pub const whole_town = Camera { span: town_radius * 1.04 }
 pub const square = Camera { span: square_radius * 1.02 }
-pub const outside = Camera { yaw: -0.45, tilt: 1.17, span: 2.5, depth: 1.0 }
 
-var start = outside
-var goal = outside
+// The reveal ends at the side from which the errand's solid is easiest to recognize.
+pub table outside(errand: Errand) -> Camera {
+  :rug               => looking_in(1.05)
+  :door              => looking_in(1.75)
+  :table or :pond    => looking_in(0.6)
+  :wheels            => looking_in(-0.7)
+  :stable or :stools => looking_in(-0.4, tilt: 0.95)
+  :statue            => looking_in(0.4, tilt: 0.8)
+  else               => looking_in(-0.3)
+}
+
+fn looking_in(yaw: F64, tilt: F64 = 1.17) -> Camera { Camera { yaw, tilt, span: 2.4, depth: 1.0 } }
+
+var start = looking_in(0.5)
+var goal = looking_in(0.5)
 
 // A swing is under way while `progress` is between 0 and 1.
 var progress = 1.0
@@ -33,5 +46,5 @@ pub fn advance(seconds: F64) {
   @progress = min(@progress + seconds / @duration, 1.0)
 
   // From outside, the view drifts round the solid, which makes its shape easier to read.
-  if @goal.depth > 0.0 { @goal.yaw -= 0.12 * seconds }
+  if @goal.depth > 0.0 { @goal.yaw -= 0.1 * seconds }
 }

@@ -11,7 +11,7 @@ const shadow = Color { red: 30.0, green: 28.0, blue: 72.0 }
 
 // A solid's main color and its trim's. None is orange, which is kept for slices.
 table glazes(solid: Solid) -> (Int, Int) {
-  :finger   => (0xd9a07e, 0xfbe3dc)
+  :finger   => (0xe6b894, 0xe2447c)
   :cube     => (0x6fb1e8, 0x6fb1e8)
   :ring     => (0xf2c94c, 0xf2c94c)
   :teacup   => (0x8fc6ee, 0xf5d061)

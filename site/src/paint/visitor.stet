@@ -13,7 +13,7 @@ pub fn paint_slice(brush: Brush, slice: Slice) {
 // The upper half of the solid hides its own slice, so the slice is shown again as if through glass.
 pub fn paint_slice_through_solid(brush: Brush, slice: Slice, opacity: F64) {
   brush.trace_slice(slice)
-  brush.faded(0.66 * opacity, () => brush.fill(slice_color))
+  brush.faded(0.8 * opacity, () => brush.fill(slice_color))
   brush.faded(opacity, () => brush.stroke("#fff6e6", 0.018))
 }
 

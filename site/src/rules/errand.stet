@@ -43,7 +43,7 @@ pub fn Errand.request(self) -> Request {
 pub fn Errand.pass(self) -> Pass { Pass(@solid, tumble_for(self)) }
 
 table tumble_for(errand: Errand) -> Tumble {
-  :rug    => tumble((0.5, -0.1, 0.86), 0.1, (0.0, 0.7, 0.3))
+  :rug    => tumble((0.5, -0.68, -0.54), 0.1, (0.0, -0.6, 0.2))
   :table  => tumble((1.0, 1.0, 1.0), 0.0, (0.12, 0.0, 0.45))
   :wheels => tumble((1.0, 0.0, 0.0), 0.0, (0.4, 0.3, 0.6))
   :pen    => tumble((-0.42, 0.0, -1.0), 0.08, (0.3, 0.1, 0.6))

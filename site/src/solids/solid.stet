@@ -43,17 +43,15 @@ pub fn Solid.mesh(self) -> Mesh {
   rough.fitted(reach)
 }
 
-// It points along x, with its nail toward y.
+// It points along x, with its nail toward z.
 fn finger() -> Mesh {
-  joints: List<(F64, F64, F64)> = [
-    (-1.5, -0.3, 0.44), (-1.42, -0.27, 0.45), (-0.9, -0.06, 0.41), (-0.35, 0.13, 0.46),
-    (-0.15, 0.15, 0.45), (0.2, 0.13, 0.38), (0.55, 0.09, 0.41), (0.8, 0.01, 0.37),
-    (1.15, -0.1, 0.37), (1.42, -0.19, 0.31), (1.58, -0.25, 0.12),
-  ]
-  rough = tube(joints.map(((x, y, radius)) => (vec3(x, y, 0.0), radius)), 10)
-  smoothed(
-    rough.trimmed(at => 0.95 < at.x < 1.45 and at.y > 0.46 - 0.33 * at.x and at.z.abs() < 0.25)
-  )
+  stops = limb([
+    (-1.6, -0.42, 0.41), (-1.52, -0.37, 0.42), (-1.0, -0.09, 0.38), (-0.56, 0.14, 0.44),
+    (-0.4, 0.19, 0.46), (-0.24, 0.19, 0.42), (0.15, 0.16, 0.36), (0.46, 0.14, 0.41),
+    (0.62, 0.09, 0.4), (0.8, 0.02, 0.36), (0.98, -0.05, 0.37), (1.3, -0.18, 0.37),
+    (1.56, -0.29, 0.3), (1.7, -0.36, 0.12),
+  ])
+  smoothed(tube(stops, 10).trimmed(at => 1.08 < at.x < 1.66 and at.z > 0.55 - 0.41 * at.x))
 }
 
 fn cone() -> Mesh {
