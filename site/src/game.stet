@@ -1,6 +1,8 @@
 // The state of play. It goes round from the town, to watching the square, to the reveal.
+import ./progress
 import ./rules/attempt { Attempt }
 import ./rules/errand { Errand }
+import ./rules/ledger { Keepsake }
 import ./rules/pass { Tick, last_tick, ticks_per_second }
 import ./viewpoint
 
@@ -16,7 +18,7 @@ pub var screen = Screen.welcome
 pub var errand = Errand.rug
 
 // On the welcome screen, this only supplies the teacup that's on show.
-pub var attempt = Attempt(Frozen.of(Errand.pen.request()))
+pub var attempt = Attempt(progress.request_for(:pen))
 pub live request = @attempt.request
 
 pub var seconds = 0.0
@@ -47,11 +49,13 @@ fn go_to(screen: Screen) {
 
 pub fn choose(errand: Errand) {
   @errand = errand
-  @attempt = Attempt(Frozen.of(errand.request()))
+  @attempt = Attempt(progress.request_for(errand))
   if @screen != :town { go_to(:town) }
 }
 
-pub fn choose_next() { choose(Errand.all[(Int(@errand) + 1) % Errand.all.size]) }
+pub fn enter_town() { choose(progress.ledger.waiting().first() else :rug) }
+
+pub fn choose_next() { choose(progress.ledger.waiting_after(@errand) else @errand) }
 
 pub fn start() {
   @attempt = Attempt(@request)
@@ -60,7 +64,9 @@ pub fn start() {
 
 pub fn freeze() {
   if @screen != :watching { return }
-  if @attempt.keep() is not none { go_to(:reveal) }
+  verdict = @attempt.keep() else return
+  progress.record(Keepsake { errand: @errand, tick: @attempt.tick, verdict })
+  go_to(:reveal)
 }
 
 pub fn advance(seconds: F64) {

@@ -24,9 +24,4 @@ pub fn freeze_at(tab: BrowserTab, tick: Int) {
 
 pub fn tally(tab: BrowserTab) -> List<Text> { tab.texts(css(".tally dd")) }
 
-pub fn choose(tab: BrowserTab, thing: Str) {
-  while not tab.is_visible(css("h2", text: thing)) {
-    freeze_at(tab, 30)
-    tab.click("Skip for now")
-  }
-}
+pub fn choose(tab: BrowserTab, thing: Str) { tab.click(css(".errands [title='{thing}']")) }

@@ -1,4 +1,5 @@
 // The twelve things that the town needs, in the order in which they're asked for.
+import json { Json }
 import vectors { vec3 }
 import ../solids/solid { Solid }
 import ./pass { Pass, Tumble }
@@ -18,6 +19,8 @@ pub table Errand | thing: Str                | citizen: Str        | sides: Size
   pond           | "A star-shaped pond"      | "Gardener Nona"     | 9           | :sponge
   statue         | "A statue of the Visitor" | "The Chief Circle"  | 24          | :teapot
 }
+
+pub Errand is Json
 
 pub table plea(errand: Errand) -> Str {
   :rug    => "Something long and soft, please. A round one won't fit my hall."

@@ -1,4 +1,5 @@
 // What a citizen makes of a slice.
+import json { Json }
 import ./likeness { Percent, best_fit }
 import ./slice { Slice }
 
@@ -6,6 +7,7 @@ pub type Stars = Int where 0 <= it <= 3
 
 // A slice with the wrong numbers of pieces or holes has no likeness at all.
 pub type Verdict = miscounted | scored(Percent)
+pub Verdict is Json
 
 // The least likeness for one, two and three stars. One star is enough to be accepted.
 pub const one_star = 80

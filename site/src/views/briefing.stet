@@ -2,6 +2,7 @@
 import ../game
 import ../rules/errand { plea }
 import ../words { counts_in_words }
+import ./errands { Errands }
 import ./figures { Figure, Portrait }
 
 pub view Welcome() {
@@ -21,7 +22,7 @@ pub view Welcome() {
     </ol>
   </section>
   <div class="actions">
-    <button class="primary" autofocus on.click={game.choose(:rug)}>"Enter the town"</button>
+    <button class="primary" autofocus on.click={game.enter_town()}>"Enter the town"</button>
   </div>
 }
 
@@ -30,6 +31,7 @@ pub view Briefing() {
   <div class="actions">
     <button class="primary" autofocus on.click={game.start()}>"Call the visitor"</button>
   </div>
+  <Errands/>
 }
 
 pub view Watching() {

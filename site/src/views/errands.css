@@ -1,0 +1,18 @@
+.score { display: flex; justify-content: space-between; padding-bottom: 0.5rem; color: var(--haze); font-size: 0.875rem; }
+
+.errands { display: grid; grid-template-columns: repeat(6, minmax(0, 1fr)); gap: 0.35rem; }
+
+.errands button {
+  --figure-fill: #8d89c0;
+  --figure-edge: none;
+  display: block;
+  padding: 0.4rem 0.3rem 0.15rem;
+  border-radius: 0.4rem;
+  background: var(--dusk);
+  font-size: 0.8rem;
+  text-align: center;
+}
+
+.errands button:hover { background: #353268; }
+.errands button.done { --figure-fill: var(--slice); }
+.errands button[aria-pressed="true"] { box-shadow: inset 0 0 0 2px var(--paper); }
