@@ -21,6 +21,9 @@ pub var errand = Errand.rug
 pub var attempt = Attempt(progress.request_for(:pen))
 pub live request = @attempt.request
 
+// The errand whose yard is about to get the slice that was just kept.
+pub var delivery: Errand? = none
+
 pub var seconds = 0.0
 var screen_began_at = 0.0
 pub live seconds_on_screen = @seconds - @screen_began_at
@@ -59,13 +62,16 @@ pub fn choose_next() { choose(progress.ledger.waiting_after(@errand) else @erran
 
 pub fn start() {
   @attempt = Attempt(@request)
+  @delivery = none
   go_to(:watching)
 }
 
 pub fn freeze() {
   if @screen != :watching { return }
   verdict = @attempt.keep() else return
-  progress.record(Keepsake { errand: @errand, tick: @attempt.tick, verdict })
+  keepsake = Keepsake { errand: @errand, tick: @attempt.tick, verdict }
+  progress.record(keepsake)
+  if progress.ledger.best(@errand) == keepsake { @delivery = @errand }
   go_to(:reveal)
 }
 

@@ -3,6 +3,7 @@ import storage
 import ./rules/errand { Errand }
 import ./rules/ledger { Keepsake, Ledger }
 import ./rules/request { Request }
+import ./rules/slice { Slice }
 
 live saved = storage.slot("ledger", Ledger())
 pub live ledger = @saved.value
@@ -11,5 +12,17 @@ pub live ledger = @saved.value
 var requests = Errand.all.map(errand => Frozen.of(errand.request()))
 
 pub fn request_for(errand: Errand) -> Frozen<Request> { @requests[Int(errand)] }
+
+// What stands in each errand's yard: the best slice that was delivered, or else the request.
+pub data Yard { errand: Errand, slice: Slice, is_delivered: Bool }
+
+pub live yards = Errand.all.map(errand => {
+  request = request_for(errand)
+  if @ledger.best(errand) is some(best) {
+    Yard { errand, slice: request.pass.slice_at(best.tick), is_delivered: true }
+  } else {
+    Yard { errand, slice: request.wanted, is_delivered: false }
+  }
+})
 
 pub fn record(keepsake: Keepsake) { @saved.change(it => it.add(keepsake)) }

@@ -7,6 +7,9 @@ import ./paint/glaze { paint_facets }
 import ./paint/sky { paint_sky }
 import ./paint/town { paint_buildings, paint_ground }
 import ./paint/visitor { paint_chalk, paint_slice, paint_slice_through_solid }
+import ./paint/yard { center_of, paint_choice, paint_owner, paint_thing }
+import ./progress { Yard }
+import ./rules/slice { Slice }
 import ./viewpoint
 
 pub fn paint_scene(brush: Brush) {
@@ -18,6 +21,7 @@ pub fn paint_scene(brush: Brush) {
   paint_ground(brush, depth)
   brush.faded(1.0 - 0.35 * depth, () => paint_buildings(brush, game.seconds))
   paint_square(brush)
+  brush.faded(1.0 - 0.35 * depth, () => paint_yards(brush))
   brush.faded(depth, () => paint_facets(brush, solid.above, kind))
   if is_solid_shown() { paint_slice_through_solid(brush, game.slice_on_show, depth) }
 }
@@ -39,4 +43,25 @@ fn paint_square(brush: Brush) {
   if game.screen != :welcome {
     brush.faded(1.0 - viewpoint.camera.depth, () => paint_chalk(brush, game.request.wanted))
   }
+}
+
+fn paint_yards(brush: Brush) {
+  if game.screen == :town { paint_choice(brush, game.errand) }
+  for yard in progress.yards {
+    paint_owner(brush, yard.errand, yard.is_delivered, game.seconds)
+    if not yard.is_delivered {
+      paint_chalk(brush, on_its_way(yard, 1.0))
+    } else if game.delivery != yard.errand {
+      paint_thing(brush, yard.errand, on_its_way(yard, 1.0), game.seconds)
+    } else if game.screen == :town {
+      carried = viewpoint.eased((game.seconds_on_screen - 0.7) / 1.4)
+      paint_thing(brush, yard.errand, on_its_way(yard, carried), game.seconds)
+    }
+  }
+}
+
+// A yard's slice, when it has been carried this share of the way there from the square.
+fn on_its_way(yard: Yard, share: F64) -> Slice {
+  (low, high) = yard.slice.bounds()
+  yard.slice.placed(yard.slice.center() + (center_of(yard.errand) - (low + high) / 2.0) * share)
 }

@@ -1,7 +1,9 @@
 // The canvas, and the loop that runs the game and paints it.
 import browser
+import vectors { vec2 }
 import ./game
 import ./paint/brush { Brush }
+import ./paint/yard { errand_at }
 import ./scene { paint_scene }
 import ./viewpoint
 import ./words { counts_in_words }
@@ -21,8 +23,18 @@ pub view Stage() {
     role="img"
     aria-label={@description}
     on.mount={await animate(element)}
-    on.pointerdown={if event.button == 0 { game.freeze() }}
+    on.pointerdown={if event.button == 0 { press(event) }}
   ></canvas>
+}
+
+fn press(event: PointerEvent) {
+  if game.screen == :town {
+    lens = viewpoint.camera.lens(event.width, event.height)
+    place = lens.place_at(vec2(event.x, event.y)) else return
+    if errand_at(place) is some(errand) { game.choose(errand) }
+  } else {
+    game.freeze()
+  }
 }
 
 // The game moves on and is painted in the same frame, so a press keeps the slice that was seen.

@@ -58,3 +58,16 @@ pub fn Slice.placed(self, place: Point2, turn: F64 = 0.0) -> Slice {
     }),
   }
 }
+
+// The lowest and the highest corner of the smallest box that holds the slice.
+pub fn Slice.bounds(self) -> (Point2, Point2) {
+  var low = @center(), high = @center()
+  for outline in @outlines {
+    for point in outline.points {
+      low = low.min(point)
+      high = high.max(point)
+    }
+  }
+
+  (low, high)
+}

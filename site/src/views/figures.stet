@@ -51,14 +51,7 @@ fn path_of(slice: Slice) -> Text {
 
 // A square view box that holds the slices. A speck isn't blown up to fill it.
 fn box_round(slices: [Slice]) -> Text {
-  points = slices.flat_map(slice => slice.outlines.flat_map(outline => outline.points))
-  var low = points.first() else Point2.zero()
-  var high = low
-  for point in points {
-    low = low.min(point)
-    high = high.max(point)
-  }
-
+  (low, high) = Slice { outlines: slices.flat_map(slice => slice.outlines) }.bounds()
   side = max((high - low).max_abs_component(), 1.2) * 1.12
   middle = (low + high) / 2.0
   "{middle.x - side / 2.0} {-middle.y - side / 2.0} {side} {side}"

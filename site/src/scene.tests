@@ -1,0 +1,71 @@
+import test_tabs { BrowserTab, TestColor, css, wait }
+import ./playing { choose, enter_town, freeze_at, wait_for_tick }
+
+with test_tabs
+
+// How far the picture reaches from its middle, in the town's units, with the camera straight above.
+const town_span = 7.696
+const square_span = 2.295
+
+const paving = TestColor { r: 253, g: 249, b: 239, a: 255 }
+
+// The window makes the canvas 400 pixels each way.
+fn small_town() -> BrowserTab {
+  tab = enter_town()
+  tab.resize(400, 900)
+  tab.set_frame_rate(10)
+  tab
+}
+
+fn color_at(tab: BrowserTab, span: F64, x: F64, y: F64) -> TestColor {
+  tab.color_at(css("canvas"), 200.0 + 200.0 * x / span, 200.0 - 200.0 * y / span)
+}
+
+// The chalk outline tints the ground inside it a little.
+fn is_slice(color: TestColor) -> Bool { color.r > 200 and color.g < 120 and color.b < 90 }
+
+test "the ring is seen only as two wheels, until the camera swings out" {
+  set_time_limit(2m)
+  tab = small_town()
+  choose(tab, "A pair of wheels")
+  tab.click("Call the visitor")
+  wait_for_tick(282)
+
+  // The ring stands over the whole line between its two discs, whose centers are 1.1 from its own.
+  expect is_slice(color_at(tab, square_span, 0.0, 1.1))
+  expect is_slice(color_at(tab, square_span, 0.0, -1.1))
+  for y in [-0.5, 0.0, 0.5] { expect color_at(tab, square_span, 0.0, y) == paving }
+
+  // The top of the ring is then 1.1 above the plane, and is gold.
+  tab.press("space")
+  wait(2.5s)
+  top = tab.color_at(css("canvas"), 200.0, 112.0)
+  expect top.r > top.g > top.b + 40
+}
+
+test "a slice that's accepted goes to its yard, and one that's refused doesn't" {
+  set_time_limit(2m)
+  tab = small_town()
+  choose(tab, "A hexagonal table")
+  freeze_at(tab, 60)
+  tab.click("Skip for now")
+  wait(2.5s)
+
+  // The table's yard is at one o'clock.
+  wood = TestColor { r: 201, g: 139, b: 78, a: 255 }
+  expect color_at(tab, town_span, 2.825, 4.893) != wood
+  choose(tab, "A hexagonal table")
+  freeze_at(tab, 300)
+  tab.click("Next request")
+  wait(2.5s)
+  expect color_at(tab, town_span, 2.825, 4.893) == wood
+}
+
+test "pressing a yard chooses its request" {
+  tab = small_town()
+  wait(1.5s)
+  tab.point_at(css("canvas"), 200.0 + 200.0 * 5.65 / town_span, 200.0)
+  tab.pointer_down()
+  tab.pointer_up()
+  expect tab.texts(css("h2")) == ["A sheep pen"]
+}
