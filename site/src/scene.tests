@@ -4,7 +4,7 @@ import ./playing { choose, enter_town, freeze_at, wait_for_tick }
 with test_tabs
 
 // How far the picture reaches from its middle, in the town's units, with the camera straight above.
-const town_span = 7.696
+const town_span = 8.32
 const square_span = 2.295
 
 const paving = TestColor { r: 253, g: 249, b: 239, a: 255 }
@@ -53,18 +53,18 @@ test "a slice that's accepted goes to its yard, and one that's refused doesn't" 
 
   // The table's yard is at one o'clock.
   wood = TestColor { r: 201, g: 139, b: 78, a: 255 }
-  expect color_at(tab, town_span, 2.825, 4.893) != wood
+  expect color_at(tab, town_span, 3.075, 5.326) != wood
   choose(tab, "A hexagonal table")
   freeze_at(tab, 300)
   tab.click("Next request")
   wait(2.5s)
-  expect color_at(tab, town_span, 2.825, 4.893) == wood
+  expect color_at(tab, town_span, 3.075, 5.326) == wood
 }
 
 test "pressing a yard chooses its request" {
   tab = small_town()
   wait(1.5s)
-  tab.point_at(css("canvas"), 200.0 + 200.0 * 5.65 / town_span, 200.0)
+  tab.point_at(css("canvas"), 200.0 + 200.0 * 6.15 / town_span, 200.0)
   tab.pointer_down()
   tab.pointer_up()
   expect tab.texts(css("h2")) == ["A sheep pen"]

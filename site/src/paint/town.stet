@@ -5,18 +5,18 @@ import ../points { Point2, heading, polygon }
 import ./brush { Brush, ink, paper }
 import ./citizen { coat_color, paint_citizen }
 
-pub const town_radius = 7.4
+pub const town_radius = 8.0
 pub const square_radius = 2.25
-pub const yard_radius = 1.42
+pub const yard_radius = 1.55
 
-const yard_distance = 5.65
+const yard_distance = 6.15
 const street_count = 12
 const floor_colors: List<Text> = ["#f3d3b5", "#d5dfc0", "#d3dbe8", "#ecd0d3", "#f1e0a8"]
 
 data Plot { center: Point2, radius: F64, turn: F64 }
 
-const houses = scatter([(2.92, 0.4), (3.88, 0.46)], seed: 1)
-const trees = scatter([(4.62, 0.17), (6.62, 0.33), (7.16, 0.13)], seed: 2)
+const houses = scatter([(2.95, 0.42), (4.02, 0.5)], seed: 1)
+const trees = scatter([(4.88, 0.17), (7.25, 0.33), (7.76, 0.13)], seed: 2)
 
 // The yards are numbered clockwise from the top.
 pub fn yard_center(number: Int) -> Point2 { heading(street_angle(F64(number))) * yard_distance }

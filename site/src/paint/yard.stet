@@ -34,6 +34,7 @@ pub fn errand_at(place: Point2) -> Errand? {
 
 pub fn paint_thing(brush: Brush, errand: Errand, slice: Slice, seconds: F64) {
   look = look_of(errand)
+  if errand == :wheels { paint_cart(brush, slice) }
   for outline in slice.outlines {
     if outline.is_hole() { fill_hole(brush, outline, look.in_holes, seconds) }
   }
@@ -58,6 +59,14 @@ pub fn paint_owner(brush: Brush, errand: Errand, is_happy: Bool, seconds: F64) {
 pub fn paint_choice(brush: Brush, errand: Errand) {
   brush.trace(polygon(center_of(errand), yard_radius + 0.04, 64))
   brush.stroke("#f26b3a", 0.07)
+}
+
+fn paint_cart(brush: Brush, wheels: Slice) {
+  hubs = wheels.outlines.map(wheel => disc_like(wheel).0)
+  [front, back] = hubs else return
+  side = (back - front).normalize_or_zero().perpendicular()
+  brush.shape([front, back, back + side * 0.65, front + side * 0.65], "#b8763f", edge: 0.03)
+  brush.line([front + side * 0.45, back + side * 0.45], ink, 0.015)
 }
 
 fn decorate_piece(brush: Brush, outline: Outline, ornament: OnPieces, seconds: F64) {
