@@ -49,7 +49,8 @@ h1 em, h2 em { color: var(--slice); }
 }
 
 .stage canvas { position: absolute; width: 100%; height: 100%; touch-action: none; }
-.on-watching canvas { cursor: pointer; }
+.on-town canvas, .on-watching canvas { cursor: pointer; }
+.on-welcome canvas, .on-reveal canvas { cursor: grab; }
 
 .panel {
   grid-area: panel;
@@ -149,7 +150,7 @@ h1 em, h2 em { color: var(--slice); }
   pointer-events: none;
 }
 
-.stage .tally > div { flex: 0 0 5.75rem; box-shadow: 0 0 0 2px currentColor; }
+.stage .tally > div { flex: 0 0 5.5rem; box-shadow: 0 0 0 2px currentColor; }
 
 /* On a screen that's taller than it's wide, the panel goes under the town. */
 
@@ -162,6 +163,7 @@ h1 em, h2 em { color: var(--slice); }
   .actions { position: sticky; bottom: 0.75rem; }
   .actions button.freeze { min-height: 4rem; }
   .note { grid-template-columns: 4.75rem minmax(0, 1fr); gap: 0.6rem 0.85rem; padding: 0.75rem; }
+  .thresholds { display: none; }
   .welcome { gap: 0.75rem; }
   .lead { font-size: 1.05rem; }
 }

@@ -3,6 +3,7 @@ import ./stage { Stage }
 import ./views/briefing { Briefing, Watching, Welcome }
 import ./views/result { Result }
 import ./views/tally { Tally }
+import ./views/timeline { Timeline }
 
 view Page() {
   <main class="game dark on-{game.screen.name}" on.keydown={press(event)}>
@@ -14,6 +15,7 @@ view Page() {
       if game.screen == :watching {
         <Tally counts={game.slice_on_show.counts()} wanted={game.request.wanted.counts()}></Tally>
       }
+      if game.is_unveiled { <Timeline/> }
     </div>
     <div class="panel">
       match game.screen {

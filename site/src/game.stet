@@ -1,5 +1,6 @@
 // The state of play. It goes round from the town, to watching the square, to the reveal.
 import ./progress
+import ./review
 import ./rules/attempt { Attempt }
 import ./rules/errand { Errand }
 import ./rules/ledger { Keepsake }
@@ -32,7 +33,7 @@ pub live is_unveiled = @screen == :reveal and @seconds_on_screen >= unveiling
 // The moment of the pass that's on show.
 pub live tick_on_show = match @screen {
   :welcome => to_tick(270.0 + 230.0 * (@seconds * 0.4).sin())
-  :reveal if @attempt.outcome == :missed => @request.tick
+  :reveal => review.tick
   else => @attempt.tick
 }
 
@@ -46,7 +47,10 @@ fn go_to(screen: Screen) {
   match screen {
     :welcome | :town => viewpoint.swing_to(viewpoint.whole_town, 1.4)
     :watching => viewpoint.swing_to(viewpoint.square, lead_in - 0.3)
-    :reveal => viewpoint.swing_to(viewpoint.outside(@errand), 1.7, delay: 0.45)
+    :reveal => {
+      viewpoint.swing_to(viewpoint.outside(@errand), 1.7, delay: 0.45)
+      review.begin(if @attempt.outcome == :missed { @request.tick } else { @attempt.tick })
+    }
   }
 }
 
@@ -79,6 +83,7 @@ pub fn advance(seconds: F64) {
   @seconds += seconds
   viewpoint.advance(seconds)
   if @screen == :watching { run_pass() }
+  if @screen == :reveal { review.advance(@request, seconds) }
 }
 
 fn run_pass() {

@@ -6,7 +6,7 @@ import ./paint/facets { Halves, halves }
 import ./paint/glaze { paint_facets }
 import ./paint/sky { paint_sky }
 import ./paint/town { paint_buildings, paint_ground }
-import ./paint/visitor { paint_chalk, paint_slice, paint_slice_through_solid }
+import ./paint/visitor { paint_chalk, paint_kept, paint_slice, paint_slice_through_solid }
 import ./paint/yard { center_of, paint_choice, paint_owner, paint_thing }
 import ./progress { Yard }
 import ./rules/slice { Slice }
@@ -39,6 +39,7 @@ fn paint_square(brush: Brush) {
   is_pleased = game.attempt.outcome is :kept(verdict) and verdict.is_accepted()
   joy = if is_pleased { viewpoint.eased(game.seconds_on_screen / 2.4) } else { 0.0 }
   paint_crowd(brush, game.slice_on_show.center(), game.seconds, joy)
+  if game.attempt.outcome is :kept(_) { paint_kept(brush, game.attempt.slice) }
   paint_slice(brush, game.slice_on_show)
   if game.screen != :welcome {
     brush.faded(1.0 - viewpoint.camera.depth, () => paint_chalk(brush, game.request.wanted))
@@ -50,7 +51,7 @@ fn paint_yards(brush: Brush) {
   for yard in progress.yards {
     paint_owner(brush, yard.errand, yard.is_delivered, game.seconds)
     if not yard.is_delivered {
-      paint_chalk(brush, on_its_way(yard, 1.0))
+      if not is_solid_shown() { paint_chalk(brush, on_its_way(yard, 1.0)) }
     } else if game.delivery != yard.errand {
       paint_thing(brush, yard.errand, on_its_way(yard, 1.0), game.seconds)
     } else if game.screen == :town {

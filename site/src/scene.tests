@@ -69,3 +69,23 @@ test "pressing a yard chooses its request" {
   tab.pointer_up()
   expect tab.texts(css("h2")) == ["A sheep pen"]
 }
+
+test "dragging turns the revealed view, but can't tip the flat one" {
+  set_time_limit(2m)
+  tab = small_town()
+  freeze_at(tab, 60)
+  wait(1s)
+  expect tab.color_at(css("canvas"), 200.0, 2.0).a == 0
+
+  // Looking down from above, the sky is out of the picture.
+  tab.point_at(css("canvas"), 200.0, 20.0)
+  tab.pointer_down()
+  tab.point_at(css("canvas"), 200.0, 220.0)
+  wait(200ms)
+  expect tab.color_at(css("canvas"), 200.0, 2.0).a > 0
+
+  tab.press_in("Try again", "enter")
+  tab.point_at(css("canvas"), 200.0, 2.0)
+  wait(1.4s)
+  expect tab.color_at(css("canvas"), 200.0, 2.0).a == 255
+}

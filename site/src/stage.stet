@@ -3,6 +3,7 @@ import browser
 import vectors { vec2 }
 import ./game
 import ./paint/brush { Brush }
+import ./paint/camera { Camera }
 import ./paint/yard { errand_at }
 import ./scene { paint_scene }
 import ./viewpoint
@@ -10,6 +11,15 @@ import ./words { counts_in_words }
 
 // A hidden tab gets no frames, so a long gap counts as a short one.
 const longest_frame = 0.1
+
+// The pointer that's turning the view, if any is.
+var dragging_pointer: Int? = none
+
+// The camera partly follows a revealed solid up and down, so that none of it is out of the picture.
+live camera = Camera {
+  ..viewpoint.camera,
+  aim: 0.6 * game.request.pass.height_at(game.tick_on_show) * viewpoint.camera.depth,
+}
 
 live description = match game.screen {
   :welcome => "A teacup passes through a flat town"
@@ -24,17 +34,24 @@ pub view Stage() {
     aria-label={@description}
     on.mount={await animate(element)}
     on.pointerdown={if event.button == 0 { press(event) }}
+    on.pointermove={if @dragging_pointer == event.id { viewpoint.turn_by(event.dx, event.dy) }}
+    on.pointerup={@dragging_pointer = none}
+    on.pointercancel={@dragging_pointer = none}
   ></canvas>
 }
 
 fn press(event: PointerEvent) {
-  if game.screen == :town {
-    lens = viewpoint.camera.lens(event.width, event.height)
-    place = lens.place_at(vec2(event.x, event.y)) else return
-    if errand_at(place) is some(errand) { game.choose(errand) }
-  } else {
-    game.freeze()
+  match game.screen {
+    :town => choose_yard_under(event)
+    :watching => game.freeze()
+    :welcome | :reveal => @dragging_pointer = event.id
   }
+}
+
+fn choose_yard_under(event: PointerEvent) {
+  lens = @camera.lens(event.width, event.height)
+  place = lens.place_at(vec2(event.x, event.y)) else return
+  if errand_at(place) is some(errand) { game.choose(errand) }
 }
 
 // The game moves on and is painted in the same frame, so a press keeps the slice that was seen.
@@ -60,5 +77,5 @@ fn fitted_brush(canvas: HTMLCanvasElement, pen: CanvasRenderingContext2D) -> Bru
   pen.set_transform(density, 0, 0, density, 0, 0)
   pen.line_join = :round
   pen.line_cap = :round
-  Brush { pen, lens: viewpoint.camera.lens(width, height) }
+  Brush { pen, lens: @camera.lens(width, height) }
 }

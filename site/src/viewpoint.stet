@@ -27,6 +27,9 @@ var goal = looking_in(0.5)
 var progress = 1.0
 var duration = 1.0
 
+// From outside, the view drifts round the solid, which makes its shape easier to read.
+var is_drifting = true
+
 pub live camera = @start + (@goal - @start) * eased(@progress)
 
 pub fn eased(share: F64) -> F64 {
@@ -38,6 +41,7 @@ pub fn swing_to(target: Camera, seconds: F64, delay: F64 = 0.0) {
   // However far the view has turned, it comes back by the shorter way.
   @start = Camera { ..@camera, yaw: (@camera.yaw + pi).floor_mod(tau) - pi }
   @goal = target
+  @is_drifting = target.depth > 0.0
   @duration = seconds
   @progress = -delay / seconds
 }
@@ -45,6 +49,14 @@ pub fn swing_to(target: Camera, seconds: F64, delay: F64 = 0.0) {
 pub fn advance(seconds: F64) {
   @progress = min(@progress + seconds / @duration, 1.0)
 
-  // From outside, the view drifts round the solid, which makes its shape easier to read.
-  if @goal.depth > 0.0 { @goal.yaw -= 0.1 * seconds }
+  if @is_drifting { @goal.yaw -= 0.1 * seconds }
+}
+
+// Turns the view by hand, by a distance in pixels. It stays above the plane.
+pub fn turn_by(across: F64, down: F64) {
+  // A drag can outlast the reveal, and mustn't tip the flat view that comes next.
+  if @goal.depth == 0.0 { return }
+  @goal.yaw -= across * 0.008
+  @goal.tilt = (@goal.tilt - down * 0.006).clamp(0.0, 1.52)
+  @is_drifting = false
 }

@@ -22,7 +22,7 @@ fn scatter_stars() -> List<Star> {
 // The stars slide as the camera turns, which helps to show that it's the camera that moves.
 pub fn paint_sky(brush: Brush, camera: Camera) {
   pen = brush.pen
-  size = brush.lens.middle * 2.0
+  size = brush.lens.size
   pen.clear_rect(0, 0, size.x, size.y)
   pen.fill_style = "#ffffff99"
   for star in stars {

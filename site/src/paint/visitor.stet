@@ -23,3 +23,10 @@ pub fn paint_chalk(brush: Brush, slice: Slice) {
   brush.fill("#2f62c41a")
   brush.dash("#2f62c4", max(0.018, 1.3 / brush.lens.scale))
 }
+
+// The slice that a press has kept stays in the plane while its solid moves on.
+pub fn paint_kept(brush: Brush, slice: Slice) {
+  brush.trace_slice(slice)
+  brush.fill("#ffd9c455")
+  brush.stroke("#ffb08f", 0.014)
+}

@@ -36,8 +36,11 @@ pub fn Pass.new(solid: Solid, tumble: Tumble) -> Pass {
 }
 
 // Where each of the mesh's points is. The slice and the picture of the solid both come from these.
-pub fn Pass.points_at(self, tick: Tick) -> List<Point3> {
-  posed(@mesh, @tumble, @top + (@bottom - @top) * F64(tick) / F64(last_tick))
+pub fn Pass.points_at(self, tick: Tick) -> List<Point3> { posed(@mesh, @tumble, @height_at(tick)) }
+
+// How far the solid's center is above the plane.
+pub fn Pass.height_at(self, tick: Tick) -> F64 {
+  @top + (@bottom - @top) * F64(tick) / F64(last_tick)
 }
 
 pub fn Pass.slice_at(self, tick: Tick) -> Slice { cut(@points_at(tick), @triangles) }

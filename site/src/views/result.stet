@@ -22,6 +22,7 @@ pub view Result() {
         if @is_accepted { "Next request" } else { "Skip for now" }
       </button>
     </div>
+    <p class="hint">"Drag the picture to look around, and slide the needle to move the solid."</p>
   }
 }
 

@@ -8,7 +8,7 @@ test "the cube's middle is the very table that was asked for" {
   choose(tab, "A hexagonal table")
   expect tab.texts(css(".wanted")) == ["1 piece and no holes"]
   freeze_at(tab, 300)
-  expect tally(tab) == ["1 of 1", "0 of 0", "100%"]
+  expect tally(tab) == ["1 need 1", "0 need 0", "100%"]
   expect tab.is_visible("Accepted") and tab.is_visible(role(:img, "3 stars"))
   expect tab.is_visible("On the instant") and tab.is_focused("Next request")
 }
@@ -20,7 +20,7 @@ test "a small triangle is scored by how much of the hexagon it covers" {
   // The cube falls 3 units in 600 ticks, so its corner is then 0.6 deep. That cuts an area of
   // 0.935, against the hexagon's 3.897.
   freeze_at(tab, 120)
-  expect tally(tab) == ["1 of 1", "0 of 0", "24%"]
+  expect tally(tab) == ["1 need 1", "0 need 0", "24%"]
   expect tab.is_visible("Not accepted") and tab.is_visible(role(:img, "0 stars"))
   expect tab.is_visible("3.00 s early") and tab.is_focused("Try again")
 }
@@ -29,10 +29,10 @@ test "wheels that are still joined aren't scored, and can be tried again" {
   tab = enter_town()
   choose(tab, "A pair of wheels")
   freeze_at(tab, 90)
-  expect tally(tab) == ["1 of 2", "0 of 0", "not scored"]
+  expect tally(tab) == ["1 need 2", "0 need 0", "not scored"]
   expect tab.is_visible("“I asked for 2 pieces, and this has 1 piece.”")
   freeze_at(tab, 285)
-  expect tally(tab)[..2] == ["2 of 2", "0 of 0"] and tab.is_visible("Accepted")
+  expect tally(tab)[..2] == ["2 need 2", "0 need 0"] and tab.is_visible("Accepted")
 }
 
 test "the tally follows the teacup as it opens into a pen, and sheds its handle" {
@@ -40,9 +40,9 @@ test "the tally follows the teacup as it opens into a pen, and sheds its handle"
   choose(tab, "A sheep pen")
   tab.click("Call the visitor")
   wait_for_tick(60)
-  expect tally(tab) == ["1 of 1", "0 of 1"] and tab.count(css(".matched")) == 1
+  expect tally(tab) == ["1 need 1", "0 need 1"] and tab.count(css(".matched")) == 1
   wait(3s)
-  expect tally(tab) == ["1 of 1", "1 of 1"] and tab.count(css(".matched")) == 2
+  expect tally(tab) == ["1 need 1", "1 need 1"] and tab.count(css(".matched")) == 2
   wait(3.5s)
-  expect tally(tab) == ["2 of 1", "0 of 1"] and tab.count(css(".matched")) == 0
+  expect tally(tab) == ["2 need 1", "0 need 1"] and tab.count(css(".matched")) == 0
 }

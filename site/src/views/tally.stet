@@ -15,6 +15,6 @@ view Count(name: Str, count: Int, wanted: Int) {
     <dt>
       {name} <Icon name={if count == wanted { icons.check } else { icons.x }}/>
     </dt>
-    <dd>"{count} " <small>"of {wanted}"</small></dd>
+    <dd>"{count} " <small>"need {wanted}"</small></dd>
   </div>
 }

@@ -1,0 +1,67 @@
+// Lets the player wind a revealed pass back and forth, over a graph of what each moment would earn.
+import icons { Icon }
+import ../game
+import ../review
+import ../rules/pass { Tick, last_tick }
+import ../rules/verdict { Verdict, judge, one_star }
+import ../words { counts_in_words }
+
+pub view Timeline() {
+  live verdict = judge(game.slice_on_show, game.request.wanted)
+
+  <section class="timeline" aria-label="The whole pass">
+    <button
+      class="icon"
+      aria-label={if review.is_playing { "Pause" } else { "Play the pass" }}
+      on.click={review.play_or_pause()}
+    >
+      <Icon name={if review.is_playing { icons.pause } else { icons.play }}/>
+    </button>
+    <div class="track">
+      <svg viewBox="0 0 {last_tick} 100" preserveAspectRatio="none" aria-hidden="true">
+        <path class="graph" d={graph_of(review.survey)}/>
+        <path class="threshold" d="M0 {100 - one_star}H{last_tick}"/>
+      </svg>
+      <input
+        type="range"
+        aria-label="Moment in the pass"
+        min="0"
+        max={last_tick}
+        value={Int(review.tick)}
+        on.input={review.seek(value)}
+      />
+      <div class="needle" style.left="{percent_of_pass(review.tick)}%"></div>
+      <Marker name="wanted" tick={game.request.tick}/>
+      if game.attempt.outcome is :kept(_) { <Marker name="yours" tick={game.attempt.tick}/> }
+    </div>
+    <p class="reading">
+      <span>{counts_in_words(game.slice_on_show.counts())}</span>
+      <span>
+        if @verdict is :scored(likeness) { "{likeness}% alike" } else { "not scored" }
+      </span>
+    </p>
+  </section>
+}
+
+view Marker(name: Literal, tick: Tick) {
+  <button
+    class="plain marker {name}"
+    style.left="{percent_of_pass(tick)}%"
+    on.click={review.seek(tick)}
+  >
+    {name}
+  </button>
+}
+
+fn percent_of_pass(tick: Tick) -> F64 { 100.0 * F64(tick) / F64(last_tick) }
+
+// The graph lies flat wherever the pieces or the holes are wrong.
+fn graph_of(survey: [Verdict]) -> Text {
+  var path = "M0 100"
+  for i, verdict in survey {
+    height = if verdict is :scored(likeness) { likeness } else { 0 }
+    path.add("L{i * review.survey_step} {100 - height}")
+  }
+
+  "{path}V100Z"
+}
