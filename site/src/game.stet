@@ -2,6 +2,7 @@
 import ./progress
 import ./review
 import ./rules/attempt { Attempt }
+import ./rules/client { Client }
 import ./rules/errand { Errand }
 import ./rules/ledger { Keepsake }
 import ./rules/pass { Tick, last_tick, ticks_per_second }
@@ -16,10 +17,10 @@ const lead_in = 1.5
 const unveiling = 1.2
 
 pub var screen = Screen.welcome
-pub var errand = Errand.rug
+pub var client = Client.citizen(:rug)
 
 // On the welcome screen, this only supplies the teacup that's on show.
-pub var attempt = Attempt(progress.request_for(:pen))
+pub var attempt = Attempt(progress.request_for(:citizen(:pen)))
 pub live request = @attempt.request
 
 // The errand whose yard is about to get the slice that was just kept.
@@ -48,21 +49,24 @@ fn go_to(screen: Screen) {
     :welcome | :town => viewpoint.swing_to(viewpoint.whole_town, 1.4)
     :watching => viewpoint.swing_to(viewpoint.square, lead_in - 0.3)
     :reveal => {
-      viewpoint.swing_to(viewpoint.outside(@errand), 1.7, delay: 0.45)
+      viewpoint.swing_to(viewpoint.outside(@client), 1.7, delay: 0.45)
       review.begin(if @attempt.outcome == :missed { @request.tick } else { @attempt.tick })
     }
   }
 }
 
-pub fn choose(errand: Errand) {
-  @errand = errand
-  @attempt = Attempt(progress.request_for(errand))
+pub fn choose(client: Client) {
+  @client = client
+  @attempt = Attempt(progress.request_for(client))
   if @screen != :town { go_to(:town) }
 }
 
-pub fn enter_town() { choose(progress.ledger.waiting().first() else :rug) }
+pub fn enter_town() {
+  first = progress.ledger.waiting().first()
+  choose(if first is some(errand) { :citizen(errand) } else { progress.ledger.traveler_after(0) })
+}
 
-pub fn choose_next() { choose(progress.ledger.waiting_after(@errand) else @errand) }
+pub fn choose_next() { choose(progress.ledger.next_after(@client)) }
 
 pub fn start() {
   @attempt = Attempt(@request)
@@ -73,9 +77,9 @@ pub fn start() {
 pub fn freeze() {
   if @screen != :watching { return }
   verdict = @attempt.keep() else return
-  keepsake = Keepsake { errand: @errand, tick: @attempt.tick, verdict }
+  keepsake = Keepsake { client: @client, tick: @attempt.tick, verdict }
   progress.record(keepsake)
-  if progress.ledger.best(@errand) == keepsake { @delivery = @errand }
+  if @client is :citizen(errand) and progress.ledger.best(errand) == keepsake { @delivery = errand }
   go_to(:reveal)
 }
 

@@ -1,9 +1,11 @@
 // What the player has kept, which lasts from one visit to the next.
 import storage
+import ./rules/client { Client }
 import ./rules/errand { Errand }
 import ./rules/ledger { Keepsake, Ledger }
 import ./rules/request { Request }
 import ./rules/slice { Slice }
+import ./rules/traveler
 
 live saved = storage.slot("ledger", Ledger())
 pub live ledger = @saved.value
@@ -11,13 +13,18 @@ pub live ledger = @saved.value
 // Each errand's request is worked out once, since its solid has to be modeled first.
 var requests = Errand.all.map(errand => Frozen.of(errand.request()))
 
-pub fn request_for(errand: Errand) -> Frozen<Request> { @requests[Int(errand)] }
+pub fn request_for(client: Client) -> Frozen<Request> {
+  match client {
+    :citizen(errand) => @requests[Int(errand)]
+    :traveler(number) => Frozen.of(traveler.request_of(number))
+  }
+}
 
 // What stands in each errand's yard: the best slice that was delivered, or else the request.
 pub data Yard { errand: Errand, slice: Slice, is_delivered: Bool }
 
 pub live yards = Errand.all.map(errand => {
-  request = request_for(errand)
+  request = request_for(:citizen(errand))
   if @ledger.best(errand) is some(best) {
     Yard { errand, slice: request.pass.slice_at(best.tick), is_delivered: true }
   } else {

@@ -29,7 +29,11 @@ test "two tabs add to the same town" {
 
 test "a saved ledger that can't be read gives an empty town" {
   tab = open_tab("/")
-  tab.store(:local, "ledger", `{"keepsakes":[{"errand":"rug","tick":9000}]}`)
+  tab.store(
+    :local,
+    "ledger",
+    `{"keepsakes":[{"client":{"citizen":"rug"},"verdict":"miscounted","tick":9000}]}`,
+  )
   tab.reload()
   tab.click("Enter the town")
   expect tab.texts(css(".score span")) == ["0 of 12 delivered", "0 of 36 stars"]

@@ -47,7 +47,7 @@ fn paint_square(brush: Brush) {
 }
 
 fn paint_yards(brush: Brush) {
-  if game.screen == :town { paint_choice(brush, game.errand) }
+  if game.screen == :town and game.client is :citizen(errand) { paint_choice(brush, errand) }
   for yard in progress.yards {
     paint_owner(brush, yard.errand, yard.is_delivered, game.seconds)
     if not yard.is_delivered {

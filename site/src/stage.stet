@@ -51,7 +51,7 @@ fn press(event: PointerEvent) {
 fn choose_yard_under(event: PointerEvent) {
   lens = @camera.lens(event.width, event.height)
   place = lens.place_at(vec2(event.x, event.y)) else return
-  if errand_at(place) is some(errand) { game.choose(errand) }
+  if errand_at(place) is some(errand) { game.choose(:citizen(errand)) }
 }
 
 // The game moves on and is painted in the same frame, so a press keeps the slice that was seen.

@@ -2,13 +2,18 @@
 import math { pi, tau }
 import ./paint/camera { Camera }
 import ./paint/town { square_radius, town_radius }
+import ./rules/client { Client }
 import ./rules/errand { Errand }
 
 pub const whole_town = Camera { span: town_radius * 1.04 }
 pub const square = Camera { span: square_radius * 1.02 }
 
-// The reveal ends at the side from which the errand's solid is easiest to recognize.
-pub table outside(errand: Errand) -> Camera {
+pub fn outside(client: Client) -> Camera {
+  if client is :citizen(errand) { best_side(errand) } else { looking_in(-0.3) }
+}
+
+// The side from which an errand's solid is easiest to recognize.
+table best_side(errand: Errand) -> Camera {
   :rug               => looking_in(1.05)
   :door              => looking_in(1.75)
   :table or :pond    => looking_in(0.6)

@@ -1,4 +1,4 @@
-import ./verdict { Stars }
+import ./shapes { window }
 
 // The numbers of pieces and holes that each citizen's words ask for.
 table described(errand: Errand) -> (Int, Int) {
@@ -16,14 +16,6 @@ test "each request is what its words describe" {
   errand = each(Errand.all)
   counts = errand.request().wanted.counts()
   expect (counts.pieces, counts.holes) == described(errand)
-}
-
-// How many ticks in a row, around the requested one, earn at least these stars.
-pub fn window(request: Request, stars: Stars) -> Int {
-  var first: Int = request.tick, last: Int = request.tick
-  while request.verdict_at(first - 1).stars() >= stars { first -= 1 }
-  while request.verdict_at(last + 1).stars() >= stars { last += 1 }
-  last - first + 1
 }
 
 test "each errand can be done perfectly, and leaves a person time to press" {

@@ -5,7 +5,7 @@ fn ledger_of(keepsakes: [Keepsake]) -> Ledger {
 }
 
 fn scored(errand: Errand, likeness: Int) -> Keepsake {
-  Keepsake { errand, tick: likeness, verdict: :scored(likeness) }
+  Keepsake { client: :citizen(errand), tick: likeness, verdict: :scored(likeness) }
 }
 
 test "the closest accepted slice is the one that's used" {
@@ -18,9 +18,21 @@ test "the closest accepted slice is the one that's used" {
 
 test "the next errand skips those that are done, and goes round to any that was skipped" {
   ledger = ledger_of([scored(:table, 90), scored(:statue, 90)])
-  expect ledger.waiting_after(:rug) == Errand.wheels
-  expect ledger.waiting_after(:pond) == Errand.rug
-  expect ledger_of(Errand.all.map(errand => scored(errand, 80))).waiting_after(:rug) is none
+  expect ledger.next_after(:citizen(:rug)) == :citizen(:wheels)
+  expect ledger.next_after(:citizen(:pond)) == :citizen(:rug)
+  expect ledger_of(Errand.all.map(errand => scored(errand, 80))).next_after(:citizen(:rug))
+    == :traveler(1)
+}
+
+test "the next traveler is a new one, and only those who accept count as served" {
+  ledger = ledger_of([
+    Keepsake { client: :traveler(1), tick: 9, verdict: :scored(85) },
+    Keepsake { client: :traveler(1), tick: 9, verdict: :scored(95) },
+    Keepsake { client: :traveler(2), tick: 9, verdict: :miscounted },
+  ])
+  expect ledger.traveler_after(0) == :traveler(3)
+    and ledger.next_after(:traveler(3)) == :traveler(4)
+  expect ledger.travelers_served().size == 1
 }
 
 test "a ledger reads back as it was saved" (keepsakes: List<Keepsake>) {

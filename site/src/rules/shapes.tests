@@ -1,7 +1,9 @@
-// Slices that are drawn by hand, for other tests.
+// Slices that are drawn by hand, and ways to measure slices, for other tests.
 import vectors { vec2 }
 import ../points { Point2, polygon }
+import ./request { Request }
 import ./slice { Outline, Slice }
+import ./verdict { Stars }
 
 pub fn circle(x: F64, radius: F64) -> Outline {
   Outline { points: polygon(vec2(x, 0.0), radius, 200) }
@@ -30,4 +32,12 @@ pub fn winding(slice: Slice, point: Point2) -> Int {
   }
 
   turns
+}
+
+// How many ticks in a row, around the requested one, earn at least these stars.
+pub fn window(request: Request, stars: Stars) -> Int {
+  var first: Int = request.tick, last: Int = request.tick
+  while request.verdict_at(first - 1).stars() >= stars { first -= 1 }
+  while request.verdict_at(last + 1).stars() >= stars { last += 1 }
+  last - first + 1
 }

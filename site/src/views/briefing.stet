@@ -1,6 +1,5 @@
 // The panel before and during a pass.
 import ../game
-import ../rules/errand { plea }
 import ../words { counts_in_words }
 import ./errands { Errands }
 import ./figures { Figure, Portrait }
@@ -53,17 +52,17 @@ view RequestCard() {
   <section class="note request" aria-label="Request">
     <div class="sketch"><Figure slice={game.request.wanted}/></div>
     <hgroup>
-      <h2>{game.errand.thing}</h2>
+      <h2>{game.client.thing(game.request.wanted.counts())}</h2>
       <p class="wanted">{counts_in_words(game.request.wanted.counts())}</p>
     </hgroup>
-    <Speech words={plea(game.errand)}/>
+    <Speech words={game.client.plea()}/>
   </section>
 }
 
 pub view Speech(words: Str) {
   <figure class="speech">
-    <Portrait sides={game.errand.sides}/>
+    <Portrait sides={game.client.sides()}/>
     <blockquote>"“{words}”"</blockquote>
-    <figcaption>{game.errand.citizen}</figcaption>
+    <figcaption>{game.client.title()}</figcaption>
   </figure>
 }

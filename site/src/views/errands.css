@@ -16,3 +16,23 @@
 .errands button:hover { background: #353268; }
 .errands button.done { --figure-fill: var(--slice); }
 .errands button[aria-pressed="true"] { box-shadow: inset 0 0 0 2px var(--paper); }
+
+.travelers {
+  display: flex;
+  align-items: center;
+  gap: 0.7rem;
+  width: 100%;
+  margin-top: 0.35rem;
+  padding: 0.5rem 0.7rem;
+  border-radius: 0.4rem;
+  background: var(--dusk);
+  text-align: start;
+}
+
+.travelers:hover { background: #353268; }
+.travelers.chosen { box-shadow: inset 0 0 0 2px var(--paper); }
+.travelers span { display: grid; flex: 1; }
+.travelers small { color: var(--haze); font-size: 0.78rem; }
+.served { white-space: nowrap; }
+
+.finished { padding-block: 0.6rem 0.3rem; color: var(--gold); font: italic 1.05rem / 1.3 var(--font-heading); text-align: center; }

@@ -1,4 +1,5 @@
 // The list of the town's requests, with the stars that each has earned.
+import icons { Icon }
 import ../game
 import ../progress
 import ../rules/errand { Errand }
@@ -21,13 +22,34 @@ pub view Errands() {
           class.done={earned > 0}
           title={errand.thing}
           aria-label="{errand.thing}, {earned.with_noun("star", "stars")}"
-          aria-pressed={errand == game.errand}
-          on.click={game.choose(errand)}
+          aria-pressed={game.client == :citizen(errand)}
+          on.click={game.choose(:citizen(errand))}
         >
-          <Figure slice={progress.request_for(errand).wanted}/>
+          <Figure slice={progress.request_for(:citizen(errand)).wanted}/>
           <StarRow stars={earned}/>
         </button>
       }
     </div>
+    if @done == Errand.all.size {
+      <p class="finished">"Every yard is furnished, and word of the town has spread."</p>
+    }
+    <Travelers/>
   </section>
+}
+
+view Travelers() {
+  live last_met = if game.client is :traveler(number) { number } else { 0 }
+
+  <button
+    class="plain travelers"
+    class.chosen={@last_met > 0}
+    aria-label="Meet a new traveler"
+    on.click={game.choose(progress.ledger.traveler_after(@last_met))}
+  >
+    <Icon name={icons.signpost}/>
+    <span>
+      <strong>"Meet a new traveler"</strong><small>"Each brings a pass you've never seen"</small>
+    </span>
+    <small class="served">"{progress.ledger.travelers_served().size} served"</small>
+  </button>
 }
