@@ -1,15 +1,15 @@
+import icons { Icon }
 import ./game
 import ./stage { Stage }
 import ./views/briefing { Briefing, Watching, Welcome }
+import ./views/cabinet { Cabinet }
 import ./views/result { Result }
 import ./views/tally { Tally }
 import ./views/timeline { Timeline }
 
 view Page() {
   <main class="game dark on-{game.screen.name}" on.keydown={press(event)}>
-    <header>
-      <h1>"A Visitor " <em>"in Slices"</em></h1>
-    </header>
+    <Header/>
     <div class="stage">
       <Stage/>
       if game.screen == :watching {
@@ -26,6 +26,24 @@ view Page() {
       }
     </div>
   </main>
+}
+
+view Header() {
+  var is_cabinet_open = false
+
+  <header>
+    <h1>"A Visitor " <em>"in Slices"</em></h1>
+    <button
+      class="ghost icon"
+      aria-label="Kept slices"
+      title="Kept slices"
+      disabled={game.screen == :watching}
+      on.click={@is_cabinet_open = true}
+    >
+      <Icon name={icons.shapes}/>
+    </button>
+    if @is_cabinet_open { <Cabinet on.close={@is_cabinet_open = false}/> }
+  </header>
 }
 
 // A button only hears Space when it's let go, which is too late to catch a slice.

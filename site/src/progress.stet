@@ -6,6 +6,7 @@ import ./rules/ledger { Keepsake, Ledger }
 import ./rules/request { Request }
 import ./rules/slice { Slice }
 import ./rules/traveler
+import ./solids/solid { Solid }
 
 live saved = storage.slot("ledger", Ledger())
 pub live ledger = @saved.value
@@ -31,5 +32,16 @@ pub live yards = Errand.all.map(errand => {
     Yard { errand, slice: request.wanted, is_delivered: false }
   }
 })
+
+// A kept slice, and the solid that it came from.
+pub fn cut_again(keepsake: Keepsake) -> (Solid, Slice) {
+  match keepsake.client {
+    :citizen(errand) => (errand.solid, @requests[Int(errand)].pass.slice_at(keepsake.tick))
+    :traveler(number) => {
+      pass = traveler.pass_of(number)
+      (pass.solid, pass.slice_at(keepsake.tick))
+    }
+  }
+}
 
 pub fn record(keepsake: Keepsake) { @saved.change(it => it.add(keepsake)) }

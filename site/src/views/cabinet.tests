@@ -1,0 +1,44 @@
+import json
+import test_tabs { css, open_tab }
+import ../playing { choose, enter_town, freeze_at }
+import ../rules/ledger { Keepsake, Ledger }
+
+with test_tabs
+
+test "every press is in the cabinet, newest first, just as it was frozen" {
+  tab = enter_town()
+  tab.click("Kept slices")
+  expect tab.has_text(css("dialog"), "Nothing yet.")
+  tab.click("Close")
+  choose(tab, "A hexagonal table")
+  freeze_at(tab, 300)
+  hexagon = tab.attribute(css(".result .chalk"), "d")
+  tab.click("Next request")
+  freeze_at(tab, 90)
+  tab.reload()
+  tab.click("Kept slices")
+  expect tab.texts(css("dialog li strong")) == ["From a ring", "From a cube"]
+  expect tab.texts(css("dialog li small:last-child")) == ["not scored", "★★★ 100%"]
+  expect hexagon is not none and tab.attribute(css("dialog li:last-child path"), "d") == hexagon
+}
+
+test "older slices come a shelf at a time" {
+  var ledger = Ledger()
+  for number in 1..=14 {
+    ledger.add(Keepsake { client: :traveler(number), tick: 300, verdict: :miscounted })
+  }
+
+  tab = open_tab("/")
+  tab.store(:local, "ledger", json.encode(ledger))
+  tab.click("Kept slices")
+  expect tab.count(css("dialog li")) == 12 and tab.is_visible("for Traveler 14")
+  tab.click("Show older slices")
+  expect tab.count(css("dialog li")) == 14 and tab.is_visible("for Traveler 1")
+  expect not tab.is_visible("Show older slices")
+}
+
+test "the cabinet can't be opened over a pass" {
+  tab = enter_town()
+  tab.click("Call the visitor")
+  expect tab.is_disabled("Kept slices")
+}
