@@ -84,6 +84,9 @@ h1 em, h2 em { color: var(--slice); }
 .actions button:hover { filter: brightness(1.12); }
 .actions button.freeze { min-height: 5rem; font-size: 1.5rem; touch-action: none; }
 
+.options { display: flex; justify-content: space-between; color: var(--haze); }
+.options label { margin: 0; color: inherit; font-weight: 400; }
+
 /* The welcome */
 
 .welcome { display: grid; gap: 1.5rem; margin-block: auto 0.5rem; }

@@ -1,4 +1,5 @@
 // The state of play. It goes round from the town, to watching the square, to the reveal.
+import ./preferences
 import ./progress
 import ./review
 import ./rules/attempt { Attempt }
@@ -22,6 +23,9 @@ pub var client = Client.citizen(:rug)
 // On the welcome screen, this only supplies the teacup that's on show.
 pub var attempt = Attempt(progress.request_for(:citizen(:pen)))
 pub live request = @attempt.request
+
+// How far the pass has run. A frame seldom lasts a whole number of ticks.
+var ticks_due = 0.0
 
 // The errand whose yard is about to get the slice that was just kept.
 pub var delivery: Errand? = none
@@ -71,6 +75,7 @@ pub fn choose_next() { choose(progress.ledger.next_after(@client)) }
 pub fn start() {
   @attempt = Attempt(@request)
   @delivery = none
+  @ticks_due = 0.0
   go_to(:watching)
 }
 
@@ -86,12 +91,14 @@ pub fn freeze() {
 pub fn advance(seconds: F64) {
   @seconds += seconds
   viewpoint.advance(seconds)
-  if @screen == :watching { run_pass() }
+  if @screen == :watching { run_pass(seconds) }
   if @screen == :reveal { review.advance(@request, seconds) }
 }
 
-fn run_pass() {
-  due = to_tick((@seconds_on_screen - lead_in) * F64(ticks_per_second))
+fn run_pass(seconds: F64) {
+  pace = F64(ticks_per_second) * if preferences.chosen.is_slow { 0.5 } else { 1.0 }
+  @ticks_due += (@seconds_on_screen - lead_in).clamp(0.0, seconds) * pace
+  due = to_tick(@ticks_due)
   if due > @attempt.tick { @attempt.advance(due - @attempt.tick) }
   if @attempt.is_over() { go_to(:reveal) }
 }

@@ -6,11 +6,24 @@ import ./paint/facets { Halves, halves }
 import ./paint/glaze { paint_facets }
 import ./paint/sky { paint_sky }
 import ./paint/town { paint_buildings, paint_ground }
-import ./paint/visitor { paint_chalk, paint_kept, paint_slice, paint_slice_through_solid }
+import ./paint/visitor {
+  paint_chalk, paint_echo, paint_kept, paint_slice, paint_slice_through_solid,
+}
 import ./paint/yard { center_of, paint_choice, paint_owner, paint_thing }
+import ./preferences
 import ./progress { Yard }
 import ./rules/slice { Slice }
 import ./viewpoint
+
+const echo_count = 5
+const ticks_between_echoes = 20
+
+live newest_echo = game.attempt.tick / ticks_between_echoes
+
+live echoes = List.filled_by(min(echo_count, @newest_echo), i => {
+  tick = (@newest_echo - i) * ticks_between_echoes
+  (tick, game.request.pass.slice_at(tick))
+})
 
 pub fn paint_scene(brush: Brush) {
   depth = viewpoint.camera.depth
@@ -41,8 +54,15 @@ fn paint_square(brush: Brush) {
   paint_crowd(brush, game.slice_on_show.center(), game.seconds, joy)
   if game.attempt.outcome is :kept(_) { paint_kept(brush, game.attempt.slice) }
   paint_slice(brush, game.slice_on_show)
-  if game.screen != :welcome {
+  if game.screen == :watching { paint_echoes(brush) }
+  if game.screen != :welcome and preferences.chosen.shows_chalk {
     brush.faded(1.0 - viewpoint.camera.depth, () => paint_chalk(brush, game.request.wanted))
+  }
+}
+
+fn paint_echoes(brush: Brush) {
+  for (tick, slice) in @echoes {
+    paint_echo(brush, slice, F64(game.attempt.tick - tick) / F64(echo_count * ticks_between_echoes))
   }
 }
 

@@ -89,3 +89,22 @@ test "dragging turns the revealed view, but can't tip the flat one" {
   wait(1.4s)
   expect tab.color_at(css("canvas"), 200.0, 2.0).a == 255
 }
+
+test "the chalk outline marks the request in the square, unless it's turned off" {
+  tab = small_town()
+  choose(tab, "A pair of wheels")
+  wait(1.5s)
+  expect color_at(tab, town_span, 0.0, 1.1) != paving
+    and color_at(tab, town_span, 0.0, 0.0) == paving
+  tab.click("Chalk outline")
+  wait(200ms)
+  expect color_at(tab, town_span, 0.0, 1.1) == paving
+}
+
+test "with reduced motion, the camera cuts instead of swinging" {
+  tab = small_town()
+  tab.set_reduced_motion(true)
+  tab.click("Call the visitor")
+  wait(200ms)
+  expect tab.color_at(css("canvas"), 2.0, 2.0).a == 255
+}

@@ -33,7 +33,7 @@ var progress = 1.0
 var duration = 1.0
 
 // From outside, the view drifts round the solid, which makes its shape easier to read.
-var is_drifting = true
+var is_drifting = not prefers_stillness()
 
 pub live camera = @start + (@goal - @start) * eased(@progress)
 
@@ -46,10 +46,12 @@ pub fn swing_to(target: Camera, seconds: F64, delay: F64 = 0.0) {
   // However far the view has turned, it comes back by the shorter way.
   @start = Camera { ..@camera, yaw: (@camera.yaw + pi).floor_mod(tau) - pi }
   @goal = target
-  @is_drifting = target.depth > 0.0
-  @duration = seconds
-  @progress = -delay / seconds
+  @is_drifting = target.depth > 0.0 and not prefers_stillness()
+  @duration = if prefers_stillness() { 0.001 } else { seconds }
+  @progress = -delay / @duration
 }
+
+fn prefers_stillness() -> Bool { Window.matches_media("(prefers-reduced-motion: reduce)") }
 
 pub fn advance(seconds: F64) {
   @progress = min(@progress + seconds / @duration, 1.0)

@@ -30,3 +30,10 @@ pub fn paint_kept(brush: Brush, slice: Slice) {
   brush.fill("#ffd9c455")
   brush.stroke("#ffb08f", 0.014)
 }
+
+// Earlier outlines linger like the contours on a map, and hint at the solid's shape. `age` runs
+// from 0 to 1, by when the outline has faded away.
+pub fn paint_echo(brush: Brush, slice: Slice, age: F64) {
+  brush.trace_slice(slice)
+  brush.faded(0.5 * (1.0 - age), () => brush.stroke("#b8431c", 0.009))
+}

@@ -3,6 +3,7 @@ import ../game
 import ../words { counts_in_words }
 import ./errands { Errands }
 import ./figures { Figure, Portrait }
+import ./options { Options }
 
 pub view Welcome() {
   <section class="welcome">
@@ -31,6 +32,7 @@ pub view Briefing() {
     <button class="primary" autofocus on.click={game.start()}>"Call the visitor"</button>
   </div>
   <Errands/>
+  <Options/>
 }
 
 pub view Watching() {

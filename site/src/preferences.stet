@@ -1,0 +1,11 @@
+// The player's choices, which are remembered.
+import json { Json }
+import storage
+
+pub data Preferences { is_slow: Bool = false, shows_chalk: Bool = true, has_sound: Bool = true }
+Preferences is Json
+
+live saved = storage.slot("preferences", Preferences {})
+pub live chosen = @saved.value
+
+pub fn choose(preferences: Preferences) { @saved.set(preferences) }
