@@ -37,6 +37,9 @@ body { background: var(--night); }
   padding: 0 1rem 0 1.5rem;
 }
 
+.game > header > button { color: var(--haze); background: none; }
+.game > header > button:hover:enabled { background: var(--dusk); }
+
 h1 { margin: 0 auto 0 0; font-size: 1.45rem; white-space: nowrap; }
 h1 em, h2 em { color: var(--slice); }
 

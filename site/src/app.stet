@@ -1,5 +1,6 @@
 import icons { Icon }
 import ./game
+import ./preferences { Preferences }
 import ./stage { Stage }
 import ./views/briefing { Briefing, Watching, Welcome }
 import ./views/cabinet { Cabinet }
@@ -30,9 +31,19 @@ view Page() {
 
 view Header() {
   var is_cabinet_open = false
+  live has_sound = preferences.chosen.has_sound
 
   <header>
     <h1>"A Visitor " <em>"in Slices"</em></h1>
+    <button
+      class="ghost icon"
+      aria-label="Sound"
+      title="Sound"
+      aria-pressed={@has_sound}
+      on.click={preferences.choose(Preferences { ..preferences.chosen, has_sound: not @has_sound })}
+    >
+      <Icon name={if @has_sound { icons.volume_2 } else { icons.volume_x }}/>
+    </button>
     <button
       class="ghost icon"
       aria-label="Kept slices"

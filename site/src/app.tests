@@ -1,5 +1,5 @@
 import test_tabs { css, open_tab, wait }
-import ./playing { enter_town, picture, wait_for_tick }
+import ./playing { choose, enter_town, freeze_at, picture, wait_for_tick }
 
 with test_tabs
 
@@ -55,4 +55,21 @@ test "a visitor that's never frozen is revealed all the same" {
   expect tab.is_visible("It was a finger.")
   tab.click("Skip for now")
   expect tab.is_visible("A hexagonal table")
+}
+
+test "the sound can be turned off, and stays off" {
+  tab = open_tab("/")
+  expect tab.attribute("Sound", "aria-pressed") == "true"
+  tab.click("Sound")
+  tab.reload()
+  expect tab.attribute("Sound", "aria-pressed") == "false"
+}
+
+test "a round plays through with the sound on" {
+  set_time_limit(2m)
+  tab = enter_town()
+  tab.click("Sound")
+  choose(tab, "A sheep pen")
+  freeze_at(tab, 285)
+  expect tab.is_visible("Accepted") and tab.is_visible("It was a teacup.")
 }

@@ -7,6 +7,7 @@ import ./rules/client { Client }
 import ./rules/errand { Errand }
 import ./rules/ledger { Keepsake }
 import ./rules/pass { Tick, last_tick, ticks_per_second }
+import ./sound
 import ./viewpoint
 
 pub type Screen = welcome | town | watching | reveal
@@ -76,6 +77,7 @@ pub fn start() {
   @attempt = Attempt(@request)
   @delivery = none
   @ticks_due = 0.0
+  sound.play_call()
   go_to(:watching)
 }
 
@@ -85,6 +87,7 @@ pub fn freeze() {
   keepsake = Keepsake { client: @client, tick: @attempt.tick, verdict }
   progress.record(keepsake)
   if @client is :citizen(errand) and progress.ledger.best(errand) == keepsake { @delivery = errand }
+  sound.play_verdict(verdict)
   go_to(:reveal)
 }
 
@@ -99,6 +102,10 @@ fn run_pass(seconds: F64) {
   pace = F64(ticks_per_second) * if preferences.chosen.is_slow { 0.5 } else { 1.0 }
   @ticks_due += (@seconds_on_screen - lead_in).clamp(0.0, seconds) * pace
   due = to_tick(@ticks_due)
-  if due > @attempt.tick { @attempt.advance(due - @attempt.tick) }
+  if due <= @attempt.tick { return }
+
+  before = @attempt.slice.counts()
+  @attempt.advance(due - @attempt.tick)
+  if @attempt.slice.counts() != before { sound.play_counts(@attempt.slice.counts()) }
   if @attempt.is_over() { go_to(:reveal) }
 }

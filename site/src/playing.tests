@@ -1,9 +1,11 @@
 // Steps that the page's tests share.
 import test_tabs { BrowserTab, css, open_tab, wait }
 
+// The sound is turned off, since it would move the test to Chromium, which is much slower.
 pub fn enter_town() -> BrowserTab {
   tab = open_tab("/")
   tab.set_frame_rate(20)
+  if tab.attribute("Sound", "aria-pressed") == "true" { tab.click("Sound") }
   tab.click("Enter the town")
   tab
 }
