@@ -1,4 +1,5 @@
 import icons { Icon }
+import widgets/tooltips
 import ./game
 import ./preferences { Preferences }
 import ./stage { Stage }
@@ -26,6 +27,7 @@ view Page() {
         :reveal => <Result/>
       }
     </div>
+    <tooltips.Tooltips/>
   </main>
 }
 
@@ -38,7 +40,7 @@ view Header() {
     <button
       class="ghost icon"
       aria-label="Sound"
-      title="Sound"
+      data-tip="Sound"
       aria-pressed={@has_sound}
       on.click={preferences.choose(Preferences { ..preferences.chosen, has_sound: not @has_sound })}
     >
@@ -47,7 +49,7 @@ view Header() {
     <button
       class="ghost icon"
       aria-label="Kept slices"
-      title="Kept slices"
+      data-tip="Kept slices"
       disabled={game.screen == :watching}
       on.click={@is_cabinet_open = true}
     >

@@ -36,6 +36,9 @@ var screen_began_at = 0.0
 pub live seconds_on_screen = @seconds - @screen_began_at
 pub live is_unveiled = @screen == :reveal and @seconds_on_screen >= unveiling
 
+// While the player is guessing, nothing outside the plane is shown, wherever the camera is.
+pub live is_solid_shown = @screen is :welcome | :reveal
+
 // The moment of the pass that's on show.
 pub live tick_on_show = match @screen {
   :welcome => to_tick(270.0 + 230.0 * (@seconds * 0.4).sin())
@@ -96,6 +99,7 @@ pub fn advance(seconds: F64) {
   viewpoint.advance(seconds)
   if @screen == :watching { run_pass(seconds) }
   if @screen == :reveal { review.advance(@request, seconds) }
+  if @is_solid_shown { viewpoint.follow(@request.pass.height_at(@tick_on_show)) }
 }
 
 fn run_pass(seconds: F64) {

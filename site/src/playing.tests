@@ -26,4 +26,4 @@ pub fn freeze_at(tab: BrowserTab, tick: Int) {
 
 pub fn tally(tab: BrowserTab) -> List<Text> { tab.texts(css(".tally dd")) }
 
-pub fn choose(tab: BrowserTab, thing: Str) { tab.click(css(".errands [title='{thing}']")) }
+pub fn choose(tab: BrowserTab, thing: Str) { tab.click(css(".errands [data-tip='{thing}']")) }

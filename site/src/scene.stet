@@ -36,14 +36,11 @@ pub fn paint_scene(brush: Brush) {
   paint_square(brush)
   brush.faded(1.0 - 0.35 * depth, () => paint_yards(brush))
   brush.faded(depth, () => paint_facets(brush, solid.above, kind))
-  if is_solid_shown() { paint_slice_through_solid(brush, game.slice_on_show, depth) }
+  if game.is_solid_shown { paint_slice_through_solid(brush, game.slice_on_show, depth) }
 }
 
-// While the player is guessing, nothing outside the plane is painted, wherever the camera is.
-fn is_solid_shown() -> Bool { game.screen is :welcome | :reveal }
-
 fn solid_on_show(brush: Brush) -> Halves {
-  if not is_solid_shown() { return Halves {} }
+  if not game.is_solid_shown { return Halves {} }
   pass = game.request.pass
   halves(pass.points_at(game.tick_on_show), pass.mesh.faces, brush.lens)
 }
@@ -71,7 +68,7 @@ fn paint_yards(brush: Brush) {
   for yard in progress.yards {
     paint_owner(brush, yard.errand, yard.is_delivered, game.seconds)
     if not yard.is_delivered {
-      if not is_solid_shown() { paint_chalk(brush, on_its_way(yard, 1.0)) }
+      if not game.is_solid_shown { paint_chalk(brush, on_its_way(yard, 1.0)) }
     } else if game.delivery != yard.errand {
       paint_thing(brush, yard.errand, on_its_way(yard, 1.0), game.seconds)
     } else if game.screen == :town {

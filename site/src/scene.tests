@@ -1,4 +1,4 @@
-import test_tabs { BrowserTab, TestColor, css, wait }
+import test_tabs { BrowserTab, TestColor, css, open_tab, wait }
 import ./playing { choose, enter_town, freeze_at, wait_for_tick }
 
 with test_tabs
@@ -107,4 +107,14 @@ test "with reduced motion, the camera cuts instead of swinging" {
   tab.click("Call the visitor")
   wait(200ms)
   expect tab.color_at(css("canvas"), 2.0, 2.0).a == 255
+}
+
+test "the wheel zooms out until the whole town is seen floating" {
+  tab = open_tab("/")
+  tab.resize(400, 900)
+  wait(100ms)
+  expect tab.color_at(css("canvas"), 200.0, 395.0).a > 0
+  for _ in 0..8 { tab.scroll_by(css("canvas"), 0, 500) }
+  wait(100ms)
+  expect tab.color_at(css("canvas"), 200.0, 395.0).a == 0
 }

@@ -1,9 +1,9 @@
 // The canvas, and the loop that runs the game and paints it.
 import browser
 import vectors { vec2 }
+import extra/gestures
 import ./game
 import ./paint/brush { Brush }
-import ./paint/camera { Camera }
 import ./paint/yard { errand_at }
 import ./scene { paint_scene }
 import ./viewpoint
@@ -12,14 +12,7 @@ import ./words { counts_in_words }
 // A hidden tab gets no frames, so a long gap counts as a short one.
 const longest_frame = 0.1
 
-// The pointer that's turning the view, if any is.
-var dragging_pointer: Int? = none
-
-// The camera partly follows a revealed solid up and down, so that none of it is out of the picture.
-live camera = Camera {
-  ..viewpoint.camera,
-  aim: 0.6 * game.request.pass.height_at(game.tick_on_show) * viewpoint.camera.depth,
-}
+var pointers = gestures.Pointers()
 
 live description = match game.screen {
   :welcome => "A teacup passes through a flat town"
@@ -34,9 +27,13 @@ pub view Stage() {
     aria-label={@description}
     on.mount={await animate(element)}
     on.pointerdown={if event.button == 0 { press(event) }}
-    on.pointermove={if @dragging_pointer == event.id { viewpoint.turn_by(event.dx, event.dy) }}
-    on.pointerup={@dragging_pointer = none}
-    on.pointercancel={@dragging_pointer = none}
+    on.pointermove={if @pointers.move(event) is some(motion) { viewpoint.steer(motion) }}
+    on.pointerup={@pointers.lift(event)}
+    on.pointercancel={@pointers.cancel(event)}
+    on.wheel={
+      event.prevent_default()
+      viewpoint.steer(gestures.wheel(event, always_zooms: true))
+    }
   ></canvas>
 }
 
@@ -44,12 +41,12 @@ fn press(event: PointerEvent) {
   match game.screen {
     :town => choose_yard_under(event)
     :watching => game.freeze()
-    :welcome | :reveal => @dragging_pointer = event.id
+    :welcome | :reveal => @pointers.press(event)
   }
 }
 
 fn choose_yard_under(event: PointerEvent) {
-  lens = @camera.lens(event.width, event.height)
+  lens = viewpoint.camera.lens(event.width, event.height)
   place = lens.place_at(vec2(event.x, event.y)) else return
   if errand_at(place) is some(errand) { game.choose(:citizen(errand)) }
 }
@@ -77,5 +74,5 @@ fn fitted_brush(canvas: HTMLCanvasElement, pen: CanvasRenderingContext2D) -> Bru
   pen.set_transform(density, 0, 0, density, 0, 0)
   pen.line_join = :round
   pen.line_cap = :round
-  Brush { pen, lens: @camera.lens(width, height) }
+  Brush { pen, lens: viewpoint.camera.lens(width, height) }
 }

@@ -1,5 +1,6 @@
 // Where the camera is, and its swings from one place to another.
 import math { pi, tau }
+import extra/gestures
 import ./paint/camera { Camera }
 import ./paint/town { square_radius, town_radius }
 import ./rules/client { Client }
@@ -59,11 +60,16 @@ pub fn advance(seconds: F64) {
   if @is_drifting { @goal.yaw -= 0.1 * seconds }
 }
 
-// Turns the view by hand, by a distance in pixels. It stays above the plane.
-pub fn turn_by(across: F64, down: F64) {
+// The camera partly follows a revealed solid up and down, so that none of it leaves the picture.
+pub fn follow(height: F64) { @goal.aim = 0.6 * height }
+
+// Turns and zooms the view by hand. It stays above the plane.
+pub fn steer(motion: gestures.Motion) {
   // A drag can outlast the reveal, and mustn't tip the flat view that comes next.
   if @goal.depth == 0.0 { return }
-  @goal.yaw -= across * 0.008
-  @goal.tilt = (@goal.tilt - down * 0.006).clamp(0.0, 1.52)
+
+  @goal.yaw -= motion.dx * 0.008
+  @goal.tilt = (@goal.tilt - motion.dy * 0.006).clamp(0.0, 1.52)
+  @goal.span = (@goal.span / motion.scale).clamp(1.6, 1.3 * town_radius)
   @is_drifting = false
 }

@@ -20,7 +20,7 @@ pub view Errands() {
         <button
           class="plain"
           class.done={earned > 0}
-          title={errand.thing}
+          data-tip={errand.thing}
           aria-label="{errand.thing}, {earned.with_noun("star", "stars")}"
           aria-pressed={game.client == :citizen(errand)}
           on.click={game.choose(:citizen(errand))}

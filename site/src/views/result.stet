@@ -22,7 +22,9 @@ pub view Result() {
         if @is_accepted { "Next request" } else { "Skip for now" }
       </button>
     </div>
-    <p class="hint">"Drag the picture to look around, and slide the needle to move the solid."</p>
+    <p class="hint">
+      "Drag the picture to look around, scroll or pinch to zoom, and slide the needle to move the solid."
+    </p>
   }
 }
 
