@@ -19,7 +19,8 @@ view Page() {
       }
       if game.is_unveiled { <Timeline/> }
     </div>
-    <div class="panel">
+    // The key starts each screen's panel at its top.
+    <div class="panel" key={game.screen}>
       match game.screen {
         :welcome => <Welcome/>
         :town => <Briefing/>

@@ -73,3 +73,39 @@ test "a round plays through with the sound on" {
   freeze_at(tab, 285)
   expect tab.is_visible("Accepted") and tab.is_visible("It was a teacup.")
 }
+
+test "a pass waits while its tab is hidden" {
+  tab = enter_town()
+  tab.click("Call the visitor")
+  wait_for_tick(60)
+  tab.hide()
+  wait(1m)
+  tab.show()
+  wait(200ms)
+  expect picture(tab) == "The square, where the slice has 1 piece and no holes"
+}
+
+test "every screen fits a small phone, with its main button in sight" {
+  set_time_limit(2m)
+  tab = open_tab("/")
+  tab.set_frame_rate(10)
+  tab.resize(340, 600)
+  for button in ["Enter the town", "Call the visitor", "Freeze", "Try again"] {
+    box = tab.bounding_box(button)
+    expect box.y + box.height <= 600.0 and not tab.overflows_horizontally(css("html"))
+    expect not tab.overflows_horizontally(css(".panel"))
+    tab.click(button)
+    wait(2.5s)
+  }
+}
+
+test "random clicks and keys never break the page" {
+  set_time_limit(2m)
+  tab = enter_town()
+  for _ in 0..6 {
+    tab.run_random_steps(8)
+    wait(2s)
+  }
+
+  expect tab.is_visible(css("canvas"))
+}

@@ -20,7 +20,7 @@ pub fn paint_slice_through_solid(brush: Brush, slice: Slice, opacity: F64) {
 // The outline that a citizen has drawn on the ground, to show what's wanted.
 pub fn paint_chalk(brush: Brush, slice: Slice) {
   brush.trace_slice(slice)
-  brush.fill("#2f62c41a")
+  brush.fill("#2f62c412")
   brush.dash("#2f62c4", max(0.018, 1.3 / brush.lens.scale))
 }
 

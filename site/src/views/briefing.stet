@@ -1,5 +1,6 @@
 // The panel before and during a pass.
 import ../game
+import ../preferences
 import ../words { counts_in_words }
 import ./errands { Errands }
 import ./figures { Figure, Portrait }
@@ -47,7 +48,10 @@ pub view Watching() {
       "Freeze"
     </button>
   </div>
-  <p class="hint">"Or press Space, or tap the town. You get one press."</p>
+  <p class="hint">
+    if preferences.chosen.shows_chalk { "Wait until the visitor fills the chalk outline. " }
+    "You get one press: this button, Space, or a tap on the town."
+  </p>
 }
 
 view RequestCard() {

@@ -1,6 +1,7 @@
 .cabinet { width: min(54rem, 100vw - 1.5rem); max-width: none; color: var(--paper); background: var(--night); }
 
 header { display: flex; align-items: start; justify-content: space-between; gap: 1rem; }
+header h2 { font: 700 1.45rem var(--font-heading); }
 header p { color: var(--haze); }
 button { border: 0; color: var(--paper); background: var(--dusk); }
 
