@@ -27,3 +27,19 @@ pub fn freeze_at(tab: BrowserTab, tick: Int) {
 pub fn tally(tab: BrowserTab) -> List<Text> { tab.texts(css(".tally dd")) }
 
 pub fn choose(tab: BrowserTab, thing: Str) { tab.click(css(".errands [data-tip='{thing}']")) }
+
+// The area inside a drawing of one outline.
+pub fn drawn_area(tab: BrowserTab, selector: Str) -> F64 {
+  path = tab.attribute(css(selector), "d") else panic("there's no such drawing")
+  corners = path.replace("M", "").replace("Z", "").split('L').list().map(corner => {
+    corner.split(' ').list().filter_map(number => number.to_float())
+  })
+
+  var twice = 0.0
+  for i, from in corners {
+    to = corners[(i + 1) % corners.size]
+    twice += from[0] * to[1] - from[1] * to[0]
+  }
+
+  twice.abs() / 2.0
+}

@@ -24,6 +24,8 @@ fn color_at(tab: BrowserTab, span: F64, x: F64, y: F64) -> TestColor {
 // The chalk outline tints the ground inside it a little.
 fn is_slice(color: TestColor) -> Bool { color.r > 200 and color.g < 120 and color.b < 90 }
 
+fn is_gold(color: TestColor) -> Bool { color.a > 200 and color.r > color.g > color.b + 40 }
+
 test "the ring is seen only as two wheels, until the camera swings out" {
   set_time_limit(2m)
   tab = small_town()
@@ -39,8 +41,20 @@ test "the ring is seen only as two wheels, until the camera swings out" {
   // The top of the ring is then 1.1 above the plane, and is gold.
   tab.press("space")
   wait(2.5s)
-  top = tab.color_at(css("canvas"), 200.0, 112.0)
-  expect top.r > top.g > top.b + 40
+  expect is_gold(tab.color_at(css("canvas"), 200.0, 112.0))
+
+  // Wound to its end, the ring has sunk out of that place.
+  tab.type("Moment in the pass", "600")
+  wait(200ms)
+  expect not is_gold(tab.color_at(css("canvas"), 200.0, 112.0))
+
+  // At the start it hangs over the square, but it's gone as soon as another try begins.
+  tab.type("Moment in the pass", "0")
+  wait(200ms)
+  expect is_gold(tab.color_at(css("canvas"), 150.0, 80.0))
+  tab.click("Try again")
+  wait(100ms)
+  expect not is_gold(tab.color_at(css("canvas"), 150.0, 80.0))
 }
 
 test "a slice that's accepted goes to its yard, and one that's refused doesn't" {

@@ -1,6 +1,6 @@
 import json
 import test_tabs { css, open_tab }
-import ../playing { choose, enter_town, freeze_at }
+import ../playing { choose, drawn_area, enter_town, freeze_at }
 import ../rules/ledger { Keepsake, Ledger }
 
 with test_tabs
@@ -20,6 +20,16 @@ test "every press is in the cabinet, newest first, just as it was frozen" {
   expect tab.texts(css("dialog li strong")) == ["From a ring", "From a cube"]
   expect tab.texts(css("dialog li small:last-child")) == ["not scored", "★★★ 100%"]
   expect hexagon is not none and tab.attribute(css("dialog li:last-child path"), "d") == hexagon
+}
+
+test "a refused slice is kept as it was, and not as it was wanted" {
+  tab = enter_town()
+  choose(tab, "A hexagonal table")
+  freeze_at(tab, 120)
+  tab.click("Kept slices")
+
+  // It's a triangle whose area is about 0.935, where the hexagon's is 3.897.
+  expect drawn_area(tab, "dialog li path").is_near(0.935, 0.02)
 }
 
 test "older slices come a shelf at a time" {

@@ -1,5 +1,5 @@
 import test_tabs { css, role, wait }
-import ../playing { choose, enter_town, freeze_at, tally, wait_for_tick }
+import ../playing { choose, drawn_area, enter_town, freeze_at, tally, wait_for_tick }
 
 with test_tabs
 
@@ -18,10 +18,12 @@ test "a small triangle is scored by how much of the hexagon it covers" {
   choose(tab, "A hexagonal table")
 
   // The cube falls 3 units in 600 ticks, so its corner is then 0.6 deep. That cuts an area of
-  // 0.935, against the hexagon's 3.897.
+  // about 0.935, since it's a little tilted, against the hexagon's 3.897.
   freeze_at(tab, 120)
   expect tally(tab) == ["1 need 1", "0 need 0", "24%"]
   expect tab.is_visible("Not accepted") and tab.is_visible(role(:img, "0 stars"))
+  expect drawn_area(tab, ".result .slice").is_near(0.935, 0.02)
+  expect drawn_area(tab, ".result .chalk").is_near(3.897, 0.005)
   expect tab.is_visible("3.00 s early") and tab.is_focused("Try again")
 }
 
