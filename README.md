@@ -20,7 +20,7 @@ An accepted slice goes to its owner's yard. Travelers keep coming too, each with
 
 - **Every slice is the true intersection** of the solid and the plane. A solid is a closed mesh, so its curves are made of small facets, and the mesh that's cut is the one that's revealed. A corner that's exactly in the plane counts as just below it.
 - **Pieces and holes must match exactly** before likeness is scored.
-- **Likeness** is the area that both shapes cover, as a share of the area that either covers. Their centers are put together and the slice is turned to fit best, but it's never resized or mirrored. It's sampled every 2°. One star, at 80%, is enough to be accepted, and the others come at 90% and 96%.
+- **Likeness** is the area that both shapes cover, as a share of the area that either covers. Their centers are put together and the slice is turned to fit best, but it's never resized or mirrored. It's sampled along 180 rays, and turns are tried every half degree. One star, at 80%, is enough to be accepted, and the others come at 90% and 96%.
 - **Every request is a slice of its own pass.** A pass is 600 steps in ten seconds, and is the same each time that it's tried.
 - **A press keeps the slice on show, forever.** Refused slices are kept too, under "Kept slices", and a yard has the best that was accepted. They're saved in this browser's storage, and last as long as that does. A press on an empty plane does nothing.
 - **Only the plane is shown until the attempt ends,** and then the solid is revealed, even if there was no press.

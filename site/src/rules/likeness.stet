@@ -17,9 +17,26 @@ pub data Fit { likeness: Percent, turn: F64 }
 // enters, and `ground` is in proportion to the area of the ray's wedge up to there.
 data Hit { ground: F64, sign: F64 }
 
+// The same, before the share is rounded.
+data Overlap { share: F64, turn: F64 }
+
 pub fn best_fit(offered: Slice, wanted: Slice) -> Fit {
-  offered_rays = cast_rays(offered)
-  wanted_rays = cast_rays(wanted)
+  wanted_rays = cast_rays(wanted, 0.0)
+
+  // Small pieces that are far from the center would lose several points to a turn that's one degree
+  // out, so turns of less than a whole ray are tried too.
+  var best = Overlap { share: 0.0, turn: 0.0 }
+  for part in [0.0, 0.25, 0.5, 0.75] {
+    overlap = best_overlap(offered, angle_of(1) * part, wanted_rays)
+    if overlap.share > best.share { best = overlap }
+  }
+
+  Fit { likeness: (best.share * 100.0).round().to_int_clamped(0, 100), turn: best.turn }
+}
+
+// Tries the offered slice at `nudge`, and at each whole number of rays beyond that.
+fn best_overlap(offered: Slice, nudge: F64, wanted_rays: [List<Hit>]) -> Overlap {
+  offered_rays = cast_rays(offered, nudge)
   var most_shared = 0.0, best_shift = 0
   for shift in 0..ray_count {
     shared = shared_ground(offered_rays, wanted_rays, shift)
@@ -28,13 +45,13 @@ pub fn best_fit(offered: Slice, wanted: Slice) -> Fit {
 
   either = ground(offered_rays) + ground(wanted_rays) - most_shared
   share = if either > 0.0 { most_shared / either } else { 0.0 }
-  Fit { likeness: (share * 100.0).round().to_int_clamped(0, 100), turn: angle_of(best_shift) }
+  Overlap { share, turn: nudge + angle_of(best_shift) }
 }
 
 fn angle_of(ray: Int) -> F64 { tau * F64(ray) / F64(ray_count) }
 
-fn cast_rays(slice: Slice) -> List<List<Hit>> {
-  centered = slice.placed(Point2.zero())
+fn cast_rays(slice: Slice, turn: F64) -> List<List<Hit>> {
+  centered = slice.placed(Point2.zero(), turn: turn)
   List.filled_by(ray_count, ray => hits_along(centered, angle_of(ray)))
 }
 

@@ -24,8 +24,14 @@ test "a hole isn't ground" {
 test "sliding and turning are free" {
   turn = each(0.0, 0.5, 2.0, 4.4)
   fit = best_fit(letter_l(), letter_l().placed(vec2(3.0, -1.0), turn: turn))
-  expect fit.likeness >= 97
+  expect fit.likeness >= 99
   expect fit.turn.is_near(turn, 0.02)
+}
+
+test "a pair of wheels loses almost nothing to a turn that falls between two rays" {
+  wheels = shape([circle(-1.1, 0.4), circle(1.1, 0.4)])
+  turn = F64(each(1..20)) * 0.1
+  expect best_fit(wheels, wheels.placed(Point2.zero(), turn: turn.to_radians())).likeness >= 98
 }
 
 test "a mirror image is another shape" {

@@ -8,9 +8,9 @@ with test_tabs
 test "a traveler is served, and then another comes" {
   tab = enter_town()
   tab.click("Meet a new traveler")
-  expect tab.texts(css("h2")) == ["A set of 3 cushions"] and tab.is_visible("Traveler 1")
+  expect tab.texts(css("h2")) == ["A set of 4 cushions"] and tab.is_visible("Traveler 1")
   freeze_at(tab, traveler.request_of(1).tick)
-  expect tally(tab)[..2] == ["3 need 3", "0 need 0"] and tab.is_visible("It was a trefoil knot.")
+  expect tally(tab)[..2] == ["4 need 4", "0 need 0"] and tab.is_visible("It was a trefoil knot.")
   tab.click("Next request")
   expect tab.is_visible("Traveler 2") and tab.texts(css(".served")) == ["1 served"]
   expect tab.texts(css(".score span")) == ["0 of 12 delivered", "0 of 36 stars"]
