@@ -1,7 +1,7 @@
 import ./traveler
 
 // A kept slice is saved as its client and its tick. So if this fails, a change to a solid or to a
-// pass has altered slices that players have already kept. Add a new solid or errand instead.
+// pass has altered slices that players have already kept.
 test "the passes that saved slices refer to haven't changed" {
   areas = Errand.all.map(errand => errand.pass().slice_at(250).area().to_fixed(3))
   expect areas.join(" ")
