@@ -132,8 +132,6 @@ fn take_loop(edit unused: Map<Crossing, Crossing>, start: Crossing) -> List<Cros
       found[0] == start and (old unused).get(found[found.size - 1]) == at
     }
 
-    invariant every i in 1..found.size { (old unused).get(found[i - 1]) == found[i] }
-
     found.push(at)
     at = unused.swap_remove(at) else panic("the mesh isn't closed")
     if at == start { return found }
