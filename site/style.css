@@ -70,7 +70,8 @@ h1 em, h2 em { color: var(--slice); }
 
 /* Buttons */
 
-.actions { display: flex; gap: 0.6rem; }
+/* On a small screen these stick to the panel's foot, and the shadow hides what scrolls under them. */
+.actions { display: flex; gap: 0.6rem; background: var(--night); box-shadow: 0 0.15rem 0 0.6rem var(--night); }
 
 .actions button {
   flex: 1;
