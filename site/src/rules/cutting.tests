@@ -3,6 +3,7 @@ import extra/space { Quat }
 import ../solids/blocks { blocks }
 import ../solids/mesh { Mesh }
 import ./slice { Counts }
+import ./survey { counts_of, survey }
 
 fn cut_at(mesh: Mesh, height: F64) -> Slice {
   cut(mesh.points.map(point => point - vec3(0.0, 0.0, height)), mesh.triangles())
@@ -46,4 +47,15 @@ test "a corner that only touches the plane leaves nothing" {
   cube = on_its_corner(blocks(["#"]))
   lowest = cube.points.min_by(point => point.z) else panic("no points")
   expect cut_at(cube, lowest.z).is_empty()
+}
+
+test "a pinhole and a crumb are found, both by the cutting and by the survey that checks it" {
+  // The frame's hole is shrunk, and the crumb lies beside it. Each is a millionth across.
+  frame = blocks(["###/#.#/###"]).warped(at => {
+    if at.xy().max_abs_component() < 1.0 { vec3(at.x * 1e-6, at.y * 1e-6, at.z) } else { at }
+  })
+
+  mesh = frame.beside(blocks(["#"]).warped(at => at * 1e-6 + vec3(2.0, 0.3, 0.0)))
+  expect cut_at(mesh, 0.0).counts() == Counts { pieces: 2, holes: 1 }
+  expect counts_of(survey(mesh.points, mesh.triangles())) == Counts { pieces: 2, holes: 1 }
 }

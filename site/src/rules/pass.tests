@@ -1,10 +1,14 @@
 import vectors { vec2 }
 import ../points { Point2 }
+import ./errand { Errand }
 import ./shapes { winding }
 import ./slice { Counts }
+import ./survey { counts_of, survey }
+import ./traveler
 
 type Lean = Int where -9 <= it <= 9
 type Leans = (Lean, Lean, Lean)
+type EarlyTick = Int where 0 <= it < 40
 
 fn direction(leans: Leans) -> Point3 { vec3(F64(leans.0), F64(leans.1), F64(leans.2)) }
 
@@ -26,7 +30,26 @@ fn depth_in_solid(points: [Point3], triangles: [Triangle], place: Point2) -> Int
   depth
 }
 
+// Every piece and hole, however small, is counted, measured and probed with a ray.
+fn expect_true_regions(pass: Pass, tick: Tick) {
+  points = pass.points_at(tick)
+  triangles = pass.mesh.triangles()
+  slice = pass.slice_at(tick)
+  regions = survey(points, triangles)
+  expect (tick, slice.counts()) == (tick, counts_of(regions))
+  var area = 0.0
+  for region in regions {
+    depth = if region.is_inside { 1 } else { 0 }
+    expect (tick, depth_in_solid(points, triangles, region.place)) == (tick, depth)
+    expect (tick, winding(slice, region.place)) == (tick, depth)
+    if region.is_inside { area += region.area }
+  }
+
+  expect slice.area().is_near(area, 1e-8)
+}
+
 fn expect_true_slice(pass: Pass, tick: Tick) {
+  expect_true_regions(pass, tick)
   points = pass.points_at(tick)
   slice = pass.slice_at(tick)
   for row in -7..7 {
@@ -51,6 +74,18 @@ test "that holds however it tumbles" (solid: Solid, down: Leans, spin: Leans, ti
   set_time_limit(2m)
   tumble = Tumble { down: direction(down) + 0.01, height: 0.0, spin: direction(spin) * 0.1 }
   expect_true_slice(Pass(solid, tumble), tick)
+}
+
+test "the pieces and holes are right at every step of every errand" {
+  set_time_limit(2m)
+  pass = each(Errand.all).pass()
+  for tick in 0..=last_tick { expect_true_regions(pass, tick) }
+}
+
+test "they're right for travelers too" (number: u32, first: EarlyTick) {
+  set_time_limit(2m)
+  pass = traveler.pass_of(number)
+  for tick in first..=last_tick by 40 { expect_true_regions(pass, tick) }
 }
 
 test "a pass starts wholly above the plane, ends wholly below, and wastes little time" {
