@@ -16,12 +16,109 @@ data Step { from: Crossing, to: Crossing }
 pub fn is_above(point: Point3) -> Bool { point.z > 0.0 }
 
 pub fn cut(points: [Point3], triangles: [Triangle]) -> Slice {
-  outlines = join_loops(steps_across(points, triangles)).map(crossings => Outline {
-    points: crossings.map(edge => meeting_point(points[edge.above], points[edge.below])),
-  })
+  claim is_section(result, points, triangles)
+  claim every outline in result.outlines { outline.area() != 0.0 }
+
+  // Nothing is seen of a solid that's clear of the plane.
+  claim if not triangles.any(triangle => is_cut_through(points, triangle)) { result.is_empty() }
+
+  loops = loops_across(points, triangles)
+  outlines = loops.map(crossings => outline_through(points, crossings))
 
   // A corner that only touches the plane leaves a loop with nothing in it.
   Slice { outlines: outlines.filter(outline => outline.area() != 0.0) }
+}
+
+// The slice's outlines are the loops in which the plane meets the mesh, less those with no area.
+pub spec fn is_section(slice: Slice, points: [Point3], triangles: [Triangle]) -> Bool {
+  any loops: List<List<Crossing>> {
+    are_the_loops(loops, points, triangles) and any outlines: List<Outline> {
+      outlines.size == loops.size
+        and (every i in 0..loops.size { follows(outlines[i], loops[i], points) })
+        and identical(slice.outlines, outlines.filter(outline => outline.area() != 0.0))
+    }
+  }
+}
+
+spec fn follows(outline: Outline, edges: [Crossing], points: [Point3]) -> Bool {
+  outline.points.size == edges.size and every i in 0..edges.size {
+    points.get(edges[i].above) is some(above)
+      and points.get(edges[i].below) is some(below)
+      and identical(outline.points[i], meeting_point(above, below))
+  }
+}
+
+spec fn are_the_loops(loops: [List<Crossing>], points: [Point3], triangles: [Triangle]) -> Bool {
+  // Each side of a loop, including the one that closes it, runs across one of the triangles.
+  is_none_made_up = every edges in loops {
+    edges.size > 0 and every i in 0..edges.size {
+      any triangle in triangles { runs_across(points, triangle, side_of(edges, i)) }
+    }
+  }
+
+  // Each triangle that the plane goes through has such a side.
+  is_none_left_out = every triangle in triangles {
+    if is_cut_through(points, triangle) {
+      any edges in loops {
+        any i in 0..edges.size { runs_across(points, triangle, side_of(edges, i)) }
+      }
+    }
+  }
+
+  is_none_repeated =
+    loops.sum(edges => edges.size) == triangles.count(triangle => is_cut_through(points, triangle))
+  is_none_made_up and is_none_left_out and is_none_repeated
+}
+
+spec fn side_of(edges: [Crossing], i: Int) -> Step {
+  require 0 <= i < edges.size
+
+  Step { from: edges[i], to: edges[if i + 1 == edges.size { 0 } else { i + 1 }] }
+}
+
+spec fn is_cut_through(points: [Point3], triangle: Triangle) -> Bool {
+  is_high(points, triangle.a) != is_high(points, triangle.b)
+    or is_high(points, triangle.b) != is_high(points, triangle.c)
+}
+
+spec fn is_high(points: [Point3], corner: Int) -> Bool {
+  points.get(corner) is some(point) and point.z > 0.0
+}
+
+// It enters by the edge that goes down, and leaves by the edge that comes up.
+spec fn runs_across(points: [Point3], triangle: Triangle, step: Step) -> Bool {
+  crosses(points, step.from)
+    and has_edge(triangle, step.from.above, step.from.below)
+    and crosses(points, step.to)
+    and has_edge(triangle, step.to.below, step.to.above)
+}
+
+fn loops_across(points: [Point3], triangles: [Triangle]) -> List<List<Crossing>> {
+  claim are_the_loops(result, points, triangles)
+
+  next = steps_across(points, triangles)
+  loops = join_loops(next)
+  prove every edges in loops {
+    every i in 0..edges.size { next.get(edges[i]) == side_of(edges, i).to }
+  }
+
+  prove every from, to in next {
+    any triangle in triangles { runs_across(points, triangle, Step { from, to }) }
+  }
+
+  prove every from, to in next {
+    any edges in loops {
+      any i in 0..edges.size { side_of(edges, i) == Step { from, to } }
+    }
+  }
+
+  loops
+}
+
+fn outline_through(points: [Point3], edges: [Crossing]) -> Outline {
+  claim follows(result, edges, points)
+
+  Outline { points: edges.map(edge => meeting_point(points[edge.above], points[edge.below])) }
 }
 
 // Where the line between two points on opposite sides of the plane goes through it.
@@ -46,8 +143,16 @@ pub fn meeting_point(above: Point3, below: Point3) -> Point2 {
 fn steps_across(points: [Point3], triangles: [Triangle]) -> Map<Crossing, Crossing> {
   // No triangle that the plane goes through is left out, and no step is made up.
   claim every triangle in triangles {
-    if step_across(points, triangle) is some(step) { result.has(step.from) }
+    if is_cut_through(points, triangle) {
+      any from, to in result { runs_across(points, triangle, Step { from, to }) }
+    }
   }
+
+  claim every triangle in triangles {
+    if step_across(points, triangle) is some(step) { result.get(step.from) == step.to }
+  }
+
+  claim result.size == triangles.count(triangle => is_cut_through(points, triangle))
 
   claim every from, to in result {
     any triangle in triangles { step_across(points, triangle) == Step { from, to } }
@@ -55,7 +160,10 @@ fn steps_across(points: [Point3], triangles: [Triangle]) -> Map<Crossing, Crossi
 
   var next = Map<Crossing, Crossing>()
   for triangle in triangles {
-    if step_across(points, triangle) is some(step) { next[step.from] = step.to }
+    step = step_across(points, triangle) else continue
+    if next.put(step.from, step.to) is not none {
+      panic("two triangles are on one side of an edge")
+    }
   }
 
   next
@@ -64,14 +172,8 @@ fn steps_across(points: [Point3], triangles: [Triangle]) -> Map<Crossing, Crossi
 // Going round the triangle, the outline enters by the edge that goes down and leaves by the edge
 // that comes up. That puts the solid on its left.
 fn step_across(points: [Point3], triangle: Triangle) -> Step? {
-  spec sides = [triangle.a, triangle.b, triangle.c].map(corner => points[corner].z > 0.0)
-  claim (result is none) == (sides[0] == sides[1] and sides[1] == sides[2])
-  claim if result is some(step) {
-    crosses(points, step.from)
-      and has_edge(triangle, step.from.above, step.from.below)
-      and crosses(points, step.to)
-      and has_edge(triangle, step.to.below, step.to.above)
-  }
+  claim (result is not none) == is_cut_through(points, triangle)
+  claim if result is some(step) { runs_across(points, triangle, step) }
 
   Triangle { a, b, c } = triangle
   match (is_above(points[a]), is_above(points[b]), is_above(points[c])) {
@@ -139,7 +241,7 @@ fn take_loop(edit unused: Map<Crossing, Crossing>, start: Crossing) -> List<Cros
 }
 
 spec fn crosses(points: [Point3], edge: Crossing) -> Bool {
-  points[edge.above].z > 0.0 and not (points[edge.below].z > 0.0)
+  is_high(points, edge.above) and not is_high(points, edge.below)
 }
 
 spec fn has_edge(triangle: Triangle, from: Int, to: Int) -> Bool {

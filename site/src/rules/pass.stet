@@ -5,7 +5,7 @@ import extra/space { Mat3, Quat }
 import ../points { Point3 }
 import ../solids/mesh { Mesh, Triangle }
 import ../solids/solid { Solid, reach }
-import ./cutting { cut, is_above }
+import ./cutting { cut, is_above, is_section }
 import ./slice { Slice }
 
 pub const ticks_per_second = 60
@@ -26,6 +26,9 @@ pub type Pass {
   top: F64,
   bottom: F64,
 }
+  // The triangles that are cut are those of the mesh that's drawn, which is the solid's own.
+  claim identical(@mesh, @solid.mesh())
+  claim identical(@triangles, @mesh.triangles())
 
 // The pass begins just before the solid touches the plane, and ends just after it has left.
 pub fn Pass.new(solid: Solid, tumble: Tumble) -> Pass {
@@ -43,7 +46,11 @@ pub fn Pass.height_at(self, tick: Tick) -> F64 {
   @top + (@bottom - @top) * F64(tick) / F64(last_tick)
 }
 
-pub fn Pass.slice_at(self, tick: Tick) -> Slice { cut(@points_at(tick), @triangles) }
+pub fn Pass.slice_at(self, tick: Tick) -> Slice {
+  claim is_section(result, @points_at(tick), @mesh.triangles())
+
+  cut(@points_at(tick), @triangles)
+}
 
 // The tick at which the solid's center is nearest to this height.
 pub fn Pass.tick_near(self, height: F64) -> Tick {

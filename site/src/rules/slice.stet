@@ -25,6 +25,19 @@ pub fn Outline.is_hole(self) -> Bool { @area() < 0.0 }
 pub fn Slice.is_empty(self) -> Bool { @outlines.is_empty() }
 
 pub fn Slice.counts(self) -> Counts {
+  // Every outline counts once, however small it is.
+  claim result.pieces + result.holes == @outlines.size
+  claim result.holes == @outlines.count(outline => outline.area() < 0.0)
+
+  // Pieces are the outlines that run counterclockwise, in any slice whose outlines all have an
+  // area.
+  claim if every outline in @outlines { outline.area() < 0.0 or outline.area() > 0.0 } {
+    result.pieces == @outlines.count(outline => outline.area() > 0.0)
+  }
+
+  // An empty plane can't match a request for something.
+  claim (result == Counts { pieces: 0, holes: 0 }) == @is_empty()
+
   holes = @outlines.count(outline => outline.is_hole())
   Counts { pieces: @outlines.size - holes, holes }
 }

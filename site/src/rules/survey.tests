@@ -35,7 +35,11 @@ pub fn counts_of(regions: [Region]) -> Counts {
 }
 
 pub fn survey(points: [Point3], triangles: [Triangle]) -> List<Region> {
-  walls = triangles.filter_map(triangle => wall_in([points[triangle.a], points[triangle.b], points[triangle.c]]))
+  walls = triangles.filter_map(triangle => wall_in([
+    points[triangle.a],
+    points[triangle.b],
+    points[triangle.c],
+  ]))
   var lines: List<F64> = [-horizon, horizon]
   for wall in walls { lines.extend([wall.from.x, wall.to.x]) }
   lines.sort_with((a, b) => a < b)
@@ -47,7 +51,9 @@ pub fn survey(points: [Point3], triangles: [Triangle]) -> List<Region> {
     for plot in plots_between(walls, lines[i - 1], lines[i]) {
       leaders.push(plots.size)
       for other in last_strip..strip {
-        if do_touch(plots[other], plot) { leaders[leader_of(leaders, plots.size)] = leader_of(leaders, other) }
+        if do_touch(plots[other], plot) {
+          leaders[leader_of(leaders, plots.size)] = leader_of(leaders, other)
+        }
       }
 
       plots.push(plot)
@@ -57,7 +63,10 @@ pub fn survey(points: [Point3], triangles: [Triangle]) -> List<Region> {
   }
 
   var groups = Map<Int, List<Region>>()
-  for i, plot in plots { groups.get_or_insert(leader_of(leaders, i), []).push(plot.region) }
+  for i, plot in plots {
+    groups.get_or_insert(leader_of(leaders, i), []).push(plot.region)
+  }
+
   groups.values().map(merged)
 }
 
@@ -66,7 +75,9 @@ fn wall_in(corners: [Point3]) -> Wall? {
   for high in corners {
     for low in corners {
       if high.z > 0.0 and low.z <= 0.0 {
-        ends.push(((low.xy() * high.z - high.xy() * low.z) / (high.z - low.z)).rotate(heading(askew)))
+        ends.push(
+          ((low.xy() * high.z - high.xy() * low.z) / (high.z - low.z)).rotate(heading(askew))
+        )
       }
     }
   }
@@ -75,11 +86,15 @@ fn wall_in(corners: [Point3]) -> Wall? {
   if a.x < b.x { Wall { from: a, to: b } } else { Wall { from: b, to: a } }
 }
 
-fn Wall.y_at(self, x: F64) -> F64 { @from.y + (@to.y - @from.y) * (x - @from.x) / (@to.x - @from.x) }
+fn Wall.y_at(self, x: F64) -> F64 {
+  @from.y + (@to.y - @from.y) * (x - @from.x) / (@to.x - @from.x)
+}
 
 fn plots_between(walls: [Wall], left: F64, right: F64) -> List<Plot> {
   middle = (left + right) / 2.0
-  var fences = walls.filter(wall => wall.from.x < middle < wall.to.x).map(wall => (wall.y_at(left), wall.y_at(right)))
+  var fences = walls
+    .filter(wall => wall.from.x < middle < wall.to.x)
+    .map(wall => (wall.y_at(left), wall.y_at(right)))
   fences.extend([(-horizon, -horizon), (horizon, horizon)])
   fences.sort_with((a, b) => a.0 + a.1 < b.0 + b.1)
   List.filled_by(fences.size - 1, i => {
