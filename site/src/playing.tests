@@ -1,4 +1,5 @@
 // Steps that the page's tests share.
+import json
 import test_tabs { BrowserTab, css, open_tab, wait }
 
 // The sound is turned off, since it would move the test to Chromium, which is much slower.
@@ -42,4 +43,11 @@ pub fn drawn_area(tab: BrowserTab, selector: Str) -> F64 {
   }
 
   twice.abs() / 2.0
+}
+
+pub fn score(tab: BrowserTab) -> List<Text> { tab.texts(css(".score span")) }
+
+// The text that the storage has for these entries.
+pub fn saved_text(entries: [Text], unreadable: [Text] = []) -> Text {
+  json.object().raw_list("keepsakes", entries).raw_list("unreadable", unreadable).finish()
 }

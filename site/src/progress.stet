@@ -1,5 +1,6 @@
 // What the player has kept, which lasts from one visit to the next.
 import storage
+import ./rules/archive { Archive, read_archive }
 import ./rules/client { Client }
 import ./rules/errand { Errand }
 import ./rules/ledger { Keepsake, Ledger }
@@ -8,8 +9,10 @@ import ./rules/slice { Slice }
 import ./rules/traveler
 import ./solids/solid { Solid }
 
-live saved = storage.slot("ledger", Ledger())
-pub live ledger = @saved.value
+const storage_key = "ledger"
+
+live saved = storage.slot(storage_key, Archive(), from_text: read_archive)
+pub live ledger = Ledger(@saved.value.keepsakes)
 
 // Each errand's request is worked out once, since its solid has to be modeled first.
 var requests = Errand.all.map(errand => Frozen.of(errand.request()))
@@ -44,4 +47,15 @@ pub fn cut_again(keepsake: Keepsake) -> (Solid, Slice) {
   }
 }
 
-pub fn record(keepsake: Keepsake) { @saved.change(it => it.add(keepsake)) }
+pub fn record(keepsake: Keepsake) {
+  @saved.change(archive => archive.add(keepsake))
+  if @saved.has_failed { save_after_other_tabs() }
+}
+
+// Once a save has been refused, the slot won't save over another tab's, even when there's room
+// again.
+fn save_after_other_tabs() {
+  var newest = read_archive(Storage.get(:local, storage_key) else return) else return
+  newest.merge(@saved.value)
+  @saved.set(newest)
+}

@@ -1,7 +1,10 @@
 import test_tabs { css, open_tab }
-import ./playing { choose, enter_town, freeze_at }
+import ./playing { choose, enter_town, freeze_at, saved_text, score }
 
 with test_tabs
+
+const perfect_table = `{"client":{"citizen":"table"},"tick":300,"verdict":{"scored":100}}`
+const early_table = `{"client":{"citizen":"table"},"tick":120,"verdict":{"scored":24}}`
 
 test "the best stars are kept, through a worse try and a reload" {
   tab = enter_town()
@@ -46,4 +49,57 @@ test "the game goes on if the browser won't save" {
   freeze_at(tab, 300)
   tab.click("Next request")
   expect tab.texts(css(".score span")) == ["1 of 12 delivered", "3 of 36 stars"]
+}
+
+test "a damaged entry costs no other slice, on the screen or in the storage" {
+  damaged = `{"client":{"citizen":"rug"},"tick":9000,"verdict":"miscounted"}`
+  tab = enter_town()
+  tab.store(:local, "ledger", saved_text([perfect_table, damaged]))
+  tab.reload()
+  tab.click("Enter the town")
+  expect score(tab) == ["1 of 12 delivered", "3 of 36 stars"]
+  choose(tab, "A hexagonal table")
+  freeze_at(tab, 120)
+  expect tab.stored(:local, "ledger")
+    == saved_text([perfect_table, early_table], unreadable: [damaged])
+}
+
+test "a ledger that isn't even JSON is set aside, and a new one is begun" {
+  torn = saved_text([perfect_table]).first_bytes(40)
+  tab = enter_town()
+  tab.store(:local, "ledger", torn)
+  choose(tab, "A hexagonal table")
+  freeze_at(tab, 120)
+  expect tab.stored(:local, "ledger") == saved_text([early_table])
+  expect tab.stored(:local, "ledger.unread") == torn
+}
+
+test "a press doesn't overwrite what another tab saved a moment before" {
+  tab = enter_town()
+  choose(tab, "A hexagonal table")
+  tab.store(:local, "ledger", saved_text([perfect_table]), is_heard: false)
+  freeze_at(tab, 120)
+  expect tab.stored(:local, "ledger") == saved_text([perfect_table, early_table])
+}
+
+test "a slice that couldn't be saved is saved with the next one" {
+  tab = enter_town()
+  choose(tab, "A hexagonal table")
+  tab.set_storage_full(true)
+  freeze_at(tab, 300)
+  expect tab.stored(:local, "ledger") is none
+  tab.set_storage_full(false)
+  freeze_at(tab, 120)
+  expect tab.stored(:local, "ledger") == saved_text([perfect_table, early_table])
+}
+
+test "it's still saved if another tab has saved meanwhile" {
+  tab = enter_town()
+  choose(tab, "A hexagonal table")
+  tab.set_storage_full(true)
+  freeze_at(tab, 300)
+  tab.set_storage_full(false)
+  tab.store(:local, "ledger", saved_text([early_table]), is_heard: each(true, false))
+  freeze_at(tab, 120)
+  expect tab.stored(:local, "ledger") == saved_text([early_table, perfect_table, early_table])
 }

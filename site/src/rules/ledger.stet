@@ -10,9 +10,8 @@ pub data Keepsake { client: Client, tick: Tick, verdict: Verdict }
 pub Keepsake is Json
 
 pub type Ledger { pub readonly keepsakes: List<Keepsake> = [] }
-pub Ledger is Json
 
-pub fn Ledger.new() -> Ledger { Ledger {} }
+pub fn Ledger.new(take keepsakes: List<Keepsake> = []) -> Ledger { Ledger { keepsakes } }
 
 pub fn Ledger.add(edit self, keepsake: Keepsake) {
   claim @keepsakes == old @keepsakes + [keepsake]

@@ -34,7 +34,3 @@ test "the next traveler is a new one, and only those who accept count as served"
     and ledger.next_after(:traveler(3)) == :traveler(4)
   expect ledger.travelers_served().size == 1
 }
-
-test "a ledger reads back as it was saved" (keepsakes: List<Keepsake>) {
-  expect json.decode<Ledger>(json.encode(ledger_of(keepsakes))).keepsakes == keepsakes
-}

@@ -1,7 +1,8 @@
 import json
 import test_tabs { css, open_tab }
 import ../playing { choose, drawn_area, enter_town, freeze_at }
-import ../rules/ledger { Keepsake, Ledger }
+import ../rules/archive { Archive }
+import ../rules/ledger { Keepsake }
 
 with test_tabs
 
@@ -33,13 +34,13 @@ test "a refused slice is kept as it was, and not as it was wanted" {
 }
 
 test "older slices come a shelf at a time" {
-  var ledger = Ledger()
+  var archive = Archive()
   for number in 1..=14 {
-    ledger.add(Keepsake { client: :traveler(number), tick: 300, verdict: :miscounted })
+    archive.add(Keepsake { client: :traveler(number), tick: 300, verdict: :miscounted })
   }
 
   tab = open_tab("/")
-  tab.store(:local, "ledger", json.encode(ledger))
+  tab.store(:local, "ledger", json.encode(archive))
   tab.click("Kept slices")
   expect tab.count(css("dialog li")) == 12 and tab.is_visible("for Traveler 14")
   tab.click("Show older slices")
