@@ -5,7 +5,7 @@ import ./review
 import ./rules/attempt { Attempt }
 import ./rules/client { Client }
 import ./rules/errand { Errand }
-import ./rules/ledger { Keepsake }
+import ./rules/keepsake { Keepsake }
 import ./rules/pass { Tick, last_tick, ticks_per_second }
 import ./sound
 import ./viewpoint
@@ -19,10 +19,11 @@ const lead_in = 1.5
 const unveiling = 1.2
 
 pub var screen = Screen.welcome
-pub var client = Client.citizen(:rug)
 
 // On the welcome screen, this only supplies the teacup that's on show.
-pub var attempt = Attempt(progress.request_for(:citizen(:pen)))
+var commission = progress.commission_from(:citizen(:pen))
+pub live client = @commission.client
+pub var attempt = Attempt(@commission.request)
 pub live request = @attempt.request
 
 // How far the pass has run. A frame seldom lasts a whole number of ticks.
@@ -64,8 +65,8 @@ fn go_to(screen: Screen) {
 }
 
 pub fn choose(client: Client) {
-  @client = client
-  @attempt = Attempt(progress.request_for(client))
+  @commission = progress.commission_from(client)
+  @attempt = Attempt(@commission.request)
   if @screen != :town { go_to(:town) }
 }
 
@@ -87,7 +88,7 @@ pub fn start() {
 pub fn freeze() {
   if @screen != :watching { return }
   verdict = @attempt.keep() else return
-  keepsake = Keepsake { client: @client, tick: @attempt.tick, verdict }
+  keepsake = Keepsake(@commission, @attempt.tick)
   progress.record(keepsake)
   if @client is :citizen(errand) and progress.ledger.best(errand) == keepsake { @delivery = errand }
   sound.play_verdict(verdict)

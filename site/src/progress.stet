@@ -1,10 +1,12 @@
 // What the player has kept, which lasts from one visit to the next.
 import storage
+import worker
 import ./rules/archive { Archive, read_archive }
 import ./rules/client { Client }
+import ./rules/commission { Commission }
 import ./rules/errand { Errand }
-import ./rules/ledger { Keepsake, Ledger }
-import ./rules/request { Request }
+import ./rules/keepsake { Judgments, Keepsake, Press, judge_all }
+import ./rules/ledger { Ledger }
 import ./rules/slice { Slice }
 import ./rules/traveler
 import ./solids/solid { Solid }
@@ -12,15 +14,34 @@ import ./solids/solid { Solid }
 const storage_key = "ledger"
 
 live saved = storage.slot(storage_key, Archive(), from_text: read_archive)
-pub live ledger = Ledger(@saved.value.keepsakes)
+pub live presses = @saved.value.presses()
+pub var judgments = Judgments()
+pub live ledger = Ledger(@presses, @judgments)
 
 // Each errand's request is worked out once, since its solid has to be modeled first.
-var requests = Errand.all.map(errand => Frozen.of(errand.request()))
+var commissions = Errand.all.map(errand => Commission(:citizen(errand)))
 
-pub fn request_for(client: Client) -> Frozen<Request> {
-  match client {
-    :citizen(errand) => @requests[Int(errand)]
-    :traveler(number) => Frozen.of(traveler.request_of(number))
+pub fn commission_from(client: Client) -> Commission {
+  if client is :citizen(errand) { @commissions[Int(errand)] } else { Commission(client) }
+}
+
+// Judges the slices that came from the storage. The yards' are needed at once. The rest go to a
+// worker, newest first, since a traveler's request alone takes several frames to work out.
+task judge_saved {
+  restart on @presses
+
+  for errand in Errand.all {
+    tick = @saved.value.favorite(errand) else continue
+    if @judgments.find(Press { client: :citizen(errand), tick }) is none {
+      @judgments.add(Keepsake(commission_from(:citizen(errand)), tick))
+    }
+  }
+
+  loop {
+    client = @ledger.unjudged.last()?.client else return
+    ticks = @ledger.unjudged.filter(press => press.client == client).map(press => press.tick)
+    judged = await worker.run(() => judge_all(client, ticks)) else judge_all(client, ticks)
+    for kept in judged { @judgments.add(kept) }
   }
 }
 
@@ -28,7 +49,7 @@ pub fn request_for(client: Client) -> Frozen<Request> {
 pub data Yard { errand: Errand, slice: Slice, is_delivered: Bool }
 
 pub live yards = Errand.all.map(errand => {
-  request = request_for(:citizen(errand))
+  request = commission_from(:citizen(errand)).request
   if @ledger.best(errand) is some(best) {
     Yard { errand, slice: request.pass.slice_at(best.tick), is_delivered: true }
   } else {
@@ -37,17 +58,18 @@ pub live yards = Errand.all.map(errand => {
 })
 
 // A kept slice, and the solid that it came from.
-pub fn cut_again(keepsake: Keepsake) -> (Solid, Slice) {
-  match keepsake.client {
-    :citizen(errand) => (errand.solid, @requests[Int(errand)].pass.slice_at(keepsake.tick))
+pub fn cut_again(press: Press) -> (Solid, Slice) {
+  match press.client {
+    :citizen(errand) => (errand.solid, @commissions[Int(errand)].request.pass.slice_at(press.tick))
     :traveler(number) => {
       pass = traveler.pass_of(number)
-      (pass.solid, pass.slice_at(keepsake.tick))
+      (pass.solid, pass.slice_at(press.tick))
     }
   }
 }
 
 pub fn record(keepsake: Keepsake) {
+  @judgments.add(keepsake)
   @saved.change(archive => archive.add(keepsake))
   if @saved.has_failed { save_after_other_tabs() }
 }

@@ -1,4 +1,4 @@
-import test_tabs { css, open_tab }
+import test_tabs { BrowserTab, css, open_tab, wait }
 import ./playing { choose, enter_town, freeze_at, saved_text, score }
 
 with test_tabs
@@ -102,4 +102,53 @@ test "it's still saved if another tab has saved meanwhile" {
   tab.store(:local, "ledger", saved_text([early_table]), is_heard: each(true, false))
   freeze_at(tab, 120)
   expect tab.stored(:local, "ledger") == saved_text([early_table, perfect_table, early_table])
+}
+
+fn entry(client: Str, tick: Int, likeness: Int) -> Text {
+  "\{\"client\":{client},\"tick\":{tick},\"verdict\":\{\"scored\":{likeness}\}\}"
+}
+
+fn town_with(entries: [Text]) -> BrowserTab {
+  tab = enter_town()
+  tab.store(:local, "ledger", saved_text(entries))
+  tab.reload()
+  tab.click("Enter the town")
+  tab
+}
+
+fn grades(tab: BrowserTab) -> List<Text> { tab.texts(css("dialog li small:last-child")) }
+
+test "a saved score that its slice doesn't earn is never shown" {
+  tab = town_with([entry(`{"citizen":"pen"}`, 0, 100), entry(`{"traveler":1}`, 0, 100)])
+  expect tab.is_visible("A sheep pen, 0 stars") and tab.texts(css(".served")) == ["0 served"]
+  tab.click("Kept slices")
+  expect grades(tab) == ["being judged…", "not scored"]
+  wait(100ms)
+  expect grades(tab) == ["not scored", "not scored"]
+  expect score(tab) == ["0 of 12 delivered", "0 of 36 stars"]
+  expect tab.texts(css(".served")) == ["0 served"]
+}
+
+test "a slice gets the stars that it earns, whatever was saved with it" {
+  tab = town_with([
+    entry(`{"citizen":"table"}`, 284, 3),
+    entry(`{"citizen":"table"}`, 120, 100),
+    entry(`{"traveler":1}`, 260, 0),
+  ])
+  wait(100ms)
+  expect tab.is_visible("A hexagonal table, 2 stars") and tab.texts(css(".served")) == ["1 served"]
+  tab.click("Kept slices")
+  expect grades(tab) == ["★★★ 100%", "★★★ 24%", "★★★ 91%"]
+}
+
+test "the yards are right as soon as the page opens, and the rest are judged soon after" {
+  tab = town_with([
+    entry(`{"citizen":"rug"}`, 400, 100),
+    entry(`{"citizen":"rug"}`, 344, 79),
+    entry(`{"traveler":2}`, 410, 100),
+  ])
+  expect tab.is_visible("An oval rug, 3 stars") and tab.texts(css("h2")) == ["A hexagonal table"]
+  tab.click("Kept slices")
+  wait(100ms)
+  expect grades(tab) == ["★★★ 100%", "★★★ 79%", "★★★ 100%"]
 }

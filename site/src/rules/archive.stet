@@ -1,9 +1,17 @@
 // The kept slices as they're saved. Each entry is read by itself, so one that's damaged, or that a
 // later version wrote, hides none of the others. It's set aside, and saved again with them.
 import json { Json, RawJson }
-import ./ledger { Keepsake }
+import ./client { Client }
+import ./errand { Errand }
+import ./keepsake { Keepsake, Press }
+import ./pass { Tick }
+import ./verdict { Verdict }
 
-pub type Archive { pub readonly keepsakes: List<Keepsake> = [], unreadable: List<RawJson> = [] }
+// Anyone could have written this verdict, so it's never shown. It only says what to judge first.
+data Entry { client: Client, tick: Tick, verdict: Verdict }
+Entry is Json
+
+pub type Archive { keepsakes: List<Entry> = [], unreadable: List<RawJson> = [] }
   // No entry is ever changed or dropped, whether or not it can be read.
   claim every method {
     (old @keepsakes).is_prefix_of(@keepsakes) and identical(@unreadable, old @unreadable)
@@ -17,10 +25,21 @@ Unsorted is Json
 
 pub fn Archive.new() -> Archive { Archive {} }
 
-pub fn Archive.add(edit self, keepsake: Keepsake) {
-  claim @keepsakes == old @keepsakes + [keepsake]
+pub fn Archive.add(edit self, kept: Keepsake) {
+  claim @presses() == old @presses() + [kept.press()]
 
-  @keepsakes.push(keepsake)
+  @keepsakes.push(Entry { client: kept.client, tick: kept.tick, verdict: kept.verdict })
+}
+
+pub fn Archive.presses(self) -> List<Press> {
+  @keepsakes.map(entry => Press { client: entry.client, tick: entry.tick })
+}
+
+// The tick of the slice that belongs in the errand's yard, if the saved verdicts are true.
+pub fn Archive.favorite(self, errand: Errand) -> Tick? {
+  @keepsakes
+    .filter(entry => entry.client == :citizen(errand))
+    .max_by(entry => entry.verdict.closeness())?.tick
 }
 
 // Takes in another copy of the archive, by adding whatever that has had since the two parted.
@@ -52,7 +71,7 @@ fn sort_out(entries: [RawJson]) -> Archive {
 
   // Every entry that stands for a kept slice is read, whatever is beside it.
   claim every entry in entries {
-    every kept: Keepsake {
+    every kept: Entry {
       if json.means(entry.text(), kept) { result.keepsakes.has(kept) }
     }
   }
@@ -67,9 +86,9 @@ fn sort_out(entries: [RawJson]) -> Archive {
     any entry in entries { json.means(entry.text(), kept) }
   }
 
-  var keepsakes = List<Keepsake>(), unreadable = List<RawJson>()
+  var keepsakes = List<Entry>(), unreadable = List<RawJson>()
   for entry in entries {
-    if json.try_decode<Keepsake>(entry.text()) is some(kept) {
+    if json.try_decode<Entry>(entry.text()) is some(kept) {
       keepsakes.push(kept)
     } else {
       unreadable.push(entry)

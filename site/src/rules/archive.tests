@@ -1,7 +1,5 @@
-test "an archive reads back as it was saved" (keepsakes: List<Keepsake>) {
-  var archive = Archive()
-  for keepsake in keepsakes { archive.add(keepsake) }
-  expect read_archive(json.encode(archive))?.keepsakes == keepsakes
+test "an archive reads back as it was saved" (keepsakes: List<Entry>) {
+  expect read_archive(json.encode(Archive { keepsakes }))?.keepsakes == keepsakes
 }
 
 test "an entry that can't be read hides no other, and is saved again as it was" {

@@ -1,7 +1,9 @@
 // Whoever is asking for a slice, and how they put it.
 import json { Json }
 import ./errand { Errand, plea }
+import ./request { Request }
 import ./slice { Counts }
+import ./traveler
 
 pub type TravelerNumber = Int where 1 <= it <= 1_000_000_000
 
@@ -15,6 +17,13 @@ const traveler_pleas: List<Text> = [
   "It's a present, so it has to be exact.",
   "I saw it in a dream, and it had a sort of thickness.",
 ]
+
+pub fn Client.request(self) -> Request {
+  match self {
+    :citizen(errand) => errand.request()
+    :traveler(number) => traveler.request_of(number)
+  }
+}
 
 pub fn Client.title(self) -> Text {
   match self {

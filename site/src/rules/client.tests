@@ -1,9 +1,7 @@
 import vectors { vec2 }
 import ../points { Point2 }
 import ./pass { last_tick }
-import ./request { Request }
 import ./slice { Outline, Slice }
-import ./traveler
 
 // Walks along the outlines over a wave that runs askew, and adds up its height. The wave shares no
 // symmetry with any slice, so the total changes if one is moved, turned or mirrored.
@@ -76,7 +74,7 @@ table first_fingerprint(errand: Errand) -> Str {
 test "no errand's slices, requested step or scores have changed" {
   set_time_limit(2m)
   errand = each(Errand.all)
-  expect fingerprint(errand.request()) == first_fingerprint(errand)
+  expect fingerprint(Client.citizen(errand).request()) == first_fingerprint(errand)
 }
 
 test "nor have those of a sample of travelers, up to the very last" {
@@ -92,7 +90,7 @@ test "nor have those of a sample of travelers, up to the very last" {
     (1000, "links 330 -51.1576 353"),
     (1_000_000_000, "finger 160 37.5388 2190"),
   )
-  expect fingerprint(traveler.request_of(number)) == first
+  expect fingerprint(Client.traveler(number).request()) == first
 }
 
 test "the first sixty travelers ask for the steps that they always have" {

@@ -1,19 +1,37 @@
-// The record of every slice that a press has kept. Nothing is ever taken out of it.
-import json { Json }
+// What the town makes of every slice that a press has kept.
 import ./client { Client, TravelerNumber }
 import ./errand { Errand }
-import ./pass { Tick }
-import ./verdict { Stars, Verdict }
+import ./keepsake { Judgments, Keepsake, Press }
+import ./verdict { Stars }
 
-// A pass is always the same, so its tick is enough to cut the slice again.
-pub data Keepsake { client: Client, tick: Tick, verdict: Verdict }
-pub Keepsake is Json
+// A press that's `unjudged` earns nothing yet.
+pub type Ledger {
+  pub readonly keepsakes: List<Keepsake> = [],
+  pub readonly unjudged: List<Press> = [],
+}
 
-pub type Ledger { pub readonly keepsakes: List<Keepsake> = [] }
+pub fn Ledger.new(presses: [Press], judgments: Judgments) -> Ledger {
+  // No press is left out, and none is made up.
+  claim result.keepsakes.size + result.unjudged.size == presses.size
+  claim every press in presses {
+    if judgments.find(press) is some(kept) {
+      result.keepsakes.has(kept)
+    } else {
+      result.unjudged.has(press)
+    }
+  }
 
-pub fn Ledger.new(take keepsakes: List<Keepsake> = []) -> Ledger { Ledger { keepsakes } }
+  claim every kept in result.keepsakes { presses.has(kept.press()) }
 
-pub fn Ledger.add(edit self, keepsake: Keepsake) {
+  var ledger = Ledger {}
+  for press in presses {
+    if judgments.find(press) is some(kept) { ledger.add(kept) } else { ledger.unjudged.push(press) }
+  }
+
+  ledger
+}
+
+fn Ledger.add(edit self, keepsake: Keepsake) {
   claim @keepsakes == old @keepsakes + [keepsake]
 
   // A worse try never costs the player a star.
@@ -30,17 +48,16 @@ pub fn Ledger.best(self, errand: Errand) -> Keepsake? {
 
   claim every other in @keepsakes {
     if other.client == :citizen(errand) and other.verdict.is_accepted() {
-      result is some(best) and closeness(best) >= closeness(other)
+      result is some(best)
+        and best.verdict is :scored(most)
+        and other.verdict is :scored(likeness)
+        and most >= likeness
     }
   }
 
   @keepsakes
     .filter(kept => kept.client == :citizen(errand) and kept.verdict.is_accepted())
-    .max_by(closeness)
-}
-
-fn closeness(keepsake: Keepsake) -> Int {
-  if keepsake.verdict is :scored(likeness) { likeness } else { -1 }
+    .max_by(kept => kept.verdict.closeness())
 }
 
 pub fn Ledger.stars(self, errand: Errand) -> Stars {
@@ -81,6 +98,7 @@ pub fn Ledger.next_after(self, client: Client) -> Client {
 // The first traveler after this one for whom no slice has been kept.
 pub fn Ledger.traveler_after(self, number: Int) -> Client {
   var next = number + 1
-  while @keepsakes.any(kept => kept.client is :traveler(met) and met == next) { next += 1 }
+  clients = @keepsakes.map(kept => kept.client) + @unjudged.map(press => press.client)
+  while clients.any(client => client is :traveler(met) and met == next) { next += 1 }
   :traveler(TravelerNumber.of(next) else 1)
 }

@@ -1,36 +1,44 @@
+import ./commission { Commission }
+
 fn ledger_of(keepsakes: [Keepsake]) -> Ledger {
-  var ledger = Ledger()
-  for keepsake in keepsakes { ledger.add(keepsake) }
-  ledger
+  var judgments = Judgments()
+  for keepsake in keepsakes { judgments.add(keepsake) }
+  Ledger(keepsakes.map(keepsake => keepsake.press()), judgments)
 }
 
-fn scored(errand: Errand, likeness: Int) -> Keepsake {
-  Keepsake { client: :citizen(errand), tick: likeness, verdict: :scored(likeness) }
+fn kept_for(client: Client, ticks_early: Int) -> Keepsake {
+  commission = Commission(client)
+  Keepsake(commission, commission.request.tick - ticks_early)
 }
+
+fn kept(errand: Errand, ticks_early: Int) -> Keepsake { kept_for(:citizen(errand), ticks_early) }
 
 test "the closest accepted slice is the one that's used" {
-  ledger = ledger_of([
-    scored(:rug, 85), scored(:rug, 93), scored(:table, 99), scored(:rug, 91), scored(:pen, 79),
-  ])
-  expect ledger.best(:rug) == scored(:rug, 93) and ledger.stars(:rug) == 2
+  ledger =
+    ledger_of([kept(:rug, 24), kept(:rug, 8), kept(:table, 0), kept(:rug, 16), kept(:pen, 24)])
+  expect ledger.keepsakes.map(keepsake => keepsake.verdict.closeness()) == [86, 94, 100, 90, 79]
+  expect ledger.best(:rug) == kept(:rug, 8) and ledger.stars(:rug) == 2
   expect ledger.best(:pen) is none and ledger.stars(:pen) == 0
 }
 
 test "the next errand skips those that are done, and goes round to any that was skipped" {
-  ledger = ledger_of([scored(:table, 90), scored(:statue, 90)])
+  ledger = ledger_of([kept(:table, 0), kept(:statue, 0)])
   expect ledger.next_after(:citizen(:rug)) == :citizen(:wheels)
   expect ledger.next_after(:citizen(:pond)) == :citizen(:rug)
-  expect ledger_of(Errand.all.map(errand => scored(errand, 80))).next_after(:citizen(:rug))
+  expect ledger_of(Errand.all.map(errand => kept(errand, 0))).next_after(:citizen(:rug))
     == :traveler(1)
 }
 
 test "the next traveler is a new one, and only those who accept count as served" {
-  ledger = ledger_of([
-    Keepsake { client: :traveler(1), tick: 9, verdict: :scored(85) },
-    Keepsake { client: :traveler(1), tick: 9, verdict: :scored(95) },
-    Keepsake { client: :traveler(2), tick: 9, verdict: :miscounted },
-  ])
+  ledger =
+    ledger_of([kept_for(:traveler(1), 5), kept_for(:traveler(1), 0), kept_for(:traveler(2), 400)])
+  expect ledger.keepsakes.map(keepsake => keepsake.verdict.is_accepted()) == [true, true, false]
   expect ledger.traveler_after(0) == :traveler(3)
     and ledger.next_after(:traveler(3)) == :traveler(4)
   expect ledger.travelers_served().size == 1
+}
+
+test "a traveler whose slice hasn't been judged has been met, but not yet served" {
+  ledger = Ledger([kept_for(:traveler(1), 0).press()], Judgments())
+  expect ledger.traveler_after(0) == :traveler(2) and ledger.travelers_served().size == 0
 }

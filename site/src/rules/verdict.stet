@@ -28,6 +28,10 @@ pub fn judge(offered: Slice, wanted: Slice) -> Verdict {
 }
 
 pub fn Verdict.stars(self) -> Stars {
+  claim (result >= 1) == (self is :scored(likeness) and likeness >= 80)
+  claim (result >= 2) == (self is :scored(likeness) and likeness >= 90)
+  claim (result == 3) == (self is :scored(likeness) and likeness >= 96)
+
   match self {
     :scored(likeness) if likeness >= three_stars => 3
     :scored(likeness) if likeness >= two_stars => 2
@@ -36,4 +40,13 @@ pub fn Verdict.stars(self) -> Stars {
   }
 }
 
-pub fn Verdict.is_accepted(self) -> Bool { @stars() > 0 }
+pub fn Verdict.is_accepted(self) -> Bool {
+  claim result == (self is :scored(likeness) and likeness >= 80)
+
+  @stars() > 0
+}
+
+// Ranks verdicts, with any likeness above none.
+pub fn Verdict.closeness(self) -> Int {
+  if self is :scored(likeness) { likeness } else { -1 }
+}

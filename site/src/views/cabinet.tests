@@ -1,8 +1,6 @@
 import json
-import test_tabs { css, open_tab }
-import ../playing { choose, drawn_area, enter_town, freeze_at }
-import ../rules/archive { Archive }
-import ../rules/ledger { Keepsake }
+import test_tabs { css, open_tab, wait }
+import ../playing { choose, drawn_area, enter_town, freeze_at, saved_text }
 
 with test_tabs
 
@@ -34,13 +32,12 @@ test "a refused slice is kept as it was, and not as it was wanted" {
 }
 
 test "older slices come a shelf at a time" {
-  var archive = Archive()
-  for number in 1..=14 {
-    archive.add(Keepsake { client: :traveler(number), tick: 300, verdict: :miscounted })
-  }
-
+  entries = List.filled_by(
+    14,
+    i => json.fill(`{"client":{"traveler":?},"tick":300,"verdict":"miscounted"}`, i + 1),
+  )
   tab = open_tab("/")
-  tab.store(:local, "ledger", json.encode(archive))
+  tab.store(:local, "ledger", saved_text(entries))
   tab.click("Kept slices")
   expect tab.count(css("dialog li")) == 12 and tab.is_visible("for Traveler 14")
   tab.click("Show older slices")

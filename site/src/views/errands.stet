@@ -25,7 +25,7 @@ pub view Errands() {
           aria-pressed={game.client == :citizen(errand)}
           on.click={game.choose(:citizen(errand))}
         >
-          <Figure slice={progress.request_for(:citizen(errand)).wanted}/>
+          <Figure slice={progress.commission_from(:citizen(errand)).request.wanted}/>
           <StarRow stars={earned}/>
         </button>
       }
