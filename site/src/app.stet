@@ -1,13 +1,29 @@
 import icons { Icon }
 import widgets/tooltips
 import ./game
+import ./paint/glaze
 import ./preferences { Preferences }
+import ./progress
+import ./rules/archive { Archive }
+import ./rules/round { FreshSlice, Round }
+import ./scene
 import ./stage { Stage }
 import ./views/briefing { Briefing, Watching, Welcome }
 import ./views/cabinet { Cabinet }
 import ./views/result { Result }
 import ./views/tally { Tally }
 import ./views/timeline { Timeline }
+
+// Whichever handler or task it is, the solid is only painted by way of `paint_scene`'s claims.
+claim never uses glaze.paint_facets except [scene.paint_scene]
+
+// The pass only moves in the frame loop, which paints it before a press can come.
+claim never uses Round.advance except [stage.animate]
+
+// What a press keeps can go nowhere but into the record, and nothing else gets there.
+claim never uses FreshSlice.hand_in except [progress.record]
+claim never uses Archive.add except [progress.record]
+claim never uses Storage.set except [progress.record, preferences.choose]
 
 view Page() {
   <main class="game dark on-{game.screen.name}" on.keydown={press(event)}>

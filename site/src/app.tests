@@ -1,5 +1,6 @@
 import test_tabs { css, open_tab, wait }
-import ./playing { choose, enter_town, freeze_at, picture, wait_for_tick }
+import ./playing { choose, enter_town, freeze_at, picture, saved_text, wait_for_tick }
+import ./solids/solid { Solid }
 
 with test_tabs
 
@@ -45,6 +46,48 @@ test "pressing twice doesn't skip the reveal" {
   tab.press("space")
   wait(1.5s)
   expect tab.is_visible("It was a finger.")
+}
+
+test "however it's pressed, and however often, one slice is saved" {
+  tab = enter_town()
+  choose(tab, "A hexagonal table")
+  tab.click("Call the visitor")
+  tab.press("space")
+  wait_for_tick(120)
+  match each(0..4) {
+    0 => {
+      tab.key_down("space")
+      tab.key_repeat("space")
+      tab.key_up("space")
+    }
+    1 => tab.press("enter")
+    2 => tab.click("Freeze")
+    else => tab.double_click(css("canvas"))
+  }
+
+  for _ in 0..3 {
+    wait(200ms)
+    tab.click(css("canvas"))
+  }
+
+  entry = `{"client":{"citizen":"table"},"tick":120,"verdict":{"scored":24}}`
+  expect tab.stored(:local, "ledger") == saved_text([entry])
+}
+
+test "the solid isn't named until its attempt has ended, and a miss saves nothing" {
+  tab = enter_town()
+  tab.set_frame_rate(10)
+  always(
+    () => not Solid.all.any(solid => tab.screen().contains(solid.title)),
+    () => {
+      choose(tab, "A pair of wheels")
+      tab.click("Call the visitor")
+      wait_for_tick(590)
+    },
+  )
+
+  wait(2s)
+  expect tab.screen().contains(Solid.ring.title) and tab.stored(:local, "ledger") is none
 }
 
 test "a visitor that's never frozen is revealed all the same" {

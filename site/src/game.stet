@@ -2,15 +2,12 @@
 import ./preferences
 import ./progress
 import ./review
-import ./rules/attempt { Attempt }
 import ./rules/client { Client }
 import ./rules/errand { Errand }
-import ./rules/keepsake { Keepsake }
 import ./rules/pass { Tick, last_tick, ticks_per_second }
+import ./rules/round { Round }
 import ./sound
 import ./viewpoint
-
-pub type Screen = welcome | town | watching | reveal
 
 // The camera takes this long to settle on the square, and the pass waits for it.
 const lead_in = 1.5
@@ -18,13 +15,11 @@ const lead_in = 1.5
 // A second press that comes on the heels of the first mustn't skip the reveal.
 const unveiling = 1.2
 
-pub var screen = Screen.welcome
-
-// On the welcome screen, this only supplies the teacup that's on show.
-var commission = progress.commission_from(:citizen(:pen))
-pub live client = @commission.client
-pub var attempt = Attempt(@commission.request)
-pub live request = @attempt.request
+pub var round = Round(progress.commission_from(:citizen(:pen)))
+pub live screen = @round.screen
+pub live client = @round.commission.client
+pub live attempt = @round.attempt
+pub live request = @round.commission.request
 
 // How far the pass has run. A frame seldom lasts a whole number of ticks.
 var ticks_due = 0.0
@@ -37,9 +32,6 @@ var screen_began_at = 0.0
 pub live seconds_on_screen = @seconds - @screen_began_at
 pub live is_unveiled = @screen == :reveal and @seconds_on_screen >= unveiling
 
-// While the player is guessing, nothing outside the plane is shown, wherever the camera is.
-pub live is_solid_shown = @screen is :welcome | :reveal
-
 // The moment of the pass that's on show.
 pub live tick_on_show = match @screen {
   :welcome => to_tick(270.0 + 230.0 * (@seconds * 0.4).sin())
@@ -51,10 +43,9 @@ pub live slice_on_show = @request.pass.slice_at(@tick_on_show)
 
 fn to_tick(ticks: F64) -> Tick { ticks.to_int_clamped(0, last_tick) }
 
-fn go_to(screen: Screen) {
-  @screen = screen
+fn begin_screen() {
   @screen_began_at = @seconds
-  match screen {
+  match @screen {
     :welcome | :town => viewpoint.swing_to(viewpoint.whole_town, 1.4)
     :watching => viewpoint.swing_to(viewpoint.square, lead_in - 0.3)
     :reveal => {
@@ -65,9 +56,9 @@ fn go_to(screen: Screen) {
 }
 
 pub fn choose(client: Client) {
-  @commission = progress.commission_from(client)
-  @attempt = Attempt(@commission.request)
-  if @screen != :town { go_to(:town) }
+  before = copy @screen
+  @round.choose(progress.commission_from(client))
+  if @screen != before { begin_screen() }
 }
 
 pub fn enter_town() {
@@ -78,21 +69,19 @@ pub fn enter_town() {
 pub fn choose_next() { choose(progress.ledger.next_after(@client)) }
 
 pub fn start() {
-  @attempt = Attempt(@request)
+  @round.start()
   @delivery = none
   @ticks_due = 0.0
   sound.play_call()
-  go_to(:watching)
+  begin_screen()
 }
 
 pub fn freeze() {
-  if @screen != :watching { return }
-  verdict = @attempt.keep() else return
-  keepsake = Keepsake(@commission, @attempt.tick)
-  progress.record(keepsake)
+  fresh = @round.press() else return
+  keepsake = progress.record(take fresh)
   if @client is :citizen(errand) and progress.ledger.best(errand) == keepsake { @delivery = errand }
-  sound.play_verdict(verdict)
-  go_to(:reveal)
+  sound.play_verdict(keepsake.verdict)
+  begin_screen()
 }
 
 pub fn advance(seconds: F64) {
@@ -100,7 +89,7 @@ pub fn advance(seconds: F64) {
   viewpoint.advance(seconds)
   if @screen == :watching { run_pass(seconds) }
   if @screen == :reveal { review.advance(@request, seconds) }
-  if @is_solid_shown { viewpoint.follow(@request.pass.height_at(@tick_on_show)) }
+  if @round.shows_solid() { viewpoint.follow(@request.pass.height_at(@tick_on_show)) }
 }
 
 fn run_pass(seconds: F64) {
@@ -110,7 +99,7 @@ fn run_pass(seconds: F64) {
   if due <= @attempt.tick { return }
 
   before = @attempt.slice.counts()
-  @attempt.advance(due - @attempt.tick)
+  @round.advance(due - @attempt.tick)
   if @attempt.slice.counts() != before { sound.play_counts(@attempt.slice.counts()) }
-  if @attempt.is_over() { go_to(:reveal) }
+  if @screen == :reveal { begin_screen() }
 }

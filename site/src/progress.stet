@@ -7,6 +7,7 @@ import ./rules/commission { Commission }
 import ./rules/errand { Errand }
 import ./rules/keepsake { Judgments, Keepsake, Press, judge_all }
 import ./rules/ledger { Ledger }
+import ./rules/round { FreshSlice }
 import ./rules/slice { Slice }
 import ./rules/traveler
 import ./solids/solid { Solid }
@@ -68,10 +69,14 @@ pub fn cut_again(press: Press) -> (Solid, Slice) {
   }
 }
 
-pub fn record(keepsake: Keepsake) {
+pub fn record(take fresh: FreshSlice) -> Keepsake {
+  claim result == fresh.keepsake and Archive.add(kept: result) called
+
+  keepsake = fresh.hand_in()
   @judgments.add(keepsake)
   @saved.change(archive => archive.add(keepsake))
   if @saved.has_failed { save_after_other_tabs() }
+  keepsake
 }
 
 // Once a save has been refused, the slot won't save over another tab's, even when there's room

@@ -12,6 +12,7 @@ import ./paint/visitor {
 import ./paint/yard { center_of, paint_choice, paint_owner, paint_thing }
 import ./preferences
 import ./progress { Yard }
+import ./rules/round { Round }
 import ./rules/slice { Slice }
 import ./viewpoint
 
@@ -25,32 +26,52 @@ live echoes = List.filled_by(min(echo_count, @newest_echo), i => {
   (tick, game.request.pass.slice_at(tick))
 })
 
-pub fn paint_scene(brush: Brush) {
+pub fn paint_scene(brush: Brush, round: Round) {
+  // Nothing of the solid is painted until the attempt has ended.
+  claim before paint_facets(_, _, _) {
+    round.screen == :welcome or round.attempt.outcome != :undecided
+  }
+
+  // Every frame has one slice in the square, and during a pass it's the one that a press would
+  // keep.
+  claim paint_slice.calls.size == 1
+  claim before paint_slice(_, slice) {
+    if round.screen == :watching { identical(slice, round.attempt.slice) }
+  }
+
   depth = viewpoint.camera.depth
   kind = game.request.pass.solid
-  solid = solid_on_show(brush)
+  solid = solid_on_show(brush, round)
   paint_sky(brush, viewpoint.camera)
-  brush.faded(depth, () => paint_facets(brush, solid.below, kind))
+  if solid is some(parts) {
+    brush.faded(depth, () => paint_facets(brush, parts.below, kind))
+  }
+
   paint_ground(brush, depth)
   brush.faded(1.0 - 0.35 * depth, () => paint_buildings(brush, game.seconds))
-  paint_square(brush)
+  paint_square(
+    brush,
+    if round.screen == :watching { round.attempt.slice } else { game.slice_on_show },
+  )
   brush.faded(1.0 - 0.35 * depth, () => paint_yards(brush))
-  brush.faded(depth, () => paint_facets(brush, solid.above, kind))
-  if game.is_solid_shown { paint_slice_through_solid(brush, game.slice_on_show, depth) }
+  if solid is some(parts) {
+    brush.faded(depth, () => paint_facets(brush, parts.above, kind))
+    paint_slice_through_solid(brush, game.slice_on_show, depth)
+  }
 }
 
-fn solid_on_show(brush: Brush) -> Halves {
-  if not game.is_solid_shown { return Halves {} }
+fn solid_on_show(brush: Brush, round: Round) -> Halves? {
+  if not round.shows_solid() { return none }
   pass = game.request.pass
   halves(pass.points_at(game.tick_on_show), pass.mesh.faces, brush.lens)
 }
 
-fn paint_square(brush: Brush) {
+fn paint_square(brush: Brush, slice: Slice) {
   is_pleased = game.attempt.outcome is :kept(verdict) and verdict.is_accepted()
   joy = if is_pleased { viewpoint.eased(game.seconds_on_screen / 2.4) } else { 0.0 }
-  paint_crowd(brush, game.slice_on_show.center(), game.seconds, joy)
+  paint_crowd(brush, slice.center(), game.seconds, joy)
   if game.attempt.outcome is :kept(_) { paint_kept(brush, game.attempt.slice) }
-  paint_slice(brush, game.slice_on_show)
+  paint_slice(brush, slice)
   if game.screen == :watching { paint_echoes(brush) }
   if game.screen != :welcome and preferences.chosen.shows_chalk {
     brush.faded(1.0 - viewpoint.camera.depth, () => paint_chalk(brush, game.request.wanted))
@@ -68,7 +89,7 @@ fn paint_yards(brush: Brush) {
   for yard in progress.yards {
     paint_owner(brush, yard.errand, yard.is_delivered, game.seconds)
     if not yard.is_delivered {
-      if not game.is_solid_shown { paint_chalk(brush, on_its_way(yard, 1.0)) }
+      if not game.round.shows_solid() { paint_chalk(brush, on_its_way(yard, 1.0)) }
     } else if game.delivery != yard.errand {
       paint_thing(brush, yard.errand, on_its_way(yard, 1.0), game.seconds)
     } else if game.screen == :town {

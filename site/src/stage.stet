@@ -53,10 +53,14 @@ fn choose_yard_under(event: PointerEvent) {
 
 // The game moves on and is painted in the same frame, so a press keeps the slice that was seen.
 fn animate(canvas: HTMLCanvasElement) {
+  claim before Window.next_frame() {
+    after game.advance(_) returned _ { paint_scene returned _ }
+  }
+
   pen = canvas.get_context("2d") else return
   var last_frame = await Window.next_frame()
   loop {
-    paint_scene(fitted_brush(canvas, pen))
+    paint_scene(fitted_brush(canvas, pen), game.round)
     now = await Window.next_frame()
     game.advance(min((now - last_frame) / 1000.0, longest_frame))
     last_frame = now

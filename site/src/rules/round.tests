@@ -1,0 +1,29 @@
+fn pressed(edit round: Round) -> Keepsake? {
+  fresh = try round.press()
+  fresh.hand_in()
+}
+
+test "a round goes from the town to the reveal, and only one press of many counts" {
+  table_commission = Commission(:citizen(:table))
+  var round = Round(Commission(:citizen(:pen)))
+  round.choose(table_commission)
+  round.advance(300)
+  expect pressed(edit round) is none and round.screen == :town and not round.shows_solid()
+  round.start()
+  expect pressed(edit round) is none and round.screen == :watching
+  round.advance(300)
+  expect not round.shows_solid()
+  expect pressed(edit round) == Keepsake(table_commission, 300) and round.shows_solid()
+  expect pressed(edit round) is none and round.attempt.outcome == :kept(:scored(100))
+}
+
+test "a pass can't be left or begun again, and so always ends in the reveal" {
+  var round = Round(Commission(:citizen(:table)))
+  round.start()
+  round.advance(599)
+  round.choose(Commission(:citizen(:rug)))
+  round.start()
+  expect round.attempt.tick == 599 and round.commission.client == :citizen(:table)
+  round.advance(1)
+  expect round.screen == :reveal and pressed(edit round) is none
+}
