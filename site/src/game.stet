@@ -24,6 +24,9 @@ pub live request = @round.commission.request
 // How far the pass has run. A frame seldom lasts a whole number of ticks.
 var ticks_due = 0.0
 
+// Ticks in each of the player's seconds. It's settled when the visitor is called.
+pub var pace = F64(ticks_per_second)
+
 // The errand whose yard is about to get the slice that was just kept.
 pub var delivery: Errand? = none
 
@@ -72,6 +75,7 @@ pub fn start() {
   @round.start()
   @delivery = none
   @ticks_due = 0.0
+  @pace = F64(ticks_per_second) * if preferences.chosen.is_slow { 0.5 } else { 1.0 }
   sound.play_call()
   begin_screen()
 }
@@ -93,8 +97,7 @@ pub fn advance(seconds: F64) {
 }
 
 fn run_pass(seconds: F64) {
-  pace = F64(ticks_per_second) * if preferences.chosen.is_slow { 0.5 } else { 1.0 }
-  @ticks_due += (@seconds_on_screen - lead_in).clamp(0.0, seconds) * pace
+  @ticks_due += (@seconds_on_screen - lead_in).clamp(0.0, seconds) * @pace
   due = to_tick(@ticks_due)
   if due <= @attempt.tick { return }
 

@@ -1,5 +1,4 @@
 // The sentences that are put together from figures.
-import ./rules/pass { ticks_per_second }
 import ./rules/slice { Counts }
 import ./rules/verdict { Verdict }
 
@@ -33,9 +32,9 @@ pub fn reply_to(verdict: Verdict, offered: Counts, wanted: Counts) -> Text {
   }
 }
 
-// How a press compares with the moment that the request was taken from.
-pub fn timing_in_words(ticks_late: Int) -> Text {
-  seconds = (F64(ticks_late.abs()) / F64(ticks_per_second)).to_fixed(2)
+// How a press compares with the moment that the request was taken from, by the player's clock.
+pub fn timing_in_words(ticks_late: Int, ticks_per_second: F64) -> Text {
+  seconds = (F64(ticks_late.abs()) / ticks_per_second).to_fixed(2)
   if ticks_late == 0 { return "On the instant" }
   if ticks_late < 0 { "{seconds} s early" } else { "{seconds} s late" }
 }

@@ -1,7 +1,8 @@
 test timing_in_words {
-  0   => "On the instant"
-  -90 => "1.50 s early"
-  1   => "0.02 s late"
+  0, 60.0   => "On the instant"
+  -90, 60.0 => "1.50 s early"
+  1, 60.0   => "0.02 s late"
+  30, 30.0  => "1.00 s late"
 }
 
 test "a refusal names the number that's wrong" {

@@ -36,7 +36,7 @@ view Judgment(verdict: Verdict) {
         if verdict.is_accepted() { "Accepted" } else { "Not accepted" }
       </h3>
       <StarRow stars={verdict.stars()}/>
-      <p class="timing">{timing_in_words(game.attempt.tick - game.request.tick)}</p>
+      <p class="timing">{timing_in_words(game.attempt.tick - game.request.tick, game.pace)}</p>
     </hgroup>
     <Tally counts={game.attempt.slice.counts()} wanted={game.request.wanted.counts()}>
       <div class.matched={verdict.is_accepted()}>
