@@ -1,5 +1,9 @@
 import test_tabs { BrowserTab, TestColor, css, open_tab, wait }
+import vectors { vec2 }
 import ./playing { choose, enter_town, freeze_at, wait_for_tick }
+import ./points { Point2, polygon }
+import ./rules/errand { Errand }
+import ./rules/shapes { winding }
 
 with test_tabs
 
@@ -73,6 +77,39 @@ test "a slice that's accepted goes to its yard, and one that's refused doesn't" 
   tab.click("Next request")
   wait(2.5s)
   expect color_at(tab, town_span, 3.075, 5.326) == wood
+}
+
+// A place that's well inside one of the table's slices and well outside another, in its yard.
+fn place_only_in(inner: Slice, outer: Slice) -> Point2 {
+  [inside, outside] = [inner, outer].map(
+    slice => on_its_way(Yard { errand: :table, slice, is_delivered: true }, 1.0)
+  ) else panic("there are two")
+  for row in -70..70 {
+    for column in -70..70 {
+      place = center_of(:table) + vec2(F64(column), F64(row)) * 0.02
+      if polygon(place, 0.05, 8)
+          .all(near => winding(inside, near) == 1 and winding(outside, near) == 0) {
+        return place
+      }
+    }
+  }
+
+  panic("the slices are too alike")
+}
+
+test "a yard has the slice that was kept, and not the one that was wanted" {
+  set_time_limit(2m)
+  request = Errand.table.request()
+  place = place_only_in(request.wanted, request.pass.slice_at(258))
+  wood = TestColor { r: 201, g: 139, b: 78, a: 255 }
+  tab = small_town()
+  for (tick, is_wood) in [(258, false), (300, true)] {
+    choose(tab, "A hexagonal table")
+    freeze_at(tab, tick)
+    tab.click("Next request")
+    wait(2.5s)
+    expect (color_at(tab, town_span, place.x, place.y) == wood) == is_wood
+  }
 }
 
 test "pressing a yard chooses its request" {

@@ -30,6 +30,9 @@ fn any_direction(edit rng: random.Rng) -> Point3 {
 // Asks for the most intricate slice of the pass that a person can fairly be expected to catch. The
 // first two seconds are left out, so that there's time to see how the shape is changing.
 pub fn request_of(number: Int) -> Request {
+  // The cabinet cuts a traveler's slices from `pass_of`, without working out the request.
+  claim identical(result.pass, pass_of(number))
+
   pass = pass_of(number)
   var rng = random.stream(number, 1), candidates = List<(Tick, F64)>()
   for tick in 120..=520 by 10 {
