@@ -47,6 +47,7 @@ pub fn Judgments.new() -> Judgments { Judgments {} }
 
 pub fn Judgments.add(edit self, kept: Keepsake) {
   claim @find(kept.press()) == kept
+  claim every other: Press { other == kept.press() or @find(other) == old @find(other) }
 
   @known[kept.press()] = kept
 }

@@ -64,6 +64,12 @@ pub fn Ledger.stars(self, errand: Errand) -> Stars {
   if @best(errand) is some(best) { best.verdict.stars() } else { 0 }
 }
 
+// The ledger is made afresh after each save, and one with more slices never has fewer stars.
+pub proof fn stars_are_never_lost(earlier: Ledger, later: Ledger, errand: Errand) {
+  require every kept in earlier.keepsakes { later.keepsakes.has(kept) }
+  claim later.stars(errand) >= earlier.stars(errand)
+}
+
 // The errands that still wait for a slice, in order.
 pub fn Ledger.waiting(self) -> List<Errand> { Errand.all.filter(errand => @stars(errand) == 0) }
 
