@@ -23,24 +23,53 @@ An accepted slice goes to its owner's yard. Travelers keep coming too, each with
 - **Likeness** is the area that both shapes cover, as a share of the area that either covers. Their centers are put together and the slice is turned to fit best, but it's never resized or mirrored. It's sampled along 180 rays, and turns are tried every half degree. One star, at 80%, is enough to be accepted, and the others come at 90% and 96%.
 - **Every request is a slice of its own pass.** A pass is 600 steps in ten seconds, and is the same each time that it's tried.
 - **A press keeps the slice on show, forever.** Refused slices are kept too, under "Kept slices", and a yard has the best that was accepted. They're saved in this browser's storage, and last as long as that does. A press on an empty plane does nothing.
-- **Only the plane is shown until the attempt ends,** and then the solid is revealed, even if there was no press.
+- **A saved entry that can't be read costs no other.** It isn't shown, and is saved again beside the rest. If the whole text is unreadable, the town starts empty, and the next save copies that text to the key "ledger.unread", which the game doesn't read. A slice that the browser refuses to save goes with the next save that works, if the tab is still open.
+- **A verdict is always the one that its slice earns.** Saved slices are judged again each time that the page opens, whatever score was saved with them. Each yard's is judged at once, and the rest in the background, so the number of travelers served may take a few seconds to climb.
+- **"Early" and "late" are in the player's own seconds,** counted from the requested step. So at half speed, 30 steps late reads "1.00 s late". A pass keeps the speed that it was called at.
+- **Only the plane is shown until the attempt ends,** and then the solid is revealed, even if there was no press. The welcome screen's teacup is the one exception.
 
 ## What's proved
 
-These hold for every input, for calls that return.
+These hold for every input, for calls that return. Each ends with where its proof stops.
 
-- A slice gets a likeness if and only if it has the request's numbers of pieces and holes, and otherwise gets no stars. Counting them and measuring the likeness are only tested.
-- Every request is exactly the slice of its pass at some step, and that step's slice passes the count.
-- An attempt's slice is always the pass's own at the current step. A press keeps that slice with its verdict, and neither time nor another press changes it. An attempt with no press ends at the last step.
-- In the cutting, a triangle gives a part of an outline if and only if it has corners on both sides of the plane, and that part runs between its two edges that cross. The parts are joined into closed loops that use each crossed edge once. A crossing point is on its edge's line to within rounding, unless the edge is all but level or lies far outside the square. That these steps add up to the true slice is only tested. A mesh whose outline didn't close would panic.
-- Recording a slice leaves all the earlier ones as they were, and never lowers a request's stars. The slice that's chosen for a yard is the closest of those accepted for it. Saving and loading are only tested.
+**The slice**
+
+- A pass's slice is made of the closed loops in which the plane meets the solid's own mesh. Each side of a loop runs across a triangle that has corners on both sides of the plane, every such triangle has one, and there are as many sides as such triangles. Only a loop whose area comes to exactly zero is dropped. That the loops enclose just what's inside the solid is only tested, and so are the modeling and turning of the mesh.
+- A loop's corner is on its edge's line to within rounding, unless the edge is all but level or lies far outside the square.
+- Every loop counts once, however small: as a hole if its area is negative, and otherwise as a piece. Working out that area, and so that these are the true pieces and holes, is only tested.
+
+**The verdict**
+
+- A slice gets a likeness if and only if it has the request's numbers of pieces and holes, and otherwise gets no stars. Stars come at 80%, 90% and 96%. Measuring the likeness is only tested.
+- Every request is exactly the slice of its pass at some step, and that step's slice passes the count. That it scores 100% is only tested.
+- A kept slice's verdict is what its client's request gives at its step, whether it was just pressed or came from the storage. The slice that's chosen for a yard is the closest of those accepted so far, and more slices never mean fewer stars. That every saved slice does get judged is only tested.
+
+**The press**
+
+- A press keeps a slice if and only if a pass is running and the plane isn't empty, and it then ends the pass. What it keeps cuts again to the attempt's current slice, and has the verdict that the attempt shows.
+- That slice can't be copied or dropped, and can only go to the function that adds it to the archive. Nothing else adds one, and only that function and the preferences write to the storage. That the keys and buttons make a press, and that it's saved once, is only tested.
+- The pass only moves in the frame loop, which paints before it waits for the next frame. During a pass, the slice that it paints as the visitor is the attempt's current one. That the loop hands over the current round, and the pixels themselves, are only tested.
+- A pass that has begun only goes forward, and the reveal comes when and only when it ends, by a press or at the last step. Apart from on the welcome screen, the solid's facets aren't painted before that. That its name and its timeline stay hidden is only tested.
+
+The claims about which code may paint, move or save rely on Stet's experimental model of a page.
+
+**The archive**
+
+- Adding a slice, or merging with another tab's, leaves every earlier entry as it was.
+- When a saved list is sorted out entry by entry, each one that stands for a kept slice is read, each of the others is set aside, and none is made up. Finding that list in the text, and the storage itself, are only tested.
+
+## What's checked as it runs
+
+Each cut panics if an outline doesn't close, or if two triangles lie on the same side of a crossed edge. Indexes and sums that aren't proved safe are guarded.
 
 ## What's only tested
 
-- Slices of every solid, in generated tumbles, cover just the points that a separate ray test finds inside the mesh. The cube's and the ring's have the areas that geometry gives. Every mesh is closed.
+- Slices have the pieces, holes and area that a separate survey finds, which joins no loops and has no grid. A ray test agrees in every piece and hole that it finds, and at points 0.2 apart. The survey is run at every step of the town's twelve passes, and on generated tumbles and travelers. The cube's and the ring's slices have the areas that geometry gives. Every mesh is closed.
 - Likeness agrees with hand-worked cases and with counting the squares of a grid.
 - Each of the town's requests has the pieces and holes that its words describe, can score 100%, and is accepted for at least half a second. The first 200 travelers' can score 100%, and are accepted for at least 0.4 s.
-- Everything that's drawn or handled: the figures in the panel, some of the canvas's pixels, the reveal, double presses, hidden tabs, two tabs at once, broken storage and a small phone. The sound is run, but nothing checks how it sounds.
+- The town's twelve passes and nine travelers' haven't changed at any step, even by a turn or a mirroring, and nor have their requested steps or a sample of their scores. For the first sixty travelers, the requested step is pinned.
+- Saving: damaged entries, false scores, full storage and two tabs at once.
+- What's drawn and handled: the figures in the panel, some of the canvas's pixels, the reveal, repeated presses, half speed, hidden tabs and a small phone. The sound is run, but nothing checks how it sounds.
 
 ## The code
 
@@ -49,11 +78,11 @@ It's all in site/src.
 | Where | What |
 |-|-|
 | solids/ | The twelve meshes, and the tools that model them |
-| rules/ | Cutting, likeness, passes, requests, attempts and the ledger, with all of the claims |
+| rules/ | Cutting, likeness, passes, requests, the round, the ledger and the saved archive, with most of the claims |
 | paint/ | The camera, and what's painted on the canvas |
 | views/ | The panel, the timeline and the cabinet of kept slices |
-| The top | The page, its state and its frame loop |
+| The top | The page, its state and its frame loop, with the claims about what they may call |
 
-A kept slice is saved as whose it was and its step, and is cut again when it's shown. So changing a solid or a pass changes what players have kept, and rules/client.tests fails to say so.
+A kept slice is saved as whose it was and its step, and is cut and judged again from those. So changing a solid, a pass, a request or the likeness changes what players have kept, and rules/client.tests fails to say so.
 
 The page uses Stet's look, dialog, tooltips, icons and gestures. It leaves widgets/shortcuts, since Freeze is the only command and needs no palette or help sheet, and extra/zoomable, which moves a flat picture where this needs a camera.
