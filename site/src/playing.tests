@@ -51,3 +51,17 @@ pub fn score(tab: BrowserTab) -> List<Text> { tab.texts(css(".score span")) }
 pub fn saved_text(entries: [Text], unreadable: [Text] = []) -> Text {
   json.object().raw_list("keepsakes", entries).raw_list("unreadable", unreadable).finish()
 }
+
+// The last line under each slice on the cabinet's first shelf, newest first.
+pub fn grades(tab: BrowserTab) -> List<Text> { tab.texts(css("dialog li small:last-child")) }
+
+// The same, as a player would find it on their next visit.
+pub fn grades_next_time() -> List<Text> {
+  tab = open_tab("/")
+  tab.set_frame_rate(1)
+  wait(200ms)
+  tab.click("Kept slices")
+  found = grades(tab)
+  tab.close()
+  found
+}

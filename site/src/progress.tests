@@ -1,5 +1,5 @@
 import test_tabs { BrowserTab, css, open_tab, wait }
-import ./playing { choose, enter_town, freeze_at, saved_text, score }
+import ./playing { choose, enter_town, freeze_at, grades, grades_next_time, saved_text, score }
 
 with test_tabs
 
@@ -104,6 +104,53 @@ test "it's still saved if another tab has saved meanwhile" {
   expect tab.stored(:local, "ledger") == saved_text([early_table, perfect_table, early_table])
 }
 
+test "a slice outlasts a browser that's killed" {
+  tab = enter_town()
+  choose(tab, "A hexagonal table")
+  freeze_at(tab, 300)
+
+  // The browser hadn't yet put this part of its storage on the disk.
+  for key in tab.stored_keys(:local) { tab.store(:local, key, none, is_heard: false) }
+  tab.close()
+  expect grades_next_time() == ["★★★ 100%"]
+}
+
+test "a tab saves again once its full storage has been cleared" {
+  tab = enter_town()
+  choose(tab, "A hexagonal table")
+  tab.store(:local, "ledger", saved_text([]))
+  tab.set_storage_full(true)
+  freeze_at(tab, 300)
+  tab.set_storage_full(false)
+  tab.store(:local, "ledger", each(none, some("torn")))
+  freeze_at(tab, 120)
+  expect grades_next_time() == ["★★★ 24%", "★★★ 100%"]
+}
+
+test "a slice that couldn't be saved isn't mistaken for the same one from another tab" {
+  first = enter_town()
+  second = enter_town()
+  for tab in [first, second] { choose(tab, "A hexagonal table") }
+  first.set_storage_full(true)
+  freeze_at(first, 120)
+  first.set_storage_full(false)
+  freeze_at(second, 120)
+  freeze_at(first, 300)
+  expect grades_next_time() == ["★★★ 100%", "★★★ 24%", "★★★ 24%"]
+}
+
+test "the browser asks before a tab leaves with a slice that it couldn't save" {
+  tab = enter_town()
+  freeze_at(tab, 60)
+  tab.reload()
+  expect tab.browser_messages().is_empty()
+  tab.click("Enter the town")
+  tab.set_storage_full(true)
+  freeze_at(tab, 60)
+  tab.reload()
+  expect tab.browser_messages() == ["Leave site?"]
+}
+
 fn entry(client: Str, tick: Int, likeness: Int) -> Text {
   "\{\"client\":{client},\"tick\":{tick},\"verdict\":\{\"scored\":{likeness}\}\}"
 }
@@ -115,8 +162,6 @@ fn town_with(entries: [Text]) -> BrowserTab {
   tab.click("Enter the town")
   tab
 }
-
-fn grades(tab: BrowserTab) -> List<Text> { tab.texts(css("dialog li small:last-child")) }
 
 test "a saved score that its slice doesn't earn is never shown" {
   tab = town_with([entry(`{"citizen":"pen"}`, 0, 100), entry(`{"traveler":1}`, 0, 100)])
