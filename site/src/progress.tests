@@ -151,6 +151,58 @@ test "the browser asks before a tab leaves with a slice that it couldn't save" {
   expect tab.browser_messages() == ["Leave site?"]
 }
 
+type Side = left | right
+
+// Two slices of the cube that the cabinet tells apart.
+table Corner | tick: Int | grade: Str {
+  small      | 60        | "★★★ 6%"
+  large      | 120       | "★★★ 24%"
+}
+
+type Step = press(Side, Corner) | reload(Side) | fill_storage | make_room | lose_local_storage
+
+// With two more presses, they all fit on the cabinet's first shelf.
+type Steps = List<Step> where it.size <= 8
+
+// A hidden tab has no frames, which makes the test much quicker.
+fn press_in_turn(tab: BrowserTab, corner: Corner) {
+  tab.set_frame_rate(10)
+  tab.show()
+  if tab.is_visible("Enter the town") { tab.click("Enter the town") }
+  if tab.is_visible("Call the visitor") { choose(tab, "A hexagonal table") }
+  wait(100ms)
+  freeze_at(tab, corner.tick)
+  tab.hide()
+}
+
+test "whatever two tabs and their storage do, each press is there next time, once and in order" (
+  steps: Steps,
+) {
+  set_time_limit(3m)
+  tabs = [enter_town(), enter_town()]
+  for tab in tabs { tab.hide() }
+  var pressed = List<Text>(), is_full = false, has_unsaved = [false, false]
+  last_steps: List<Step> = [:make_room, :press(:left, :small), :press(:right, :small)]
+  for step in steps + last_steps {
+    match step {
+      :press(side, corner) => {
+        press_in_turn(tabs[Int(side)], corner)
+        pressed.push(corner.grade)
+        has_unsaved[Int(side)] = is_full
+      }
+      // A player who's asked whether to leave says no.
+      :reload(side) => if not has_unsaved[Int(side)] { tabs[Int(side)].reload() }
+      :fill_storage | :make_room => {
+        is_full = step == :fill_storage
+        for tab in tabs { tab.set_storage_full(is_full) }
+      }
+      :lose_local_storage => tabs[0].store(:local, "ledger", none)
+    }
+  }
+
+  expect grades_next_time() == pressed.reversed()
+}
+
 fn entry(client: Str, tick: Int, likeness: Int) -> Text {
   "\{\"client\":{client},\"tick\":{tick},\"verdict\":\{\"scored\":{likeness}\}\}"
 }
