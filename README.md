@@ -22,8 +22,9 @@ An accepted slice goes to its owner's yard. Travelers keep coming too, each with
 - **Pieces and holes must match exactly** before likeness is scored.
 - **Likeness** is the area that both shapes cover, as a share of the area that either covers. Their centers are put together and the slice is turned to fit best, but it's never resized or mirrored. It's sampled along 180 rays, and turns are tried every half degree. One star, at 80%, is enough to be accepted, and the others come at 90% and 96%.
 - **Every request is a slice of its own pass.** A pass is 600 steps in ten seconds, and is the same each time that it's tried.
-- **A press keeps the slice on show, forever.** Refused slices are kept too, under "Kept slices", and a yard has the best that was accepted. They're saved in this browser's storage, and last as long as that does. A press on an empty plane does nothing.
-- **A saved entry that can't be read costs no other.** It isn't shown, and is saved again beside the rest. If the whole text is unreadable, the town starts empty, and the next save copies that text to the key "ledger.unread", which the game doesn't read. A slice that the browser refuses to save goes with the next save that works, if the tab is still open.
+- **A press keeps the slice on show, forever.** Refused slices are kept too, under "Kept slices", and a yard has the best that was accepted. Each is saved by itself in this browser's storage, where it outlasts a crash, and stays until the site's data is cleared. A press on an empty plane does nothing.
+- **A saved entry that can't be read costs no other.** It isn't shown, and is left as it is. Earlier versions saved every slice in one list, under the key "ledger", which is still read but never written.
+- **If the browser refuses to save a slice,** the page says so, and it's saved with that tab's next slice. Until then, the browser asks before the tab is closed.
 - **A verdict is always the one that its slice earns.** Saved slices are judged again each time that the page opens, whatever score was saved with them. Each yard's is judged at once, and the rest in the background, so the number of travelers served may take a few seconds to climb.
 - **"Early" and "late" are in the player's own seconds,** counted from the requested step. So at half speed, 30 steps late reads "1.00 s late". A pass keeps the speed that it was called at.
 - **Only the plane is shown until the attempt ends,** and then the solid is revealed, even if there was no press. The welcome screen's teacup is the one exception.
@@ -47,7 +48,7 @@ These hold for every input, for calls that return. Each ends with where its proo
 **The press**
 
 - A press keeps a slice if and only if a pass is running and the plane isn't empty, and it then ends the pass. What it keeps cuts again to the attempt's current slice, and has the verdict that the attempt shows.
-- That slice can't be copied or dropped, and can only go to the function that adds it to the archive. Nothing else adds one, and only that function and the preferences write to the storage. That the keys and buttons make a press, and that it's saved once, is only tested.
+- That slice can't be copied or dropped, and can only go to the function that records it. Nothing else calls the function that saves one. That the keys and buttons make a press, and that it's saved once, is only tested.
 - The pass only moves in the frame loop, which paints before it waits for the next frame. During a pass, the slice that it paints as the visitor is the attempt's current one. That the loop hands over the current round, and the pixels themselves, are only tested.
 - A pass that has begun only goes forward, and the reveal comes when and only when it ends, by a press or at the last step. Apart from on the welcome screen, the solid's facets aren't painted before that. That its name and its timeline stay hidden is only tested.
 
@@ -55,8 +56,8 @@ The claims about which code may paint, move or save rely on Stet's experimental 
 
 **The archive**
 
-- Adding a slice, or merging with another tab's, leaves every earlier entry as it was.
-- When a saved list is sorted out entry by entry, each one that stands for a kept slice is read, each of the others is set aside, and none is made up. Finding that list in the text, and the storage itself, are only tested.
+- What's saved for a slice has its client and its step, and putting the records in order loses none. The list that earlier versions saved is never written. That no record is overwritten or removed is only tested, though saving.stet alone can reach them.
+- When that list is sorted out entry by entry, each one that stands for a kept slice is read, each of the others is set aside, and none is made up. Finding that list in the text, and the storage itself, are only tested.
 
 ## What's checked as it runs
 
@@ -68,7 +69,7 @@ Each cut panics if an outline doesn't close, or if two triangles lie on the same
 - Likeness agrees with hand-worked cases and with counting the squares of a grid.
 - Each of the town's requests has the pieces and holes that its words describe, can score 100%, and is accepted for at least half a second. The first 200 travelers' can score 100%, and are accepted for at least 0.4 s.
 - The town's twelve passes and nine travelers' haven't changed at any step, even by a turn or a mirroring, and nor have their requested steps or a sample of their scores. For the first sixty travelers, the requested step is pinned.
-- Saving: damaged entries, false scores, full storage and two tabs at once.
+- Saving: damaged entries, false scores, and random runs of presses and reloads in two tabs, with storage that fills up. Killing a real browser, and one that refuses to open its storage, were only tried by hand.
 - What's drawn and handled: the figures in the panel, some of the canvas's pixels, the reveal, repeated presses, half speed, hidden tabs and a small phone. The sound is run, but nothing checks how it sounds.
 
 ## The code
@@ -81,7 +82,7 @@ It's all in site/src.
 | rules/ | Cutting, likeness, passes, requests, the round, the ledger and the saved archive, with most of the claims |
 | paint/ | The camera, and what's painted on the canvas |
 | views/ | The panel, the timeline and the cabinet of kept slices |
-| The top | The page, its state and its frame loop, with the claims about what they may call |
+| The top | The page, its state, its saving and its frame loop, with the claims about what they may call |
 
 A kept slice is saved as whose it was and its step, and is cut and judged again from those. So changing a solid, a pass, a request or the likeness changes what players have kept, and rules/client.tests fails to say so.
 

@@ -4,8 +4,8 @@ import ./game
 import ./paint/glaze
 import ./preferences { Preferences }
 import ./progress
-import ./rules/archive { Archive }
 import ./rules/round { FreshSlice, Round }
+import ./saving
 import ./scene
 import ./stage { Stage }
 import ./views/briefing { Briefing, Watching, Welcome }
@@ -22,8 +22,11 @@ claim never uses Round.advance except [stage.animate]
 
 // What a press keeps can go nowhere but into the record, and nothing else gets there.
 claim never uses FreshSlice.hand_in except [progress.record]
-claim never uses Archive.add except [progress.record]
-claim never uses Storage.set except [progress.record, preferences.choose]
+claim never uses saving.add except [progress.record]
+
+// Records are kept among the storage's files. Of its texts only the preferences are written, so the
+// list that earlier versions saved there is never touched.
+claim never uses Storage.set except [Storage.set_file, preferences.choose]
 
 view Page() {
   <main class="game dark on-{game.screen.name}" on.keydown={press(event)}>

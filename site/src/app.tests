@@ -1,5 +1,5 @@
 import test_tabs { css, open_tab, wait }
-import ./playing { choose, enter_town, freeze_at, picture, saved_text, wait_for_tick }
+import ./playing { choose, enter_town, freeze_at, grades_next_time, picture, wait_for_tick }
 import ./solids/solid { Solid }
 
 with test_tabs
@@ -70,8 +70,7 @@ test "however it's pressed, and however often, one slice is saved" {
     tab.click(css("canvas"))
   }
 
-  entry = `{"client":{"citizen":"table"},"tick":120,"verdict":{"scored":24}}`
-  expect tab.stored(:local, "ledger") == saved_text([entry])
+  expect grades_next_time() == ["★★★ 24%"]
 }
 
 test "the solid isn't named until its attempt has ended, and a miss saves nothing" {
@@ -87,7 +86,7 @@ test "the solid isn't named until its attempt has ended, and a miss saves nothin
   )
 
   wait(2s)
-  expect tab.screen().contains(Solid.ring.title) and tab.stored(:local, "ledger") is none
+  expect tab.screen().contains(Solid.ring.title) and grades_next_time().is_empty()
 }
 
 test "a visitor that's never frozen is revealed all the same" {

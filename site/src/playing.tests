@@ -58,7 +58,6 @@ pub fn grades(tab: BrowserTab) -> List<Text> { tab.texts(css("dialog li small:la
 // The same, as a player would find it on their next visit.
 pub fn grades_next_time() -> List<Text> {
   tab = open_tab("/")
-  tab.set_frame_rate(1)
   wait(200ms)
   tab.click("Kept slices")
   found = grades(tab)

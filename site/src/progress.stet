@@ -1,7 +1,6 @@
 // What the player has kept, which lasts from one visit to the next.
-import storage
 import worker
-import ./rules/archive { Archive, read_archive }
+import ./rules/archive { favorite }
 import ./rules/client { Client }
 import ./rules/commission { Commission }
 import ./rules/errand { Errand }
@@ -10,12 +9,10 @@ import ./rules/ledger { Ledger }
 import ./rules/round { FreshSlice }
 import ./rules/slice { Slice }
 import ./rules/traveler
+import ./saving
 import ./solids/solid { Solid }
 
-const storage_key = "ledger"
-
-live saved = storage.slot(storage_key, Archive(), from_text: read_archive)
-pub live presses = @saved.value.presses()
+pub live presses = saving.entries.map(entry => entry.press())
 pub var judgments = Judgments()
 pub live ledger = Ledger(@presses, @judgments)
 
@@ -32,7 +29,7 @@ task judge_saved {
   restart on @presses
 
   for errand in Errand.all {
-    tick = @saved.value.favorite(errand) else continue
+    tick = favorite(saving.entries, errand) else continue
     if @judgments.find(Press { client: :citizen(errand), tick }) is none {
       @judgments.add(Keepsake(commission_from(:citizen(errand)), tick))
     }
@@ -70,19 +67,10 @@ pub fn cut_again(press: Press) -> (Solid, Slice) {
 }
 
 pub fn record(take fresh: FreshSlice) -> Keepsake {
-  claim result == fresh.keepsake and Archive.add(kept: result) called
+  claim result == fresh.keepsake and saving.add(kept: result) called
 
   keepsake = fresh.hand_in()
   @judgments.add(keepsake)
-  @saved.change(archive => archive.add(keepsake))
-  if @saved.has_failed { save_after_other_tabs() }
+  saving.add(keepsake)
   keepsake
-}
-
-// Once a save has been refused, the slot won't save over another tab's, even when there's room
-// again.
-fn save_after_other_tabs() {
-  var newest = read_archive(Storage.get(:local, storage_key) else return) else return
-  newest.merge(@saved.value)
-  @saved.set(newest)
 }

@@ -1,3 +1,4 @@
+import random
 import test_tabs { BrowserTab, css, open_tab, wait }
 import ./playing { choose, enter_town, freeze_at, grades, grades_next_time, saved_text, score }
 
@@ -60,18 +61,28 @@ test "a damaged entry costs no other slice, on the screen or in the storage" {
   expect score(tab) == ["1 of 12 delivered", "3 of 36 stars"]
   choose(tab, "A hexagonal table")
   freeze_at(tab, 120)
-  expect tab.stored(:local, "ledger")
-    == saved_text([perfect_table, early_table], unreadable: [damaged])
+  expect tab.stored(:local, "ledger") == saved_text([perfect_table, damaged])
+  expect grades_next_time() == ["★★★ 24%", "★★★ 100%"]
 }
 
-test "a ledger that isn't even JSON is set aside, and a new one is begun" {
+test "nor does a damaged record, which is left as it is" {
+  torn = perfect_table.first_bytes(20)
+  tab = enter_town()
+  tab.store_file("slices/1", perfect_table.bytes)
+  tab.store_file("slices/2", torn.bytes)
+  choose(tab, "A hexagonal table")
+  freeze_at(tab, 120)
+  expect tab.stored_file("slices/2")?.text() == torn
+  expect grades_next_time().sorted() == ["★★★ 100%", "★★★ 24%"]
+}
+
+test "a ledger that isn't even JSON is left as it is, and new slices are still saved" {
   torn = saved_text([perfect_table]).first_bytes(40)
   tab = enter_town()
   tab.store(:local, "ledger", torn)
   choose(tab, "A hexagonal table")
   freeze_at(tab, 120)
-  expect tab.stored(:local, "ledger") == saved_text([early_table])
-  expect tab.stored(:local, "ledger.unread") == torn
+  expect tab.stored(:local, "ledger") == torn and grades_next_time() == ["★★★ 24%"]
 }
 
 test "a press doesn't overwrite what another tab saved a moment before" {
@@ -79,7 +90,7 @@ test "a press doesn't overwrite what another tab saved a moment before" {
   choose(tab, "A hexagonal table")
   tab.store(:local, "ledger", saved_text([perfect_table]), is_heard: false)
   freeze_at(tab, 120)
-  expect tab.stored(:local, "ledger") == saved_text([perfect_table, early_table])
+  expect grades_next_time() == ["★★★ 24%", "★★★ 100%"]
 }
 
 test "a slice that couldn't be saved is saved with the next one" {
@@ -87,10 +98,10 @@ test "a slice that couldn't be saved is saved with the next one" {
   choose(tab, "A hexagonal table")
   tab.set_storage_full(true)
   freeze_at(tab, 300)
-  expect tab.stored(:local, "ledger") is none
+  expect grades_next_time().is_empty()
   tab.set_storage_full(false)
   freeze_at(tab, 120)
-  expect tab.stored(:local, "ledger") == saved_text([perfect_table, early_table])
+  expect grades_next_time() == ["★★★ 24%", "★★★ 100%"]
 }
 
 test "it's still saved if another tab has saved meanwhile" {
@@ -101,7 +112,7 @@ test "it's still saved if another tab has saved meanwhile" {
   tab.set_storage_full(false)
   tab.store(:local, "ledger", saved_text([early_table]), is_heard: each(true, false))
   freeze_at(tab, 120)
-  expect tab.stored(:local, "ledger") == saved_text([early_table, perfect_table, early_table])
+  expect grades_next_time() == ["★★★ 24%", "★★★ 100%", "★★★ 24%"]
 }
 
 test "a slice outlasts a browser that's killed" {
@@ -161,8 +172,16 @@ table Corner | tick: Int | grade: Str {
 
 type Step = press(Side, Corner) | reload(Side) | fill_storage | make_room | lose_local_storage
 
-// With two more presses, they all fit on the cabinet's first shelf.
-type Steps = List<Step> where it.size <= 8
+fn any_step(edit rng: random.Rng) -> Step {
+  side = Side.all[rng.below(2)]
+  match rng.below(8) {
+    0 => :reload(side)
+    1 | 2 => :fill_storage
+    3 => :make_room
+    4 => :lose_local_storage
+    else => :press(side, Corner.all[rng.below(2)])
+  }
+}
 
 // A hidden tab has no frames, which makes the test much quicker.
 fn press_in_turn(tab: BrowserTab, corner: Corner) {
@@ -175,10 +194,12 @@ fn press_in_turn(tab: BrowserTab, corner: Corner) {
   tab.hide()
 }
 
-test "whatever two tabs and their storage do, each press is there next time, once and in order" (
-  steps: Steps,
-) {
+test "whatever two tabs and their storage do, each press is there next time, once and in order" {
   set_time_limit(3m)
+
+  // A run takes seconds, so there are only a few. Its presses fit on the cabinet's first shelf.
+  var rng = random.new(each(0..10))
+  steps = List.filled_by(10, _ => any_step(edit rng))
   tabs = [enter_town(), enter_town()]
   for tab in tabs { tab.hide() }
   var pressed = List<Text>(), is_full = false, has_unsaved = [false, false]

@@ -1,5 +1,6 @@
-// The kept slices as they're saved. Each entry is read by itself, so one that's damaged, or that a
-// later version wrote, hides none of the others. It's set aside, and saved again with them.
+// The kept slices as they're saved. Each has a record of its own, so no save touches another.
+//
+// Earlier versions saved them all in one list, the Archive, which is still read but never written.
 import json { Json, RawJson }
 import ./client { Client }
 import ./errand { Errand }
@@ -8,15 +9,37 @@ import ./pass { Tick }
 import ./verdict { Verdict }
 
 // Anyone could have written this verdict, so it's never shown. It only says what to judge first.
-data Entry { client: Client, tick: Tick, verdict: Verdict }
-Entry is Json
+pub type Entry { client: Client, tick: Tick, verdict: Verdict }
+pub Entry is Json
 
-pub type Archive { keepsakes: List<Entry> = [], unreadable: List<RawJson> = [] }
-  // No entry is ever changed or dropped, whether or not it can be read.
-  claim every method {
-    (old @keepsakes).is_prefix_of(@keepsakes) and identical(@unreadable, old @unreadable)
-  }
+pub fn Entry.new(kept: Keepsake) -> Entry {
+  claim result.press() == kept.press()
 
+  Entry { client: kept.client, tick: kept.tick, verdict: kept.verdict }
+}
+
+pub fn Entry.press(self) -> Press { Press { client: @client, tick: @tick } }
+
+// The records' keys sort by when they were made.
+pub fn oldest_first(records: Map<Text, Entry>) -> List<Entry> {
+  claim result.size == records.size
+  claim every _, entry in records { result.has(entry) }
+
+  records
+    .map((key, entry) => (key, entry))
+    .sorted_by(((key, _)) => key[..])
+    .map(((_, entry)) => entry)
+}
+
+// The tick of the slice that belongs in the errand's yard, if the saved verdicts are true.
+pub fn favorite(entries: [Entry], errand: Errand) -> Tick? {
+  entries
+    .filter(entry => entry.client == :citizen(errand))
+    .max_by(entry => entry.verdict.closeness())?.tick
+}
+
+// An entry that's damaged is set aside, and hides none of the others.
+pub type Archive { pub readonly keepsakes: List<Entry> = [], unreadable: List<RawJson> = [] }
 pub Archive is Json { is_saved = true }
 
 // The same text, before its entries have been looked at.
@@ -24,38 +47,6 @@ data Unsorted { keepsakes: List<RawJson> = [], unreadable: List<RawJson> = [] }
 Unsorted is Json
 
 pub fn Archive.new() -> Archive { Archive {} }
-
-pub fn Archive.add(edit self, kept: Keepsake) {
-  claim @presses() == old @presses() + [kept.press()]
-
-  @keepsakes.push(Entry { client: kept.client, tick: kept.tick, verdict: kept.verdict })
-}
-
-pub fn Archive.presses(self) -> List<Press> {
-  @keepsakes.map(entry => Press { client: entry.client, tick: entry.tick })
-}
-
-// The tick of the slice that belongs in the errand's yard, if the saved verdicts are true.
-pub fn Archive.favorite(self, errand: Errand) -> Tick? {
-  @keepsakes
-    .filter(entry => entry.client == :citizen(errand))
-    .max_by(entry => entry.verdict.closeness())?.tick
-}
-
-// Takes in another copy of the archive, by adding whatever that has had since the two parted.
-pub fn Archive.merge(edit self, other: Archive) {
-  claim every kept in other.keepsakes { @keepsakes.has(kept) }
-  claim if other.keepsakes.is_prefix_of(old @keepsakes) { @keepsakes == old @keepsakes }
-  claim if (old @keepsakes).is_prefix_of(other.keepsakes) { @keepsakes == other.keepsakes }
-
-  var shared = 0
-  while shared < min(@keepsakes.size, other.keepsakes.size)
-      and @keepsakes[shared] == other.keepsakes[shared] {
-    shared += 1
-  }
-
-  @keepsakes.extend(other.keepsakes[shared..])
-}
 
 // This is none only if the text has no list of entries at all.
 pub fn read_archive(text: Str) -> Archive? {

@@ -2,7 +2,7 @@ test "an archive reads back as it was saved" (keepsakes: List<Entry>) {
   expect read_archive(json.encode(Archive { keepsakes }))?.keepsakes == keepsakes
 }
 
-test "an entry that can't be read hides no other, and is saved again as it was" {
+test "an entry that can't be read hides no other, and is set aside as it was" {
   table_entry = `{"client":{"citizen":"table"},"tick":300,"verdict":{"scored":100}}`
   odd = each(
     `{"client":{"citizen":"rug"},"tick":9000,"verdict":"miscounted"}`,

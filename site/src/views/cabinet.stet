@@ -3,6 +3,7 @@ import widgets/dialog
 import ../progress
 import ../rules/keepsake { Press }
 import ../rules/verdict { Verdict }
+import ../saving
 import ./figures { Figure, StarRow }
 
 // Each slice is cut again when it's shown, so they come a shelf at a time.
@@ -17,7 +18,9 @@ pub view Cabinet(on.close) {
       <hgroup>
         <h2>"Kept slices"</h2>
         <p>
-          if progress.presses.is_empty() {
+          if saving.is_unavailable {
+            "This browser wouldn't open its storage, so earlier slices may be missing."
+          } else if progress.presses.is_empty() {
             "Nothing yet. Each slice that you freeze will stay here, even the mistakes."
           } else {
             "You've frozen {progress.presses.size.with_noun("slice", "slices")}. The town throws nothing away."
