@@ -85,6 +85,14 @@ test "a ledger that isn't even JSON is left as it is, and new slices are still s
   expect tab.stored(:local, "ledger") == torn and grades_next_time() == ["★★★ 24%"]
 }
 
+test "the slices in a list that an earlier version set aside come back" {
+  damaged = `{"client":{"citizen":"rug"},"tick":9000,"verdict":"miscounted"}`
+  tab = open_tab("/")
+  tab.store(:local, "ledger.unread", saved_text([perfect_table, damaged]))
+  tab.store(:local, "ledger", saved_text([early_table]))
+  expect grades_next_time() == ["★★★ 24%", "★★★ 100%"]
+}
+
 test "a press doesn't overwrite what another tab saved a moment before" {
   tab = enter_town()
   choose(tab, "A hexagonal table")
