@@ -93,6 +93,30 @@ test "the slices in a list that an earlier version set aside come back" {
   expect grades_next_time() == ["★★★ 24%", "★★★ 100%"]
 }
 
+type Condition = missing | torn | sound | partly_damaged
+
+test "every sound entry is shown once, oldest last, whichever list it was left in" {
+  set_time_limit(2m)
+  tab = open_tab("/")
+  var sound = List<Text>()
+  for i, key in ["ledger.unread", "ledger.unread.2", "ledger"] {
+    kept = entry("\{\"traveler\":{i + 1}\}", 300, 0)
+    condition = each(Condition.all)
+    tab.store(:local, key, match condition {
+      :missing => none
+      :torn => kept.first_bytes(20)
+      :sound => saved_text([kept])
+      :partly_damaged => saved_text(["null", kept])
+    })
+
+    if condition is :sound | :partly_damaged { sound.push("for Traveler {i + 1}") }
+  }
+
+  tab.reload()
+  tab.click("Kept slices")
+  expect tab.texts(css("dialog li strong + small")) == sound.reversed()
+}
+
 test "a press doesn't overwrite what another tab saved a moment before" {
   tab = enter_town()
   choose(tab, "A hexagonal table")
