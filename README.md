@@ -23,7 +23,7 @@ An accepted slice goes to its owner's yard. Travelers keep coming too, each with
 - **Likeness** is the area that both shapes cover, as a share of the area that either covers. Their centers are put together and the slice is turned to fit best, but it's never resized or mirrored. It's sampled along 180 rays, and turns are tried every half degree. One star, at 80%, is enough to be accepted, and the others come at 90% and 96%.
 - **Every request is a slice of its own pass.** A pass is 600 steps in ten seconds, and is the same each time that it's tried.
 - **A press keeps the slice on show, forever.** Refused slices are kept too, under "Kept slices", and a yard has the best that was accepted. Each is saved by itself in this browser's storage, where it outlasts a crash, and stays until the site's data is cleared. A press on an empty plane does nothing.
-- **A saved entry that can't be read costs no other.** It isn't shown, and is left as it is. Earlier versions saved every slice in one list, under the key "ledger", which is still read but never written.
+- **A saved entry that can't be read costs no other.** It isn't shown, and is left as it is. Earlier versions saved every slice in one list, under the key "ledger", which is still read but never written. So are any lists that they set aside, under "ledger.unread". One that isn't JSON at all is left as it is, and nothing in it is shown.
 - **If the browser refuses to save a slice,** the page says so, and it's saved with that tab's next slice. Until then, the browser asks before the tab is closed.
 - **A verdict is always the one that its slice earns.** Saved slices are judged again each time that the page opens, whatever score was saved with them. Each yard's is judged at once, and the rest in the background, so the number of travelers served may take a few seconds to climb.
 - **"Early" and "late" are in the player's own seconds,** counted from the requested step. So at half speed, 30 steps late reads "1.00 s late". A pass keeps the speed that it was called at.

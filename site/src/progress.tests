@@ -1,5 +1,5 @@
 import random
-import test_tabs { BrowserTab, css, open_tab, wait }
+import test_tabs { BrowserTab, css, open_blank_tab, open_tab, wait }
 import ./playing { choose, enter_town, freeze_at, grades, grades_next_time, saved_text, score }
 
 with test_tabs
@@ -97,7 +97,7 @@ type Condition = missing | torn | sound | partly_damaged
 
 test "every sound entry is shown once, oldest last, whichever list it was left in" {
   set_time_limit(2m)
-  tab = open_tab("/")
+  tab = open_blank_tab()
   var sound = List<Text>()
   for i, key in ["ledger.unread", "ledger.unread.2", "ledger"] {
     kept = entry("\{\"traveler\":{i + 1}\}", 300, 0)
@@ -112,7 +112,7 @@ test "every sound entry is shown once, oldest last, whichever list it was left i
     if condition is :sound | :partly_damaged { sound.push("for Traveler {i + 1}") }
   }
 
-  tab.reload()
+  tab.visit("/")
   tab.click("Kept slices")
   expect tab.texts(css("dialog li strong + small")) == sound.reversed()
 }

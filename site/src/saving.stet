@@ -7,7 +7,13 @@ import ./rules/keepsake { Keepsake }
 live records = storage.records<Entry>("slices")
 live archive = storage.slot("ledger", Archive(), from_text: read_archive)
 
-pub live entries = @archive.value.keepsakes + oldest_first(@records.all)
+// An earlier version that couldn't read its list moved it to one of these keys, and began another.
+var set_aside = Storage.keys(:local)
+  .filter(key => key.starts_with("ledger.unread"))
+  .filter_map(key => read_archive(try Storage.get(:local, key)))
+  .flat_map(archive => archive.keepsakes)
+
+pub live entries = @set_aside + @archive.value.keepsakes + oldest_first(@records.all)
 pub live is_unavailable = @records.is_unavailable
 
 pub fn add(kept: Keepsake) {
