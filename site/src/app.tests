@@ -37,6 +37,17 @@ test "a press before the visitor arrives doesn't waste the attempt" {
   expect picture(tab) == "The square, where the slice has no pieces and no holes"
 }
 
+test "nor does letting go of that press once it has arrived" {
+  tab = enter_town()
+  tab.click("Call the visitor")
+  wait(1.4s)
+  tab.hover("Freeze")
+  tab.pointer_down()
+  wait(400ms)
+  tab.pointer_up()
+  expect picture(tab) == "The square, where the slice has 1 piece and no holes"
+}
+
 test "pressing twice doesn't skip the reveal" {
   tab = enter_town()
   tab.click("Call the visitor")
