@@ -1,4 +1,4 @@
-import test_tabs { css, open_tab, wait }
+import test_tabs { BrowserTab, css, open_tab, wait }
 import ./playing { choose, enter_town, freeze_at, grades_next_time, picture, wait_for_tick }
 import ./solids/solid { Solid }
 
@@ -46,6 +46,48 @@ test "nor does letting go of that press once it has arrived" {
   wait(400ms)
   tab.pointer_up()
   expect picture(tab) == "The square, where the slice has 1 piece and no holes"
+}
+
+type Control = space | enter | button | picture | finger_on_button | finger_on_picture
+
+fn hold(tab: BrowserTab, control: Control, time: Duration) {
+  target = if control is :button | :finger_on_button { "Freeze" } else { css("canvas") }
+  match control {
+    :space | :enter => {
+      tab.key_down(control.name)
+      wait(time)
+      tab.key_repeat(control.name)
+      tab.key_up(control.name)
+    }
+    :button | :picture => {
+      tab.hover(target)
+      tab.pointer_down()
+      wait(time)
+      tab.pointer_up()
+    }
+    :finger_on_button | :finger_on_picture => {
+      tab.finger_down(target, 20.0, 20.0)
+      wait(time)
+      tab.finger_up()
+    }
+  }
+}
+
+test "however a press is made, only the moment at which it begins counts" {
+  set_time_limit(2m)
+  tab = enter_town()
+  choose(tab, "A hexagonal table")
+  tab.click("Call the visitor")
+  has_arrived = each(false, true)
+  if has_arrived { wait_for_tick(120) } else { wait(1.4s) }
+
+  // The longer hold lasts until the reveal's buttons have come.
+  hold(tab, each(Control.all), each(400ms, 2s))
+  if has_arrived {
+    expect tab.is_visible("3.00 s early")
+  } else {
+    expect picture(tab) == "The square, where the slice has 1 piece and no holes"
+  }
 }
 
 test "pressing twice doesn't skip the reveal" {
