@@ -22,7 +22,7 @@ An accepted slice goes to its owner's yard. Travelers keep coming too, each with
 - **Pieces and holes must match exactly** before likeness is scored.
 - **Likeness** is the area that both shapes cover, as a share of the area that either covers. Their centers are put together and the slice is turned to fit best, but it's never resized or mirrored. It's sampled along 180 rays, and turns are tried every half degree. One star, at 80%, is enough to be accepted, and the others come at 90% and 96%.
 - **Every request is a slice of its own pass.** A pass is 600 steps in ten seconds, and is the same each time that it's tried.
-- **A press keeps the slice on show, forever.** Refused slices are kept too, under "Kept slices", and a yard has the best that was accepted. Each is saved by itself in this browser's storage, where it outlasts a crash, and stays until the site's data is cleared. A press on an empty plane does nothing.
+- **A press keeps the slice on show, forever.** Refused slices are kept too, under "Kept slices", and a yard has the best that was accepted. Each is saved by itself in this browser's storage, where it outlasts a crash, and stays until the site's data is cleared. A press counts as it begins, and one on an empty plane does nothing.
 - **A saved entry that can't be read costs no other.** It isn't shown, and is left as it is. Earlier versions saved every slice in one list, under the key "ledger", which is still read but never written. So are any lists that they set aside, under "ledger.unread". One that isn't JSON at all is left as it is, and nothing in it is shown.
 - **If the browser refuses to save a slice,** the page says so, and it's saved with that tab's next slice. Until then, the browser asks before the tab is closed.
 - **A verdict is always the one that its slice earns.** Saved slices are judged again each time that the page opens, whatever score was saved with them. Each yard's is judged at once, and the rest in the background, so the number of travelers served may take a few seconds to climb.
@@ -70,7 +70,7 @@ Each cut panics if an outline doesn't close, or if two triangles lie on the same
 - Each of the town's requests has the pieces and holes that its words describe, can score 100%, and is accepted for at least half a second. The first 200 travelers' can score 100%, and are accepted for at least 0.4 s.
 - The town's twelve passes and nine travelers' haven't changed at any step, even by a turn or a mirroring, and nor have their requested steps or a sample of their scores. For the first sixty travelers, the requested step is pinned.
 - Saving: damaged entries, false scores, and random runs of presses and reloads in two tabs, with storage that fills up. Killing a real browser, and one that refuses to open its storage, were only tried by hand.
-- What's drawn and handled: the figures in the panel, some of the canvas's pixels, the reveal, repeated presses, half speed, hidden tabs and a small phone. The sound is run, but nothing checks how it sounds.
+- What's drawn and handled: the figures in the panel, some of the canvas's pixels, the reveal, repeated and held presses, half speed, hidden tabs and a small phone. The sound is run, but nothing checks how it sounds.
 
 ## The code
 

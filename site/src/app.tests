@@ -17,10 +17,11 @@ test "a key, the button or the picture freezes the visitor, which is then reveal
   tab.click("Call the visitor")
   wait_for_tick(60)
   expect picture(tab) == "The square, where the slice has 1 piece and no holes"
-  match each(0..4) {
+  match each(0..5) {
     0 => tab.key_down("space")
     1 => tab.press("enter")
     2 => tab.click("Freeze")
+    3 => tab.fire_event("Freeze", "click")
     else => tab.click(css("canvas"))
   }
 

@@ -37,13 +37,24 @@ pub view Briefing() {
 }
 
 pub view Watching() {
+  // A pointer presses as it goes down, so its click mustn't press again. A screen reader may only
+  // click.
+  var has_gone_down = false
+
   <RequestCard/>
   <div class="actions">
     <button
       class="primary freeze"
       autofocus
-      on.pointerdown={if event.button == 0 { game.freeze() }}
-      on.click={game.freeze()}
+      on.pointerdown={
+        if event.button != 0 { return }
+        @has_gone_down = true
+        game.freeze()
+      }
+      on.click={
+        if not @has_gone_down { game.freeze() }
+        @has_gone_down = false
+      }
     >
       "Freeze"
     </button>
