@@ -1,4 +1,4 @@
-import test_tabs { BrowserTab, css, open_tab, wait }
+import test_tabs { BrowserTab, css, open_tab, role, wait }
 import ./playing { choose, enter_town, freeze_at, grades_next_time, picture, wait_for_tick }
 import ./solids/solid { Solid }
 
@@ -159,6 +159,15 @@ test "the sound can be turned off, and stays off" {
   tab.click("Sound")
   tab.reload()
   expect tab.attribute("Sound", "aria-pressed") == "false"
+}
+
+test "a keyboard can turn the sound on during a pass, and still has its press" {
+  tab = enter_town()
+  tab.click("Call the visitor")
+  wait_for_tick(60)
+  tab.press_in("Sound", "enter")
+  expect tab.attribute(role(:button, "Sound"), "aria-pressed") == "true"
+  expect tab.is_visible("Freeze")
 }
 
 test "a round plays through with the sound on" {

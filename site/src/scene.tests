@@ -141,6 +141,17 @@ test "dragging turns the revealed view, but can't tip the flat one" {
   expect tab.color_at(css("canvas"), 200.0, 2.0).a == 255
 }
 
+test "the arrow keys turn the revealed view too" {
+  set_time_limit(2m)
+  tab = small_town()
+  freeze_at(tab, 60)
+  wait(1s)
+  expect tab.color_at(css("canvas"), 200.0, 2.0).a == 0
+  for _ in 0..5 { tab.press_in(css("canvas"), "up") }
+  wait(200ms)
+  expect tab.color_at(css("canvas"), 200.0, 2.0).a > 0
+}
+
 test "the chalk outline marks the request in the square, unless it's turned off" {
   tab = small_town()
   choose(tab, "A pair of wheels")
