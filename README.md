@@ -12,7 +12,7 @@ It's written in Stet, whose pages are experimental. It has only been tried in Ch
 
 1. Choose one of the town's twelve requests, from the list or by its yard, and call the visitor.
 2. Watch the square. You get one press: Space, Enter, the Freeze button or a tap on the town.
-3. Look at the solid. Drag to turn, scroll or pinch to zoom, and slide the needle to wind the pass. The graph shows what each moment would have earned.
+3. Look at the solid. Drag to turn, scroll or pinch to zoom, and slide the needle to wind the pass. With a keyboard, tab to the picture and use the arrow keys, + and -. The graph shows what each moment would have earned.
 
 An accepted slice goes to its owner's yard. Travelers keep coming too, each with a new pass. Half speed makes the game easier, and turning off the chalk outline makes it harder.
 
@@ -70,7 +70,7 @@ Each cut panics if an outline doesn't close, or if two triangles lie on the same
 - Each of the town's requests has the pieces and holes that its words describe, can score 100%, and is accepted for at least half a second. The first 200 travelers' can score 100%, and are accepted for at least 0.4 s.
 - The town's twelve passes and nine travelers' haven't changed at any step, even by a turn or a mirroring, and nor have their requested steps or a sample of their scores. For the first sixty travelers, the requested step is pinned.
 - Saving: damaged entries, false scores, and random runs of presses and reloads in two tabs, with storage that fills up. Killing a real browser, and one that refuses to open its storage, were only tried by hand.
-- What's drawn and handled: the figures in the panel, some of the canvas's pixels, the reveal, repeated and held presses, half speed, hidden tabs and a small phone. The sound is run, but nothing checks how it sounds.
+- What's drawn and handled: the figures in the panel, some of the canvas's pixels, the reveal, repeated and held presses, the keyboard on every button, half speed, hidden tabs and a small phone. The sound is run, but nothing checks how it sounds.
 
 ## The code
 

@@ -52,6 +52,7 @@ h1 em, h2 em { color: var(--slice); }
 }
 
 .stage canvas { position: absolute; width: 100%; height: 100%; touch-action: none; }
+.stage canvas:focus-visible { outline-offset: -4px; }
 .on-town canvas, .on-watching canvas { cursor: pointer; }
 .on-welcome canvas, .on-reveal canvas { cursor: grab; }
 

@@ -55,6 +55,12 @@ view Header() {
   var is_cabinet_open = false
   live has_sound = preferences.chosen.has_sound
 
+  // Space and Enter belong to this button while it has the focus, so it hands that back in a pass.
+  fn switch_sound() {
+    preferences.choose(Preferences { ..preferences.chosen, has_sound: not @has_sound })
+    if game.screen == :watching { Window.focus("freeze") }
+  }
+
   <header>
     <h1>"A Visitor " <em>"in Slices"</em></h1>
     <button
@@ -62,7 +68,8 @@ view Header() {
       aria-label="Sound"
       data-tip="Sound"
       aria-pressed={@has_sound}
-      on.click={preferences.choose(Preferences { ..preferences.chosen, has_sound: not @has_sound })}
+      on.keydown={if not event.repeat { event.stop_propagation() }}
+      on.click={switch_sound()}
     >
       <Icon name={if @has_sound { icons.volume_2 } else { icons.volume_x }}/>
     </button>

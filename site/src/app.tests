@@ -26,7 +26,7 @@ test "a key, the button or the picture freezes the visitor, which is then reveal
   }
 
   wait(1.5s)
-  expect tab.is_visible("It was a finger.")
+  expect tab.is_visible("It was a finger.") and tab.is_focused("Try again")
 }
 
 test "a press before the visitor arrives doesn't waste the attempt" {

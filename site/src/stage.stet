@@ -12,6 +12,9 @@ import ./words { counts_in_words }
 // A hidden tab gets no frames, so a long gap counts as a short one.
 const longest_frame = 0.1
 
+// An arrow key does what a drag across a tenth of this many pixels would.
+const key_frame = 300.0
+
 var pointers = gestures.Pointers()
 
 live description = match game.screen {
@@ -25,11 +28,13 @@ pub view Stage() {
   <canvas
     role="img"
     aria-label={@description}
+    tabindex={if game.round.shows_solid() { 0 } else { none }}
     on.mount={await animate(element)}
     on.pointerdown={if event.button == 0 { press(event) }}
     on.pointermove={if @pointers.move(event) is some(motion) { viewpoint.steer(motion) }}
     on.pointerup={@pointers.lift(event)}
     on.pointercancel={@pointers.cancel(event)}
+    on.keydown={steer_by_key(event)}
     on.wheel={
       event.prevent_default()
       viewpoint.steer(gestures.wheel(event, always_zooms: true))
@@ -43,6 +48,12 @@ fn press(event: PointerEvent) {
     :watching => game.freeze()
     :welcome | :reveal => @pointers.press(event)
   }
+}
+
+fn steer_by_key(event: KeyEvent) {
+  motion = gestures.key(event, key_frame, key_frame) else return
+  event.prevent_default()
+  viewpoint.steer(motion)
 }
 
 fn choose_yard_under(event: PointerEvent) {

@@ -44,6 +44,7 @@ pub view Watching() {
   <RequestCard/>
   <div class="actions">
     <button
+      id="freeze"
       class="primary freeze"
       autofocus
       on.pointerdown={

@@ -23,7 +23,7 @@ pub view Result() {
       </button>
     </div>
     <p class="hint">
-      "Drag the picture to look around, scroll or pinch to zoom, and slide the needle to move the solid."
+      "Drag the picture to look around, scroll or pinch to zoom, and slide the needle to move the solid. Or tab to the picture, and use the arrow keys, + and −."
     </p>
   }
 }
