@@ -1,6 +1,7 @@
 import icons { Icon }
 import widgets/tooltips
 import ./game
+import ./judges { InWorker, Judges }
 import ./paint/glaze
 import ./preferences { Preferences }
 import ./progress
@@ -27,6 +28,8 @@ claim never uses saving.add except [progress.record]
 // Records are kept among the storage's files. Of its texts only the preferences are written, so the
 // list that earlier versions saved there is never touched.
 claim never uses Storage.set except [Storage.set_file, preferences.choose]
+
+with Judges = InWorker {}
 
 view Page() {
   <main class="game dark on-{game.screen.name}" on.keydown={press(event)}>

@@ -1,5 +1,5 @@
 // What the player has kept, which lasts from one visit to the next.
-import worker
+import ./judges { Judges }
 import ./rules/archive { favorite }
 import ./rules/client { Client }
 import ./rules/commission { Commission }
@@ -38,9 +38,12 @@ task judge_saved {
   loop {
     client = @ledger.unjudged.last()?.client else return
     ticks = @ledger.unjudged.filter(press => press.client == client).map(press => press.tick)
-    judged = await worker.run(() => judge_all(client, ticks)) else judge_all(client, ticks)
-    for kept in judged { @judgments.add(kept) }
+    if await Judges.judge(client, ticks) is not :judged { add_judgments(judge_all(client, ticks)) }
   }
+}
+
+pub fn add_judgments(judged: [Keepsake]) {
+  for kept in judged { @judgments.add(kept) }
 }
 
 // What stands in each errand's yard: the best slice that was delivered, or else the request.
