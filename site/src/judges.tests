@@ -1,5 +1,5 @@
 import test_tabs { BrowserTab, css, wait }
-import ./playing { enter_town, saved_text }
+import ./playing { enter_town, saved_text, wait_for_tick }
 
 data NoWorker {}
 
@@ -30,4 +30,23 @@ test "with no worker, the page has frames between one traveler and the next" {
   }
 
   expect seen.has("1 served") and seen.has("2 served") and served(tab) == "3 served"
+}
+
+// Judging a traveler takes several frames' time, and the fake is asked once for each.
+test "whenever slices come, they're all judged, but never during a pass" {
+  tab = enter_town()
+  arrival = each("before the call", "in the lead-in", "in the pass")
+  if arrival == "before the call" { serve_three(tab) }
+  tab.click("Call the visitor")
+  judged_before = Judges.judge.calls.size
+  if arrival == "in the lead-in" { serve_three(tab) }
+  wait_for_tick(30)
+  if arrival == "in the pass" { serve_three(tab) }
+  wait(1s)
+  expect judged_before <= 1 and Judges.judge.calls.size == judged_before
+
+  tab.press("space")
+  wait(2s)
+  tab.click("Skip for now")
+  expect served(tab) == "3 served"
 }
