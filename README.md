@@ -25,7 +25,7 @@ An accepted slice goes to its owner's yard. Travelers keep coming too, each with
 - **A press keeps the slice on show, forever.** Refused slices are kept too, under "Kept slices", and a yard has the best that was accepted. Each is saved by itself in this browser's storage, where it outlasts a crash, and stays until the site's data is cleared. A press counts as it begins, and one on an empty plane does nothing.
 - **A saved entry that can't be read costs no other.** It isn't shown, and is left as it is. Earlier versions saved every slice in one list, under the key "ledger", which is still read but never written. So are any lists that they set aside, under "ledger.unread". One that isn't JSON at all is left as it is, and nothing in it is shown.
 - **If the browser refuses to save a slice,** the page says so, and it's saved with that tab's next slice. Until then, the browser asks before the tab is closed.
-- **A verdict is always the one that its slice earns.** Saved slices are judged again each time that the page opens, whatever score was saved with them. Each yard's is judged at once, and the rest in the background, so the number of travelers served may take a few seconds to climb.
+- **A verdict is always the one that its slice earns.** Saved slices are judged again each time that the page opens, whatever score was saved with them. Each yard's is judged at once, and the rest in the background, between passes. So the number of travelers served climbs by about a dozen a second, or more slowly if the worker won't load.
 - **"Early" and "late" are in the player's own seconds,** counted from the requested step. So at half speed, 30 steps late reads "1.00 s late". A pass keeps the speed that it was called at.
 - **Only the plane is shown until the attempt ends,** and then the solid is revealed, even if there was no press. The welcome screen's teacup is the one exception.
 
@@ -69,7 +69,7 @@ Each cut panics if an outline doesn't close, or if two triangles lie on the same
 - Likeness agrees with hand-worked cases and with counting the squares of a grid.
 - Each of the town's requests has the pieces and holes that its words describe, can score 100%, and is accepted for at least half a second. The first 200 travelers' can score 100%, and are accepted for at least 0.4 s.
 - The town's twelve passes and nine travelers' haven't changed at any step, even by a turn or a mirroring, and nor have their requested steps or a sample of their scores. For the first sixty travelers, the requested step is pinned.
-- Saving: damaged entries, false scores, and random runs of presses and reloads in two tabs, with storage that fills up. Killing a real browser, and one that refuses to open its storage, were only tried by hand.
+- Saving: damaged entries, false scores, a worker that won't load, and random runs of presses and reloads in two tabs, with storage that fills up. Killing a real browser, and one that refuses to open its storage, were only tried by hand.
 - What's drawn and handled: the figures in the panel, some of the canvas's pixels, the reveal, repeated and held presses, the keyboard on every button, half speed, hidden tabs and a small phone. The sound is run, but nothing checks how it sounds.
 
 ## The code

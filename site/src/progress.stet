@@ -1,4 +1,5 @@
 // What the player has kept, which lasts from one visit to the next.
+import ./game
 import ./judges { Judges }
 import ./rules/archive { favorite }
 import ./rules/client { Client }
@@ -26,6 +27,7 @@ pub fn commission_from(client: Client) -> Commission {
 // Judges the slices that came from the storage. The yards' are needed at once. The rest go to a
 // worker, newest first, since a traveler's request alone takes several frames to work out.
 task judge_saved {
+  run while game.screen != :watching
   restart on @presses
 
   for errand in Errand.all {
@@ -38,7 +40,11 @@ task judge_saved {
   loop {
     client = @ledger.unjudged.last()?.client else return
     ticks = @ledger.unjudged.filter(press => press.client == client).map(press => press.tick)
-    if await Judges.judge(client, ticks) is not :judged { add_judgments(judge_all(client, ticks)) }
+    if await Judges.judge(client, ticks) is :judged { continue }
+
+    // With no worker the page does the work itself, and rests in between so that it can be used.
+    await sleep(200ms)
+    add_judgments(judge_all(client, ticks))
   }
 }
 
