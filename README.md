@@ -20,7 +20,7 @@ An accepted slice goes to its owner's yard. Travelers keep coming too, each with
 
 - **Every slice is the true intersection** of the solid and the plane. A solid is a closed mesh, so its curves are made of small facets, and the mesh that's cut is the one that's revealed. A corner that's exactly in the plane counts as just below it.
 - **Pieces and holes must match exactly** before likeness is scored.
-- **Likeness** is the area that both shapes cover, as a share of the area that either covers. Their centers are put together and the slice is turned to fit best, but it's never resized or mirrored. It's sampled along 180 rays, and turns are tried every half degree. One star, at 80%, is enough to be accepted, and the others come at 90% and 96%.
+- **Likeness** is the area that both shapes cover, as a share of the area that either covers. Their centers are put together and the slice is turned to fit best, but it's never resized or mirrored. It's sampled along 180 rays, turns are tried every half degree, and it's rounded to a whole percent. One star, at 80%, is enough to be accepted, and the others come at 90% and 96%.
 - **Every request is a slice of its own pass.** A pass is 600 steps in ten seconds, and is the same each time that it's tried.
 - **A press keeps the slice on show, forever.** Refused slices are kept too, under "Kept slices", and a yard has the best that was accepted. Each is saved by itself in this browser's storage, where it outlasts a crash, and stays until the site's data is cleared. A press counts as it begins, and one on an empty plane does nothing.
 - **A saved entry that can't be read costs no other.** It isn't shown, and is left as it is. Earlier versions saved every slice in one list, under the key "ledger", which is still read but never written. So are any lists that they set aside, under "ledger.unread". One that isn't JSON at all is left as it is, and nothing in it is shown.
@@ -42,15 +42,15 @@ These hold for every input, for calls that return. Each ends with where its proo
 **The verdict**
 
 - A slice gets a likeness if and only if it has the request's numbers of pieces and holes, and otherwise gets no stars. Stars come at 80%, 90% and 96%. Measuring the likeness is only tested.
-- Every request is exactly the slice of its pass at some step, and that step's slice passes the count. That it scores 100% is only tested.
-- A kept slice's verdict is what its client's request gives at its step, whether it was just pressed or came from the storage. The slice that's chosen for a yard is the closest of those accepted so far, and more slices never mean fewer stars. That every saved slice does get judged is only tested.
+- Every request is exactly the slice of its pass at some step, and that step's slice passes the count. That it isn't empty, and scores 100%, is only tested.
+- A kept slice's verdict is what its client's request gives at its step, whether it was just pressed or came from the storage. The slice that's chosen for a yard is the closest of those accepted so far, the errand has that slice's stars, and more slices never mean fewer. A traveler counts as served if and only if one of their slices has been judged and accepted. That every saved slice does get judged is only tested.
 
 **The press**
 
 - A press keeps a slice if and only if a pass is running and the plane isn't empty, and it then ends the pass. What it keeps cuts again to the attempt's current slice, and has the verdict that the attempt shows.
 - That slice can't be copied or dropped, and can only go to the function that records it. Nothing else calls the function that saves one. That the keys and buttons make a press, and that it's saved once, is only tested.
 - The pass only moves in the frame loop, which paints before it waits for the next frame. During a pass, the slice that it paints as the visitor is the attempt's current one. That the loop hands over the current round, and the pixels themselves, are only tested.
-- A pass that has begun only goes forward, and the reveal comes when and only when it ends, by a press or at the last step. Apart from on the welcome screen, the solid's facets aren't painted before that. That its name and its timeline stay hidden is only tested.
+- A pass that has begun only goes forward, and the reveal comes when and only when it ends, by a press or at the last step. Apart from on the welcome screen, the solid's facets aren't painted before that. That its name and its timeline stay hidden, that the solid that's painted is the one that was cut, and that the page never swaps its round for a new one, are only tested.
 
 The claims about which code may paint, move or save rely on Stet's experimental model of a page.
 

@@ -39,6 +39,9 @@ pub table plea(errand: Errand) -> Str {
 
 // Each errand asks for the slice that its solid leaves at the tumble's own height.
 pub fn Errand.request(self) -> Request {
+  // The cabinet names an errand's solid from the table.
+  claim result.pass.solid == @solid
+
   pass = @pass()
   Request(pass, pass.tick_near(tumble_for(self).height))
 }

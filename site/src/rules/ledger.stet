@@ -61,6 +61,15 @@ pub fn Ledger.best(self, errand: Errand) -> Keepsake? {
 }
 
 pub fn Ledger.stars(self, errand: Errand) -> Stars {
+  // An errand has the most stars that any one of its own slices has earned.
+  claim every kept in @keepsakes {
+    if kept.client == :citizen(errand) { kept.verdict.stars() <= result }
+  }
+
+  claim result == 0 or any kept in @keepsakes {
+    kept.client == :citizen(errand) and kept.verdict.stars() == result
+  }
+
   if @best(errand) is some(best) { best.verdict.stars() } else { 0 }
 }
 
@@ -81,12 +90,22 @@ fn Ledger.waiting_after(self, errand: Errand) -> Errand? {
 
 // The numbers of the travelers who have accepted a slice.
 pub fn Ledger.travelers_served(self) -> Set<Int> {
-  var served = Set<Int>()
-  for kept in @keepsakes {
-    if kept.client is :traveler(number) and kept.verdict.is_accepted() { served.add(number) }
+  claim every kept in @keepsakes {
+    if kept.client is :traveler(number) and kept.verdict.is_accepted() { result.has(number) }
   }
 
-  served
+  claim every served in result {
+    any kept in @keepsakes {
+      kept.client is :traveler(number) and number == served and kept.verdict.is_accepted()
+    }
+  }
+
+  var numbers = Set<Int>()
+  for kept in @keepsakes {
+    if kept.client is :traveler(number) and kept.verdict.is_accepted() { numbers.add(number) }
+  }
+
+  numbers
 }
 
 // Who comes after this client. The citizens go first, and then there are always travelers.

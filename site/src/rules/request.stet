@@ -14,7 +14,8 @@ pub fn Request.new(take pass: Pass, tick: Tick) -> Request {
 
 // What a press at this tick earns.
 pub fn Request.verdict_at(self, tick: Tick) -> Verdict {
-  // No request is impossible: there's a moment when its pieces and holes are right.
+  // There's a moment when its pieces and holes are right. That there's anything to freeze then is
+  // only tested.
   claim if tick == @tick { result is :scored(_) }
 
   judge(@pass.slice_at(tick), @wanted)

@@ -1,5 +1,5 @@
 // Where the game is in its round, from the town, to watching the square, to the reveal. The
-// handlers only call these methods, so none of them can break these rules.
+// handlers keep to these rules as long as they call its methods, and don't make a new Round.
 import ./attempt { Attempt }
 import ./commission { Commission }
 import ./keepsake { Keepsake }

@@ -31,6 +31,18 @@ test "a refused slice is kept as it was, and not as it was wanted" {
   expect drawn_area(tab, "dialog li path").is_near(0.935, 0.02)
 }
 
+test "a traveler's slice is kept as it was too" {
+  tab = enter_town()
+  for _ in 0..2 { tab.click("Meet a new traveler") }
+  freeze_at(tab, 120)
+  frozen = drawn_area(tab, ".result .slice")
+  expect not frozen.is_near(drawn_area(tab, ".result .chalk"), 0.1)
+  tab.reload()
+  tab.click("Kept slices")
+  expect tab.texts(css("dialog li strong")) == ["From a cube"]
+  expect drawn_area(tab, "dialog li path").is_near(frozen, 0.005)
+}
+
 test "older slices come a shelf at a time" {
   entries = List.filled_by(
     14,
