@@ -65,7 +65,7 @@ Each cut panics if an outline doesn't close, or if two triangles lie on the same
 
 ## What's only tested
 
-- Slices have the pieces, holes and area that a separate survey finds, which joins no loops and has no grid. A ray test agrees in every piece and hole that it finds, and at points 0.2 apart. The survey is run at every step of the town's twelve passes, and on generated tumbles and travelers. The cube's and the ring's slices have the areas that geometry gives. Every mesh is closed.
+- Slices have the pieces, holes and area that a separate survey finds, which joins no loops and has no grid. A ray test agrees in every piece and hole that it finds, and at points 0.2 apart. The survey is run at every step of the town's twelve passes, and on generated tumbles and travelers. The cube's and the ring's slices have the areas that geometry gives. Every mesh is closed, and none passes through itself.
 - Likeness agrees with hand-worked cases and with counting the squares of a grid.
 - Each of the town's requests has the pieces and holes that its words describe, can score 100%, and is accepted for at least half a second. The first 200 travelers' can score 100%, and are accepted for at least 0.4 s.
 - The town's twelve passes and nine travelers' haven't changed at any step, even by a turn or a mirroring, and nor have their requested steps or a sample of their scores. For the first sixty travelers, the requested step is pinned.
