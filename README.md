@@ -30,7 +30,7 @@ An accepted slice goes to its owner's yard. Travelers keep coming too, each with
 - **Likeness** is the area that both shapes cover, as a share of the area that either covers. Their centers are put together and the slice is turned to fit best, but it's never resized or mirrored. It's sampled along 180 rays, turns are tried every half degree, and it's rounded to a whole percent. One star, at 80%, is enough to be accepted, and the others come at 90% and 96%.
 - **Every request is a slice of its own pass.** A pass is 600 steps in ten seconds, and is the same each time that it's tried.
 - **A press keeps the slice on show, forever.** Refused slices are kept too, under "Kept slices", and a yard has the best that was accepted. Each is saved by itself in this browser's storage, where it outlasts a crash, and stays until the player or the browser clears the site's data. A press counts as it begins, and one on an empty plane does nothing.
-- **A saved entry that can't be read costs no other.** It isn't shown, and is left as it is. Earlier versions saved every slice in one list, under the key "ledger", which is still read but never written. So are any lists that they set aside, under "ledger.unread". One that isn't JSON at all is left as it is, and nothing in it is shown.
+- **A saved entry that can't be read costs no other.** It isn't shown, and is left as it is. Earlier versions saved every slice in one list, under the key "ledger", and may have set others aside under "ledger.unread". Those lists are still read, and never written. Nothing is shown from one that isn't JSON at all.
 - **If the browser refuses to save a slice,** the page says so, and it's saved with that tab's next slice. Until then, the browser asks before the tab is closed.
 - **A verdict is always the one that its slice earns.** Saved slices are judged again each time that the page opens, whatever score was saved with them. Each yard's is judged at once, and the rest in the background, between passes. So the number of travelers served climbs by about a dozen a second, or more slowly if the worker won't load.
 - **"Early" and "late" are in the player's own seconds,** counted from the requested step. So at half speed, 30 steps late reads "1.00 s late". A pass keeps the speed that it was called at.
@@ -63,7 +63,7 @@ The claims about which code may paint, move or save rely on Stet's experimental 
 
 **The archive**
 
-- What's saved for a slice has its client and its step, and putting the records in order loses none. The list that earlier versions saved is never written. That no record is overwritten or removed is only tested, though saving.stet alone can reach them.
+- The record that's made for a slice has its client and its step, and putting the records in order loses none. Only the preferences write to the part of the storage where earlier versions saved their list. That each record reaches the storage, and is never overwritten or removed, is only tested.
 - When that list is sorted out entry by entry, each one that stands for a kept slice is read, each of the others is set aside, and none is made up. Finding that list in the text, and the storage itself, are only tested.
 
 ## What's checked as it runs
