@@ -8,13 +8,6 @@ It's written in Stet, whose pages are experimental. It has only been tried in Ch
     stet prove          # proves the claims
     stet test           # runs the tests, some of them in Chromium
 
-## Questions for the owner
-
-- **Should the welcome screen give away the sheep pen?** It shows the teacup on that request's own pass, so the player has seen the answer from outside. It could use a pass that nobody asks for.
-- **Who counts as a new traveler?** One whose visitor got away is offered again as "a pass you've never seen", and one who refused a slice can't be found again once you move on. Either could be remembered instead.
-- **May saved scores be trusted while they're judged again?** They aren't, so with 300 travelers, the number served takes about half a minute to be right at each visit.
-- **Should the game ask the browser never to clear its slices?** It doesn't, since some browsers then prompt the player. So one that's short of room, or Safari after a week away, may clear them, and there's no export.
-
 ## How to play
 
 1. Choose one of the town's twelve requests, from the list or by its yard, and call the visitor.
@@ -29,12 +22,16 @@ An accepted slice goes to its owner's yard. Travelers keep coming too, each with
 - **Pieces and holes must match exactly** before likeness is scored.
 - **Likeness** is the area that both shapes cover, as a share of the area that either covers. Their centers are put together and the slice is turned to fit best, but it's never resized or mirrored. It's sampled along 180 rays, turns are tried every half degree, and it's rounded to a whole percent. One star, at 80%, is enough to be accepted, and the others come at 90% and 96%.
 - **Every request is a slice of its own pass.** A pass is 600 steps in ten seconds, and is the same each time that it's tried.
-- **A press keeps the slice on show, forever.** Refused slices are kept too, under "Kept slices", and a yard has the best that was accepted. Each is saved by itself in this browser's storage, where it outlasts a crash, and stays until the player or the browser clears the site's data. A press counts as it begins, and one on an empty plane does nothing.
+- **A press keeps the slice on show, forever.** Refused slices are kept too, under "Kept slices", and a yard has the best that was accepted. Each is saved by itself in this browser's storage, where it outlasts a crash. The page never removes or replaces one. A press counts as it begins, and one on an empty plane does nothing.
+- **There's no export, and the game doesn't ask the browser to keep its storage.** So everything goes if the site's data is cleared, whether by the player, by a browser that's short of room, or by Safari after a week away.
 - **A saved entry that can't be read costs no other.** It isn't shown, and is left as it is. Earlier versions saved every slice in one list, under the key "ledger", and may have set others aside under "ledger.unread". Those lists are still read, and never written. Nothing is shown from one that isn't JSON at all.
 - **If the browser refuses to save a slice,** the page says so, and it's saved with that tab's next slice. Until then, the browser asks before the tab is closed.
-- **A verdict is always the one that its slice earns.** Saved slices are judged again each time that the page opens, whatever score was saved with them. Each yard's is judged at once, and the rest in the background, between passes. So the number of travelers served climbs by about a dozen a second, or more slowly if the worker won't load.
+- **A verdict is always the one that its slice earns.** Saved slices are judged again each time that the page opens, whatever score was saved with them. Each yard's is judged at once, and the rest in the background, between passes. While any traveler's slice is unjudged, the number served says that it's still being counted, and that traveler isn't listed as waiting. It climbs by about a dozen a second, or more slowly if the worker won't load.
+- **A traveler who's offered as new has never been met.** A traveler is met once their visitor has been called, press or no press, and a saved slice counts as a meeting too. Only reading a request doesn't. Meetings are saved, and hold in every tab.
+- **A traveler who's met and not served is waiting,** and can be chosen from the town's panel, lowest number first, for the same request and pass.
 - **"Early" and "late" are in the player's own seconds,** counted from the requested step. So at half speed, 30 steps late reads "1.00 s late". A pass keeps the speed that it was called at.
-- **Only the plane is shown until the attempt ends,** and then the solid is revealed, even if there was no press. The welcome screen's teacup is the one exception.
+- **Only the plane is shown until the attempt ends,** and then the solid is revealed, even if there was no press. The welcome screen's teacup is the one exception, and it's on a pass that no citizen or traveler asks for.
+- **The solid and the slice on show belong to the same pass and the same step.** The slice is faint where the solid hides it, and its outline is bold where it meets a surface that can be seen.
 
 ## What's proved
 
