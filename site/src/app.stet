@@ -25,6 +25,9 @@ claim never uses Round.advance except [stage.animate]
 claim never uses FreshSlice.hand_in except [progress.record]
 claim never uses saving.add except [progress.record]
 
+// No visitor is called but by the function that saves the meeting.
+claim never uses Round.start except [game.start]
+
 // Records are kept among the storage's files. Of its texts only the preferences are written, so the
 // list that earlier versions saved there is never touched.
 claim never uses Storage.set except [Storage.set_file, preferences.choose]

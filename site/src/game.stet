@@ -6,6 +6,7 @@ import ./rules/client { Client }
 import ./rules/errand { Errand }
 import ./rules/pass { Tick, last_tick, ticks_per_second }
 import ./rules/round { Round }
+import ./saving
 import ./sound
 import ./viewpoint
 
@@ -64,15 +65,29 @@ pub fn choose(client: Client) {
   if @screen != before { begin_screen() }
 }
 
-pub fn enter_town() {
-  first = progress.ledger.waiting().first()
-  choose(if first is some(errand) { :citizen(errand) } else { progress.ledger.traveler_after(0) })
+// Which travelers are new isn't known until the storage has been read.
+fn offer(next: fn() -> Client) {
+  if next() is :traveler(_) { await until not saving.is_loading }
+  choose(next())
 }
 
-pub fn choose_next() { choose(progress.ledger.next_after(@client)) }
+pub fn enter_town() { await offer(() => progress.ledger.first_client()) }
+
+pub fn choose_next() { await offer(() => progress.ledger.next_after(@client)) }
+
+pub fn choose_new_traveler() {
+  await offer(
+    () => progress.ledger.traveler_after(if @client is :traveler(last) { last } else { 0 })
+  )
+}
 
 pub fn start() {
+  claim after Round.start(started) returned _ {
+    any progress.meet(met) returned _ { met.client == started.commission.client }
+  }
+
   @round.start()
+  progress.meet(@round.commission)
   @delivery = none
   @ticks_due = 0.0
   @pace = F64(ticks_per_second) * if preferences.chosen.is_slow { 0.5 } else { 1.0 }

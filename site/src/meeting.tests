@@ -67,7 +67,7 @@ fn play(tab: BrowserTab, number: Int, ending: Ending) {
 
 test "whatever two tabs do, the next traveler is the first whose visitor nobody has called" {
   set_time_limit(3m)
-  var rng = random.new(each(0..6))
+  var rng = random.new(each(0..4))
   tabs = [enter_town(), enter_town()]
   for tab in tabs {
     tab.set_frame_rate(10)

@@ -15,7 +15,7 @@ import ./solids/solid { Solid }
 
 pub live presses = saving.entries.map(entry => entry.press())
 pub var judgments = Judgments()
-pub live ledger = Ledger(@presses, @judgments)
+pub live ledger = Ledger(@presses, @judgments, saving.called)
 
 // Each errand's request is worked out once, since its solid has to be modeled first.
 var commissions = Errand.all.map(errand => Commission(:citizen(errand)))
@@ -73,6 +73,12 @@ pub fn cut_again(press: Press) -> (Solid, Slice) {
       (pass.solid, pass.slice_at(press.tick))
     }
   }
+}
+
+pub fn meet(commission: Commission) {
+  claim if commission.client is :traveler(number) { saving.add_meeting(traveler: number) called }
+
+  if commission.client is :traveler(number) { saving.add_meeting(number) }
 }
 
 pub fn record(take fresh: FreshSlice) -> Keepsake {

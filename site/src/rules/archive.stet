@@ -2,7 +2,7 @@
 //
 // Earlier versions saved them all in one list, the Archive, which is still read but never written.
 import json { Json, RawJson }
-import ./client { Client }
+import ./client { Client, TravelerNumber }
 import ./errand { Errand }
 import ./keepsake { Keepsake, Press }
 import ./pass { Tick }
@@ -19,6 +19,10 @@ pub fn Entry.new(kept: Keepsake) -> Entry {
 }
 
 pub fn Entry.press(self) -> Press { Press { client: @client, tick: @tick } }
+
+// The record that a traveler's visitor has been called.
+pub data Meeting { traveler: TravelerNumber }
+pub Meeting is Json
 
 // The records' keys sort by when they were made.
 pub fn oldest_first(records: Map<Text, Entry>) -> List<Entry> {

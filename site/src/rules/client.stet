@@ -25,6 +25,10 @@ pub fn Client.request(self) -> Request {
   }
 }
 
+pub fn Client.number(self) -> TravelerNumber? {
+  if self is :traveler(number) { number } else { none }
+}
+
 pub fn Client.title(self) -> Text {
   match self {
     :citizen(errand) => errand.citizen

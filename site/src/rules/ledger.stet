@@ -1,4 +1,4 @@
-// What the town makes of every slice that a press has kept.
+// What the town makes of every slice that a press has kept, and every traveler who's been met.
 import ./client { Client, TravelerNumber }
 import ./errand { Errand }
 import ./keepsake { Judgments, Keepsake, Press }
@@ -8,9 +8,10 @@ import ./verdict { Stars }
 pub type Ledger {
   pub readonly keepsakes: List<Keepsake> = [],
   pub readonly unjudged: List<Press> = [],
+  pub readonly met: Set<TravelerNumber> = Set(),
 }
 
-pub fn Ledger.new(presses: [Press], judgments: Judgments) -> Ledger {
+pub fn Ledger.new(presses: [Press], judgments: Judgments, called: [TravelerNumber]) -> Ledger {
   // No press is left out, and none is made up.
   claim result.keepsakes.size + result.unjudged.size == presses.size
   claim every press in presses {
@@ -23,7 +24,13 @@ pub fn Ledger.new(presses: [Press], judgments: Judgments) -> Ledger {
 
   claim every kept in result.keepsakes { presses.has(kept.press()) }
 
-  var ledger = Ledger {}
+  // A traveler has been met if their visitor was called, or if a slice was kept for them.
+  claim every number: TravelerNumber {
+    result.met.has(number)
+      == (called.has(number) or any press in presses { press.client == :traveler(number) })
+  }
+
+  var ledger = Ledger { met: Set.of(called + presses.filter_map(press => press.client.number())) }
   for press in presses {
     if judgments.find(press) is some(kept) { ledger.add(kept) } else { ledger.unjudged.push(press) }
   }
@@ -108,8 +115,17 @@ pub fn Ledger.travelers_served(self) -> Set<Int> {
   numbers
 }
 
+// Who's offered on entering the town.
+pub fn Ledger.first_client(self) -> Client {
+  claim if result is :traveler(number) { not @met.has(number) }
+
+  if @waiting().first() is some(errand) { :citizen(errand) } else { @traveler_after(0) }
+}
+
 // Who comes after this client. The citizens go first, and then there are always travelers.
 pub fn Ledger.next_after(self, client: Client) -> Client {
+  claim if result is :traveler(number) { not @met.has(number) }
+
   match client {
     :citizen(errand) => if @waiting_after(errand) is some(next) {
       :citizen(next)
@@ -120,10 +136,11 @@ pub fn Ledger.next_after(self, client: Client) -> Client {
   }
 }
 
-// The first traveler after this one for whom no slice has been kept.
+// The first traveler after this one who hasn't been met. After the last comes the first again.
 pub fn Ledger.traveler_after(self, number: Int) -> Client {
-  var next = number + 1
-  clients = @keepsakes.map(kept => kept.client) + @unjudged.map(press => press.client)
-  while clients.any(client => client is :traveler(met) and met == next) { next += 1 }
-  :traveler(TravelerNumber.of(next) else 1)
+  claim result is :traveler(offered) and not @met.has(offered)
+
+  var next: TravelerNumber = TravelerNumber.of(number + 1) else 1
+  while @met.has(next) { next = TravelerNumber.of(next + 1) else 1 }
+  :traveler(next)
 }

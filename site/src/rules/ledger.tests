@@ -3,7 +3,7 @@ import ./commission { Commission }
 fn ledger_of(keepsakes: [Keepsake]) -> Ledger {
   var judgments = Judgments()
   for keepsake in keepsakes { judgments.add(keepsake) }
-  Ledger(keepsakes.map(keepsake => keepsake.press()), judgments)
+  Ledger(keepsakes.map(keepsake => keepsake.press()), judgments, [])
 }
 
 fn kept_for(client: Client, ticks_early: Int) -> Keepsake {
@@ -39,6 +39,12 @@ test "the next traveler is a new one, and only those who accept count as served"
 }
 
 test "a traveler whose slice hasn't been judged has been met, but not yet served" {
-  ledger = Ledger([kept_for(:traveler(1), 0).press()], Judgments())
+  ledger = Ledger([kept_for(:traveler(1), 0).press()], Judgments(), [])
   expect ledger.traveler_after(0) == :traveler(2) and ledger.travelers_served().size == 0
+}
+
+test "a traveler who was only called is skipped too, even when the numbers start again" {
+  ledger = Ledger([], Judgments(), [4, 1, 1_000_000_000, 2])
+  expect ledger.traveler_after(0) == :traveler(3) and ledger.traveler_after(3) == :traveler(5)
+  expect ledger.next_after(:traveler(999_999_999)) == :traveler(3)
 }

@@ -23,7 +23,7 @@ pub view Welcome() {
     </ol>
   </section>
   <div class="actions">
-    <button class="primary" autofocus on.click={game.enter_town()}>"Enter the town"</button>
+    <button class="primary" autofocus on.click={await game.enter_town()}>"Enter the town"</button>
   </div>
 }
 

@@ -38,13 +38,11 @@ pub view Errands() {
 }
 
 view Travelers() {
-  live last_met = if game.client is :traveler(number) { number } else { 0 }
-
   <button
     class="plain travelers"
-    class.chosen={@last_met > 0}
+    class.chosen={game.client is :traveler(_)}
     aria-label="Meet a new traveler"
-    on.click={game.choose(progress.ledger.traveler_after(@last_met))}
+    on.click={await game.choose_new_traveler()}
   >
     <Icon name={icons.signpost}/>
     <span>
