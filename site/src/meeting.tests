@@ -1,7 +1,7 @@
 // Travelers who have been met are remembered.
 import random
-import test_tabs { BrowserTab, css, wait }
-import ./playing { choose, enter_town, freeze_at, wait_for_tick }
+import test_tabs { BrowserTab, css, role, wait }
+import ./playing { choose, enter_town, freeze_at, grades_next_time, tally, wait_for_tick }
 import ./rules/traveler
 
 with test_tabs
@@ -19,6 +19,21 @@ fn come_back(tab: BrowserTab) {
   wait(200ms)
 }
 
+// Each one's name and thing, as the menu has them.
+fn waiting(tab: BrowserTab) -> List<Text> {
+  if tab.is_disabled(css(".waiting")) { return [] }
+  tab.click(css(".waiting"))
+  wait(200ms)
+  rows = tab.texts(role(:menuitemradio))
+  tab.press("escape")
+  rows
+}
+
+fn choose_waiting(tab: BrowserTab, number: Int) {
+  tab.click(css(".waiting"))
+  tab.click(css("[role=menu] strong", text: "Traveler {number}"))
+}
+
 test "a traveler whose visitor was called isn't new, in this tab or another" {
   set_time_limit(2m)
   second = enter_town()
@@ -28,18 +43,39 @@ test "a traveler whose visitor was called isn't new, in this tab or another" {
   tab.click("Call the visitor")
   wait_for_tick(each(180, 700))
   come_back(tab)
+  expect tab.is_visible("1 traveler is waiting")
+  expect waiting(tab) == ["Traveler 1 A set of 4 cushions"]
   expect tab.texts(css(".served")) == ["0 served"] and meet_new(tab) == "Traveler 2"
   tab.click("Kept slices")
   expect tab.has_text(css("dialog"), "Nothing yet.")
   second.show()
-  expect meet_new(second) == "Traveler 2"
+  expect meet_new(second) == "Traveler 2" and waiting(second) == ["Traveler 1 A set of 4 cushions"]
 }
 
 test "only reading a traveler's request isn't a meeting" {
   tab = enter_town()
   expect meet_new(tab) == "Traveler 1"
   choose(tab, "An oval rug")
+  expect meet_new(tab) == "Traveler 1" and tab.is_visible("No traveler is waiting")
+}
+
+test "a traveler who refused a slice can be found again, until they're served" {
+  tab = enter_town()
   expect meet_new(tab) == "Traveler 1"
+  freeze_at(tab, 60)
+  expect tab.is_visible("Not accepted")
+  tab.click("Skip for now")
+  come_back(tab)
+  choose_waiting(tab, 1)
+  expect tab.texts(css("h2")) == ["A set of 4 cushions"]
+
+  // A frame then lasts for two ticks.
+  tab.set_frame_rate(30)
+  freeze_at(tab, 260)
+  expect tab.is_visible("On the instant") and tally(tab).last() == "100%"
+  tab.click("Next request")
+  expect tab.texts(css(".served")) == ["1 served"] and tab.is_visible("No traveler is waiting")
+  expect grades_next_time().size == 2
 }
 
 // How a call of the visitor ends.
