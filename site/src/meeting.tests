@@ -101,7 +101,7 @@ fn play(tab: BrowserTab, number: Int, ending: Ending) {
   tab.click(if ending == :good_press { "Next request" } else { "Skip for now" })
 }
 
-test "whatever two tabs do, the next traveler is the first whose visitor nobody has called" {
+test "whatever two tabs do, a traveler is new until called, and then waits until served" {
   set_time_limit(3m)
   var rng = random.new(each(0..4))
   tabs = [enter_town(), enter_town()]
@@ -111,12 +111,21 @@ test "whatever two tabs do, the next traveler is the first whose visitor nobody 
     tab.hide()
   }
 
-  var called = Set<Int>(), on_show = [1, 1]
+  var called = Set<Int>(), served = Set<Int>(), on_show = [1, 1]
   for _ in 0..8 {
     side = rng.below(2)
     tab = tabs[side]
     tab.show()
     wait(200ms)
+    unserved = called.keys().filter(number => not served.has(number)).sorted()
+    expect waiting(tab).filter_map(row => row.words().list()[1].to_int()) == unserved
+    expect tab.texts(css(".served")) == ["{served.size} served"]
+    if not unserved.is_empty() and rng.below(3) == 0 {
+      on_show[side] = unserved[rng.below(unserved.size)]
+      choose_waiting(tab, on_show[side])
+      expect client_on_show(tab) == "Traveler {on_show[side]}"
+    }
+
     var next = on_show[side] + 1
     match rng.below(6) {
       0 => tab.click("Meet a new traveler")
@@ -129,6 +138,7 @@ test "whatever two tabs do, the next traveler is the first whose visitor nobody 
         ending = Ending.all[rng.below(Ending.all.size)]
         play(tab, on_show[side], ending)
         called.add(on_show[side])
+        if ending == :good_press { served.add(on_show[side]) }
         if ending == :reload { next = 1 }
       }
     }
