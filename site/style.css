@@ -92,6 +92,20 @@ h1 em, h2 em { color: var(--slice); }
 .options { display: flex; justify-content: space-between; color: var(--haze); }
 .options label { margin: 0; color: inherit; font-weight: 400; }
 
+/* The menu of waiting travelers */
+
+.waiting-list [role="menu"] {
+  width: var(--anchor-width);
+  max-height: min(14.5rem, var(--available-height));
+  border: 1px solid var(--faint-ink);
+  color: var(--paper);
+  background: var(--dusk);
+}
+
+.waiting-list button:is(:hover, :focus) { background: #423e7d; }
+.waiting-list strong { min-width: 6.25rem; }
+.waiting-list span { color: var(--haze); }
+
 /* The welcome */
 
 .welcome { display: grid; gap: 1.5rem; margin-block: auto 0.5rem; }

@@ -13,8 +13,8 @@ pub data InWorker {}
 
 pub InWorker is Judges {
   fn judge(self, client: Client, ticks: [Tick]) -> Judges.judge {
-    judged = await worker.run(() => judge_all(client, ticks)) else return :no_worker
-    progress.add_judgments(judged)
+    findings = await worker.run(() => judge_all(client, ticks)) else return :no_worker
+    progress.add_findings(findings)
     :judged
   }
 }

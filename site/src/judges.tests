@@ -29,7 +29,8 @@ test "with no worker, the page has frames between one traveler and the next" {
     seen.add(served(tab))
   }
 
-  expect seen.has("1 served") and seen.has("2 served") and served(tab) == "3 served"
+  expect seen.has("1 served, still counting") and seen.has("2 served, still counting")
+  expect served(tab) == "3 served"
 }
 
 // Judging a traveler takes several frames' time, and the fake is asked once for each.

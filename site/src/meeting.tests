@@ -1,7 +1,10 @@
 // Travelers who have been met are remembered.
+import json
 import random
-import test_tabs { BrowserTab, css, role, wait }
-import ./playing { choose, enter_town, freeze_at, grades_next_time, tally, wait_for_tick }
+import test_tabs { BrowserTab, becomes_true, css, role, wait }
+import ./playing {
+  choose, enter_town, freeze_at, grades_next_time, saved_text, tally, wait_for_tick,
+}
 import ./rules/traveler
 
 with test_tabs
@@ -76,6 +79,56 @@ test "a traveler who refused a slice can be found again, until they're served" {
   tab.click("Next request")
   expect tab.texts(css(".served")) == ["1 served"] and tab.is_visible("No traveler is waiting")
   expect grades_next_time().size == 2
+}
+
+test "a traveler whose slice is unjudged is still being counted, and isn't waiting" {
+  tab = enter_town()
+  tab.store(:local, "ledger", saved_text([
+    `{"client":{"traveler":1},"tick":60,"verdict":{"scored":100}}`,
+    `{"client":{"traveler":2},"tick":410,"verdict":"miscounted"}`,
+  ]))
+  tab.reload()
+  tab.click("Enter the town")
+  var seen = Set<Text>()
+  for _ in 0..20 {
+    seen.add(tab.texts(css(".served, .waiting")).join(" / "))
+    wait(5ms)
+  }
+
+  expect seen.keys() == [
+    "0 served, still counting / No traveler is waiting so far",
+    "1 served, still counting / No traveler is waiting so far",
+    "1 served / 1 traveler is waiting",
+  ]
+  expect waiting(tab) == ["Traveler 1 A set of 4 cushions"] and meet_new(tab) == "Traveler 3"
+}
+
+test "a hundred who wait take no more room than one, and each can be chosen" {
+  set_time_limit(2m)
+  tab = enter_town()
+  tab.set_frame_rate(2)
+  tab.resize(390, 800)
+  height = tab.bounding_box(css(".waiting")).height
+  for number in reverse 1..=100 {
+    tab.store_file("meetings/{number}", json.fill(`{"traveler":?}`, number).bytes)
+  }
+
+  come_back(tab)
+  expect tab.is_visible("100 travelers are waiting")
+  expect tab.bounding_box(css(".waiting")).height == height
+
+  // They can be chosen before it's known what they want.
+  choose_waiting(tab, 100)
+  expect client_on_show(tab) == "Traveler 100"
+  last_thing = tab.texts(css("h2")).join("")
+  tab.click(css(".waiting"))
+  menu = tab.bounding_box(role(:menu))
+  expect menu.y >= 0.0 and menu.y + menu.height <= 800.0 and menu.x + menu.width <= 390.0
+  expect tab.texts(css("[role=menu] strong")) == List.filled_by(100, i => "Traveler {i + 1}")
+  expect becomes_true(1m, () => not tab.has_text(role(:menu), "…"))
+  rows = tab.texts(role(:menuitemradio))
+  expect rows[..2] == ["Traveler 1 A set of 4 cushions", "Traveler 2 A saddle blanket"]
+  expect rows.last() == "Traveler 100 {last_thing}"
 }
 
 // How a call of the visitor ends.

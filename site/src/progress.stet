@@ -5,7 +5,7 @@ import ./rules/archive { favorite }
 import ./rules/client { Client }
 import ./rules/commission { Commission }
 import ./rules/errand { Errand }
-import ./rules/keepsake { Judgments, Keepsake, Press, judge_all }
+import ./rules/keepsake { Findings, Judgments, Keepsake, Press, judge_all }
 import ./rules/ledger { Ledger }
 import ./rules/round { FreshSlice }
 import ./rules/slice { Slice }
@@ -17,6 +17,13 @@ pub live presses = saving.entries.map(entry => entry.press())
 pub var judgments = Judgments()
 pub live ledger = Ledger(@presses, @judgments, saving.called)
 
+// Until the storage has been read, a traveler who seems to be waiting may have been served.
+pub live is_counting = saving.is_loading or @ledger.is_counting()
+pub live travelers_waiting = if saving.is_loading { [] } else { @ledger.travelers_waiting() }
+
+// The thing that each client wants, once their request has been worked out.
+pub var things = Map<Client, Text>()
+
 // Each errand's request is worked out once, since its solid has to be modeled first.
 var commissions = Errand.all.map(errand => Commission(:citizen(errand)))
 
@@ -25,10 +32,11 @@ pub fn commission_from(client: Client) -> Commission {
 }
 
 // Judges the slices that came from the storage. The yards' are needed at once. The rest go to a
-// worker, newest first, since a traveler's request alone takes several frames to work out.
+// worker, newest first, since a traveler's request alone takes several frames to work out. Then it
+// finds what the other waiting travelers want.
 task judge_saved {
   run while game.screen != :watching
-  restart on @presses
+  restart on @presses, saving.called
 
   for errand in Errand.all {
     tick = favorite(saving.entries, errand) else continue
@@ -38,18 +46,25 @@ task judge_saved {
   }
 
   loop {
-    client = @ledger.unjudged.last()?.client else return
+    client = @ledger.unjudged.last()?.client else first_without_thing() else return
     ticks = @ledger.unjudged.filter(press => press.client == client).map(press => press.tick)
     if await Judges.judge(client, ticks) is :judged { continue }
 
     // With no worker the page does the work itself, and rests in between so that it can be used.
     await sleep(200ms)
-    add_judgments(judge_all(client, ticks))
+    add_findings(judge_all(client, ticks))
   }
 }
 
-pub fn add_judgments(judged: [Keepsake]) {
-  for kept in judged { @judgments.add(kept) }
+fn first_without_thing() -> Client? {
+  :traveler(
+    try @ledger.travelers_waiting().first_where(number => not @things.has(:traveler(number)))
+  )
+}
+
+pub fn add_findings(findings: Findings) {
+  @things[findings.client] = findings.thing
+  for kept in findings.keepsakes { @judgments.add(kept) }
 }
 
 // What stands in each errand's yard: the best slice that was delivered, or else the request.
@@ -78,6 +93,7 @@ pub fn cut_again(press: Press) -> (Solid, Slice) {
 pub fn meet(commission: Commission) {
   claim if commission.client is :traveler(number) { saving.add_meeting(traveler: number) called }
 
+  @things[commission.client] = commission.thing()
   if commission.client is :traveler(number) { saving.add_meeting(number) }
 }
 

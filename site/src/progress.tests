@@ -270,7 +270,8 @@ fn town_with(entries: [Text]) -> BrowserTab {
 
 test "a saved score that its slice doesn't earn is never shown" {
   tab = town_with([entry(`{"citizen":"pen"}`, 0, 100), entry(`{"traveler":1}`, 0, 100)])
-  expect tab.is_visible("A sheep pen, 0 stars") and tab.texts(css(".served")) == ["0 served"]
+  expect tab.is_visible("A sheep pen, 0 stars")
+  expect tab.texts(css(".served")) == ["0 served, still counting"]
   tab.click("Kept slices")
   expect grades(tab) == ["being judged…", "not scored"]
   wait(100ms)

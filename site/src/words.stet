@@ -38,3 +38,8 @@ pub fn timing_in_words(ticks_late: Int, ticks_per_second: F64) -> Text {
   if ticks_late == 0 { return "On the instant" }
   if ticks_late < 0 { "{seconds} s early" } else { "{seconds} s late" }
 }
+
+pub fn waiting_in_words(count: Size, is_counting: Bool) -> Text {
+  who = if count == 0 { "No traveler is" } else { count.with_noun("traveler is", "travelers are") }
+  if is_counting { "{who} waiting so far" } else { "{who} waiting" }
+}

@@ -10,3 +10,5 @@ pub fn Commission.new(client: Client) -> Commission {
 
   Commission { client, request: Frozen.of(client.request()) }
 }
+
+pub fn Commission.thing(self) -> Text { @client.thing(@request.wanted.counts()) }

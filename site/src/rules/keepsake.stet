@@ -31,12 +31,16 @@ pub proof fn stars_are_earned(kept: Keepsake) {
   }
 }
 
-pub fn judge_all(client: Client, ticks: [Tick]) -> List<Keepsake> {
-  claim result.size == ticks.size
-  claim every i, kept in result { kept.client == client and kept.tick == ticks[i] }
+// What comes of working out a client's request: the thing that they want, and their verdicts.
+pub data Findings { client: Client, thing: Text, keepsakes: List<Keepsake> }
+
+pub fn judge_all(client: Client, ticks: [Tick]) -> Findings {
+  claim result.client == client and result.keepsakes.size == ticks.size
+  claim every i, kept in result.keepsakes { kept.client == client and kept.tick == ticks[i] }
 
   commission = Commission(client)
-  ticks.map(tick => Keepsake(commission, tick))
+  keepsakes = ticks.map(tick => Keepsake(commission, tick))
+  Findings { client, thing: commission.thing(), keepsakes }
 }
 
 // The presses that have been judged so far.

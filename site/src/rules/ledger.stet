@@ -115,6 +115,39 @@ pub fn Ledger.travelers_served(self) -> Set<Int> {
   numbers
 }
 
+// Whether more travelers may turn out to have been served.
+pub fn Ledger.is_counting(self) -> Bool {
+  claim result == any press in @unjudged { press.client is :traveler(_) }
+
+  @unjudged.any(press => press.client is :traveler(_))
+}
+
+// Those who've been met and not served, lowest first. One with an unjudged slice may be either.
+pub fn Ledger.travelers_waiting(self) -> List<TravelerNumber> {
+  claim every number: TravelerNumber {
+    is_served = any kept in @keepsakes {
+      kept.client == :traveler(number) and kept.verdict.is_accepted()
+    }
+
+    is_unjudged = any press in @unjudged { press.client == :traveler(number) }
+    result.has(number) == (@met.has(number) and not is_served and not is_unjudged)
+  }
+
+  claim every i in 1..result.size { result[i - 1] < result[i] }
+
+  served = @travelers_served()
+  unjudged = Set.of(@unjudged.map(press => press.client))
+  @met.keys()
+    .filter(number => not served.has(number) and not unjudged.has(:traveler(number)))
+    .sorted()
+}
+
+// Once the counting is over, nobody who's been met is out of reach unless they've been served.
+pub proof fn no_traveler_is_lost(ledger: Ledger, number: TravelerNumber) {
+  require ledger.met.has(number) and not ledger.is_counting()
+  claim ledger.travelers_waiting().has(number) != ledger.travelers_served().has(number)
+}
+
 // Who's offered on entering the town.
 pub fn Ledger.first_client(self) -> Client {
   claim if result is :traveler(number) { not @met.has(number) }

@@ -48,3 +48,14 @@ test "a traveler who was only called is skipped too, even when the numbers start
   expect ledger.traveler_after(0) == :traveler(3) and ledger.traveler_after(3) == :traveler(5)
   expect ledger.next_after(:traveler(999_999_999)) == :traveler(3)
 }
+
+test "those who wait are in order, and leave out the served and the unjudged" {
+  refused = kept_for(:traveler(2), 400)
+  accepted = kept_for(:traveler(1), 0)
+  var judgments = Judgments()
+  for keepsake in [refused, accepted] { judgments.add(keepsake) }
+  unjudged = Press { client: :traveler(3), tick: 0 }
+  ledger = Ledger([unjudged, refused.press(), accepted.press()], judgments, [10, 9, 3, 1, 9])
+  expect ledger.travelers_waiting() == [2, 9, 10] and ledger.is_counting()
+  expect not Ledger([kept(:rug, 0).press()], Judgments(), []).is_counting()
+}

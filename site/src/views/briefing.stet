@@ -70,7 +70,7 @@ view RequestCard() {
   <section class="note request" aria-label="Request">
     <div class="sketch"><Figure slice={game.request.wanted}/></div>
     <hgroup>
-      <h2>{game.client.thing(game.request.wanted.counts())}</h2>
+      <h2>{game.round.commission.thing()}</h2>
       <p class="wanted">{counts_in_words(game.request.wanted.counts())}</p>
     </hgroup>
     <Speech words={game.client.plea()}/>

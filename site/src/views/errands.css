@@ -29,10 +29,10 @@
   text-align: start;
 }
 
-.travelers:hover { background: #353268; }
+.travelers:hover:enabled { background: #353268; }
 .travelers.chosen { box-shadow: inset 0 0 0 2px var(--paper); }
 .travelers span { display: grid; flex: 1; }
 .travelers small { color: var(--haze); font-size: 0.78rem; }
-.served { white-space: nowrap; }
+.served { max-width: 4.75rem; text-align: end; }
 
 .finished { padding-block: 0.6rem 0.3rem; color: var(--gold); font: italic 1.05rem / 1.3 var(--font-heading); text-align: center; }

@@ -1,8 +1,11 @@
-// The list of the town's requests, with the stars that each has earned.
+// The list of the town's requests, with the stars that each has earned, and the travelers.
 import icons { Icon }
+import widgets/menus
 import ../game
 import ../progress
+import ../rules/client { Client }
 import ../rules/errand { Errand }
+import ../words { waiting_in_words }
 import ./figures { Figure, StarRow }
 
 pub view Errands() {
@@ -38,9 +41,11 @@ pub view Errands() {
 }
 
 view Travelers() {
+  live is_new = game.client is :traveler(number) and not progress.ledger.met.has(number)
+
   <button
     class="plain travelers"
-    class.chosen={game.client is :traveler(_)}
+    class.chosen={@is_new}
     aria-label="Meet a new traveler"
     on.click={await game.choose_new_traveler()}
   >
@@ -48,6 +53,36 @@ view Travelers() {
     <span>
       <strong>"Meet a new traveler"</strong><small>"Each brings a pass you've never seen"</small>
     </span>
-    <small class="served">"{progress.ledger.travelers_served().size} served"</small>
+    <small class="served">
+      "{progress.ledger.travelers_served().size} served"
+      if progress.is_counting { ", still counting" }
+    </small>
   </button>
+  <Waiting/>
+}
+
+// They're in a menu, so that any number of them take one row of the panel.
+view Waiting() {
+  live numbers = progress.travelers_waiting
+
+  <menus.Menu
+    class="plain travelers waiting"
+    class.chosen={game.client is :traveler(number) and @numbers.has(number)}
+    disabled={@numbers.is_empty()}
+    popup_label="Waiting travelers"
+    popup_class="waiting-list"
+  >
+    view label() {
+      <Icon name={icons.hourglass}/>
+      <span>{waiting_in_words(@numbers.size, progress.is_counting)}</span>
+      <Icon name={icons.chevron_down}/>
+    }
+    for number in @numbers {
+      client = Client.traveler(number)
+      <menus.RadioItem checked={game.client == client} on.click={game.choose(client)}>
+        <strong>{client.title()}</strong>
+        <span>{progress.things.get(client) else "…"}</span>
+      </menus.RadioItem>
+    }
+  </menus.Menu>
 }
