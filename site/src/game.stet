@@ -6,7 +6,6 @@ import ./rules/client { Client }
 import ./rules/errand { Errand }
 import ./rules/pass { Tick, last_tick, ticks_per_second }
 import ./rules/round { Round }
-import ./saving
 import ./sound
 import ./viewpoint
 
@@ -67,7 +66,7 @@ pub fn choose(client: Client) {
 
 // Which travelers are new isn't known until the storage has been read.
 fn offer(next: fn() -> Client) {
-  if next() is :traveler(_) { await until not saving.is_loading }
+  if next() is :traveler(_) { await until not progress.is_loading }
   choose(next())
 }
 

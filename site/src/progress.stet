@@ -1,6 +1,7 @@
 // What the player has kept, which lasts from one visit to the next.
 import ./game
 import ./judges { Judges }
+import ./meetings
 import ./rules/archive { favorite }
 import ./rules/client { Client }
 import ./rules/commission { Commission }
@@ -13,13 +14,14 @@ import ./rules/traveler
 import ./saving
 import ./solids/solid { Solid }
 
+pub live is_loading = saving.is_loading or meetings.is_loading
 pub live presses = saving.entries.map(entry => entry.press())
 pub var judgments = Judgments()
-pub live ledger = Ledger(@presses, @judgments, saving.called)
+pub live ledger = Ledger(@presses, @judgments, meetings.called)
 
 // Until the storage has been read, a traveler who seems to be waiting may have been served.
-pub live is_counting = saving.is_loading or @ledger.is_counting()
-pub live travelers_waiting = if saving.is_loading { [] } else { @ledger.travelers_waiting() }
+pub live is_counting = @is_loading or @ledger.is_counting()
+pub live travelers_waiting = if @is_loading { [] } else { @ledger.travelers_waiting() }
 
 // The thing that each client wants, once their request has been worked out.
 pub var things = Map<Client, Text>()
@@ -36,7 +38,7 @@ pub fn commission_from(client: Client) -> Commission {
 // finds what the other waiting travelers want.
 task judge_saved {
   run while game.screen != :watching
-  restart on @presses, saving.called
+  restart on @presses, meetings.called
 
   for errand in Errand.all {
     tick = favorite(saving.entries, errand) else continue
@@ -91,10 +93,10 @@ pub fn cut_again(press: Press) -> (Solid, Slice) {
 }
 
 pub fn meet(commission: Commission) {
-  claim if commission.client is :traveler(number) { saving.add_meeting(traveler: number) called }
+  claim if commission.client is :traveler(number) { meetings.add(traveler: number) called }
 
   @things[commission.client] = commission.thing()
-  if commission.client is :traveler(number) { saving.add_meeting(number) }
+  if commission.client is :traveler(number) { meetings.add(number) }
 }
 
 pub fn record(take fresh: FreshSlice) -> Keepsake {

@@ -1,13 +1,10 @@
-// Where kept slices and meetings are saved. Other files can read them and add to them, and do
-// nothing else.
+// Where kept slices are saved. Other files can read them and add to them, and do nothing else.
 import page
 import storage
-import ./rules/archive { Archive, Entry, Meeting, oldest_first, read_archive }
-import ./rules/client { TravelerNumber }
+import ./rules/archive { Archive, Entry, oldest_first, read_archive }
 import ./rules/keepsake { Keepsake }
 
 live records = storage.records<Entry>("slices")
-live meetings = storage.records<Meeting>("meetings")
 live archive = storage.slot("ledger", Archive(), from_text: read_archive)
 
 // An earlier version that couldn't read its list moved it to one of these keys, and began another.
@@ -17,14 +14,10 @@ var set_aside = Storage.keys(:local)
   .flat_map(archive => archive.keepsakes)
 
 pub live entries = @set_aside + @archive.value.keepsakes + oldest_first(@records.all)
-pub live called = @meetings.all.map((_, meeting) => meeting.traveler)
-pub live is_loading = @records.is_loading or @meetings.is_loading
+pub live is_loading = @records.is_loading
 pub live is_unavailable = @records.is_unavailable
 
 pub fn add(kept: Keepsake) {
   // The time puts the records in order, and the rest keeps two tabs from choosing the same key.
   @records.set("{Clock.now().ms().zero_pad(15)}-{page.uuid()}", Entry(kept))
 }
-
-// Two tabs that meet the same traveler write the same record.
-pub fn add_meeting(traveler: TravelerNumber) { @meetings.set("{traveler}", Meeting { traveler }) }

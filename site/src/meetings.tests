@@ -164,13 +164,13 @@ test "whatever two tabs do, a traveler is new until called, and then waits until
     tab.hide()
   }
 
-  var called = Set<Int>(), served = Set<Int>(), on_show = [1, 1]
+  var met = Set<Int>(), served = Set<Int>(), on_show = [1, 1]
   for _ in 0..8 {
     side = rng.below(2)
     tab = tabs[side]
     tab.show()
     wait(200ms)
-    unserved = called.keys().filter(number => not served.has(number)).sorted()
+    unserved = met.keys().filter(number => not served.has(number)).sorted()
     expect waiting(tab).filter_map(row => row.words().list()[1].to_int()) == unserved
     expect tab.texts(css(".served")) == ["{served.size} served"]
     if not unserved.is_empty() and rng.below(3) == 0 {
@@ -190,13 +190,13 @@ test "whatever two tabs do, a traveler is new until called, and then waits until
       else => {
         ending = Ending.all[rng.below(Ending.all.size)]
         play(tab, on_show[side], ending)
-        called.add(on_show[side])
+        met.add(on_show[side])
         if ending == :good_press { served.add(on_show[side]) }
         if ending == :reload { next = 1 }
       }
     }
 
-    while called.has(next) { next += 1 }
+    while met.has(next) { next += 1 }
     expect client_on_show(tab) == "Traveler {next}"
     on_show[side] = next
     tab.hide()
