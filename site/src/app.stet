@@ -1,7 +1,9 @@
 import icons { Icon }
+import storage
 import widgets/tooltips
 import ./game
 import ./judges { InWorker, Judges }
+import ./meetings
 import ./paint/glaze
 import ./preferences { Preferences }
 import ./progress
@@ -30,7 +32,16 @@ claim never uses Round.start except [game.start]
 
 // Records are kept among the storage's files. Of its texts only the preferences are written, so the
 // list that earlier versions saved there is never touched.
-claim never uses Storage.set except [Storage.set_file, preferences.choose]
+claim never uses Storage except [
+  Storage.get,
+  Storage.keys,
+  Storage.files,
+  Storage.set_file,
+  preferences.choose,
+]
+
+// Nothing else opens the records, and package.stet keeps other files from going round them.
+claim never uses storage.records except [saving.records, meetings.records]
 
 with Judges = InWorker {}
 

@@ -194,6 +194,29 @@ test "the browser asks before a tab leaves with a slice that it couldn't save" {
   expect tab.browser_messages() == ["Leave site?"]
 }
 
+test "a press adds one record and changes no other, however many there are" {
+  set_time_limit(3m)
+  tab = enter_town()
+  keys = List.filled_by(each(150, 1100), i => "slices/{i.zero_pad(15)}")
+  for key in keys { tab.store_file(key, perfect_table.bytes) }
+  choose(tab, "A hexagonal table")
+  freeze_at(tab, 120)
+  tab.reload()
+  wait(200ms)
+  tab.click("Kept slices")
+  expect tab.has_text(css("dialog"), "You've frozen {(keys.size + 1).with_commas()} slices.")
+  expect grades(tab)[..2] == ["★★★ 24%", "★★★ 100%"]
+  for key in keys { expect tab.stored_file(key)?.text() == perfect_table }
+}
+
+test "changing a preference leaves the old lists as they are" {
+  tab = enter_town()
+  key = each("ledger", "ledger.unread")
+  tab.store(:local, key, saved_text([perfect_table]))
+  for choice in ["Half speed", "Chalk outline", "Half speed"] { tab.click(choice) }
+  expect tab.stored(:local, key) == saved_text([perfect_table])
+}
+
 type Side = left | right
 
 // Two slices of the cube that the cabinet tells apart.

@@ -18,6 +18,23 @@ pub live is_loading = @records.is_loading
 pub live is_unavailable = @records.is_unavailable
 
 pub fn add(kept: Keepsake) {
+  // The archive only grows, however many slices it has.
+  claim every key, entry in old @records.all { @records.all.get(key) == entry }
+  claim @records.all.size == old @records.all.size + 1
+  claim before insert(key, entry) {
+    entry.press() == kept.press() and any page.uuid() returned id { key.ends_with(id) }
+  }
+
   // The time puts the records in order, and the rest keeps two tabs from choosing the same key.
-  @records.set("{Clock.now().ms().zero_pad(15)}-{page.uuid()}", Entry(kept))
+  insert("{Clock.now().ms().zero_pad(15)}-{page.uuid()}", Entry(kept))
+}
+
+// The prover can't see what `set` does, so that's checked. A panic undoes it before it's saved.
+fn insert(key: Str, entry: Entry) {
+  earlier = @records.all
+  @records.set(key, entry)
+  if @records.all.size != earlier.size + 1
+      or earlier.any((other, kept) => @records.all.get(other) != kept) {
+    panic("a kept slice would have been lost")
+  }
 }
