@@ -12,6 +12,10 @@ test "the page opens on a town that floats in the dark" {
   expect tab.color_at(css("canvas"), 5.0, 795.0).a > 0
 }
 
+test "entering the town offers the oval rug" {
+  expect enter_town().texts(css("h2")) == ["An oval rug"]
+}
+
 test "a key, the button or the picture freezes the visitor, which is then revealed" {
   tab = enter_town()
   tab.click("Call the visitor")

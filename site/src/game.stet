@@ -15,7 +15,7 @@ const lead_in = 1.5
 // A second press that comes on the heels of the first mustn't skip the reveal.
 const unveiling = 1.2
 
-pub var round = Round(progress.commission_from(:citizen(:pen)))
+pub var round = Round(progress.commission_from(:citizen(:rug)))
 pub live screen = @round.screen
 pub live client = @round.commission.client
 pub live attempt = @round.attempt
@@ -42,7 +42,7 @@ pub live tick_on_show = match @screen {
   else => @attempt.tick
 }
 
-pub live slice_on_show = @request.pass.slice_at(@tick_on_show)
+pub live slice_on_show = @round.pass_on_show().slice_at(@tick_on_show)
 
 fn to_tick(ticks: F64) -> Tick { ticks.to_int_clamped(0, last_tick) }
 
@@ -107,7 +107,9 @@ pub fn advance(seconds: F64) {
   viewpoint.advance(seconds)
   if @screen == :watching { run_pass(seconds) }
   if @screen == :reveal { review.advance(@request, seconds) }
-  if @round.shows_solid() { viewpoint.follow(@request.pass.height_at(@tick_on_show)) }
+  if @round.shows_solid() {
+    viewpoint.follow(@round.pass_on_show().height_at(@tick_on_show))
+  }
 }
 
 fn run_pass(seconds: F64) {

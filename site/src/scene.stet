@@ -40,7 +40,7 @@ pub fn paint_scene(brush: Brush, round: Round) {
   }
 
   depth = viewpoint.camera.depth
-  kind = game.request.pass.solid
+  kind = round.pass_on_show().solid
   solid = solid_on_show(brush, round)
   paint_sky(brush, viewpoint.camera)
   if solid is some(parts) {
@@ -62,7 +62,7 @@ pub fn paint_scene(brush: Brush, round: Round) {
 
 fn solid_on_show(brush: Brush, round: Round) -> Halves? {
   if not round.shows_solid() { return none }
-  pass = game.request.pass
+  pass = round.pass_on_show()
   halves(pass.points_at(game.tick_on_show), pass.mesh.faces, brush.lens)
 }
 

@@ -4,6 +4,7 @@ import ./errand { Errand, plea }
 import ./request { Request }
 import ./slice { Counts }
 import ./traveler
+import ./welcome { welcome_tumble }
 
 pub type TravelerNumber = Int where 1 <= it <= 1_000_000_000
 
@@ -19,6 +20,9 @@ const traveler_pleas: List<Text> = [
 ]
 
 pub fn Client.request(self) -> Request {
+  // Nobody asks for the pass that the welcome screen shows.
+  claim not identical(result.pass.tumble, welcome_tumble)
+
   match self {
     :citizen(errand) => errand.request()
     :traveler(number) => traveler.request_of(number)

@@ -22,7 +22,7 @@ pub type Pass {
   pub readonly solid: Solid,
   pub readonly mesh: Mesh,
   triangles: List<Triangle>,
-  tumble: Tumble,
+  pub readonly tumble: Tumble,
   top: F64,
   bottom: F64,
 }

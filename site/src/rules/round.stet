@@ -3,7 +3,8 @@
 import ./attempt { Attempt }
 import ./commission { Commission }
 import ./keepsake { Keepsake }
-import ./pass { last_tick }
+import ./pass { Pass, last_tick }
+import ./welcome { welcome_pass }
 
 pub type Screen = welcome | town | watching | reveal
 
@@ -11,7 +12,9 @@ pub type Round {
   pub readonly screen: Screen,
   pub readonly commission: Commission,
   pub readonly attempt: Attempt,
+  opening: Frozen<Pass>,
 }
+  claim identical(@opening, Frozen.of(welcome_pass()))
   claim identical(@attempt.request, @commission.request)
   // The reveal comes when the attempt ends, and never before.
   claim (@screen == :reveal) == (@attempt.outcome != :undecided)
@@ -34,9 +37,10 @@ pub fn FreshSlice.hand_in(take self) -> Keepsake {
   keepsake
 }
 
-// On the welcome screen, the commission only supplies the solid that's on show.
+// On the welcome screen, nothing of the commission is shown.
 pub fn Round.new(commission: Commission) -> Round {
-  Round { screen: :welcome, commission, attempt: Attempt(commission.request) }
+  opening = Frozen.of(welcome_pass())
+  Round { screen: :welcome, commission, attempt: Attempt(commission.request), opening }
 }
 
 // While the player is guessing, nothing outside the plane is shown.
@@ -46,11 +50,17 @@ pub fn Round.shows_solid(self) -> Bool {
   @screen is :welcome | :reveal
 }
 
+pub fn Round.pass_on_show(self) -> read Pass {
+  claim identical(result, if @screen == :welcome { welcome_pass() } else { @attempt.request.pass })
+
+  if @screen == :welcome { @opening } else { @attempt.request.pass }
+}
+
 pub fn Round.choose(edit self, commission: Commission) {
   claim if old @screen != :watching { @screen == :town and identical(@commission, commission) }
 
   if @screen == :watching { return }
-  self = Round { screen: :town, commission, attempt: Attempt(commission.request) }
+  self = Round { ..self, screen: :town, commission, attempt: Attempt(commission.request) }
 }
 
 pub fn Round.start(edit self) {

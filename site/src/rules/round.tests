@@ -1,3 +1,5 @@
+import ./errand { Errand }
+
 fn pressed(edit round: Round) -> Keepsake? {
   fresh = try round.press()
   fresh.hand_in()
@@ -26,4 +28,12 @@ test "a pass can't be left or begun again, and so always ends in the reveal" {
   expect round.attempt.tick == 599 and round.commission.client == :citizen(:table)
   round.advance(1)
   expect round.screen == :reveal and pressed(edit round) is none
+}
+
+test "the welcome screen shows no citizen's pass, and the town shows the chosen one" {
+  commission = Commission(:citizen(each(Errand.all)))
+  var round = Round(commission)
+  expect round.pass_on_show().points_at(300) != commission.request.pass.points_at(300)
+  round.choose(commission)
+  expect round.pass_on_show().points_at(300) == commission.request.pass.points_at(300)
 }

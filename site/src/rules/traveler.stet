@@ -33,6 +33,9 @@ pub fn request_of(number: Int) -> Request {
   // The cabinet cuts a traveler's slices from `pass_of`, without working out the request.
   claim identical(result.pass, pass_of(number))
 
+  // This sets every traveler's pass apart from the welcome screen's.
+  claim result.pass.tumble.height == 0.0
+
   pass = pass_of(number)
   var rng = random.stream(number, 1), candidates = List<(Tick, F64)>()
   for tick in 120..=520 by 10 {
