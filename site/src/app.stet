@@ -5,6 +5,7 @@ import ./game
 import ./judges { InWorker, Judges }
 import ./meetings
 import ./paint/glaze
+import ./paint/visitor
 import ./preferences { Preferences }
 import ./progress
 import ./rules/round { FreshSlice, Round }
@@ -17,8 +18,10 @@ import ./views/result { Result }
 import ./views/tally { Tally }
 import ./views/timeline { Timeline }
 
-// Whichever handler or task it is, the solid is only painted by way of `paint_scene`'s claims.
+// Whichever handler or task it is, the solid and its slice are only painted by `paint_scene`.
 claim never uses glaze.paint_facets except [scene.paint_scene]
+claim never uses visitor.paint_slice except [scene.paint_scene]
+claim never uses visitor.paint_slice_through_solid except [scene.paint_scene]
 
 // The pass only moves in the frame loop, which paints it before a press can come.
 claim never uses Round.advance except [stage.animate]

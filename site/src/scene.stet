@@ -12,6 +12,7 @@ import ./paint/visitor {
 import ./paint/yard { center_of, paint_choice, paint_owner, paint_thing }
 import ./preferences
 import ./progress { Yard }
+import ./rules/pass { Tick }
 import ./rules/round { Round }
 import ./rules/slice { Slice }
 import ./viewpoint
@@ -26,7 +27,9 @@ live echoes = List.filled_by(min(echo_count, @newest_echo), i => {
   (tick, game.request.pass.slice_at(tick))
 })
 
-pub fn paint_scene(brush: Brush, round: Round) {
+pub fn paint_scene(brush: Brush, round: Round, tick: Tick) {
+  spec shown = round.pass_on_show()
+
   // Nothing of the solid is painted until the attempt has ended.
   claim before paint_facets(_, _, _) {
     round.screen == :welcome or round.attempt.outcome != :undecided
@@ -39,9 +42,34 @@ pub fn paint_scene(brush: Brush, round: Round) {
     if round.screen == :watching { identical(slice, round.attempt.slice) }
   }
 
+  // The solid and its slice belong to the same pass and the same tick.
+  claim before halves(points, faces, lens) {
+    identical(points, shown.points_at(tick))
+      and identical(faces, shown.mesh.faces)
+      and identical(lens, brush.lens)
+  }
+
+  claim before paint_facets(_, facets, solid) {
+    solid == shown.solid and any halves(_, _, _) returned parts {
+      identical(facets, parts.below) or identical(facets, parts.above)
+    }
+  }
+
+  claim before paint_slice(_, slice) {
+    if round.shows_solid() { identical(slice, shown.slice_at(tick)) }
+  }
+
+  claim before paint_slice_through_solid(_, slice, _) { identical(slice, shown.slice_at(tick)) }
+
   depth = viewpoint.camera.depth
   kind = round.pass_on_show().solid
-  solid = solid_on_show(brush, round)
+  solid = solid_on_show(brush, round, tick)
+  slice = if round.shows_solid() {
+    round.pass_on_show().slice_at(tick)
+  } else {
+    round.attempt.slice
+  }
+
   paint_sky(brush, viewpoint.camera)
   if solid is some(parts) {
     brush.faded(depth, () => paint_facets(brush, parts.below, kind))
@@ -49,21 +77,18 @@ pub fn paint_scene(brush: Brush, round: Round) {
 
   paint_ground(brush, depth)
   brush.faded(1.0 - 0.35 * depth, () => paint_buildings(brush, game.seconds))
-  paint_square(
-    brush,
-    if round.screen == :watching { round.attempt.slice } else { game.slice_on_show },
-  )
+  paint_square(brush, slice)
   brush.faded(1.0 - 0.35 * depth, () => paint_yards(brush))
   if solid is some(parts) {
     brush.faded(depth, () => paint_facets(brush, parts.above, kind))
-    paint_slice_through_solid(brush, game.slice_on_show, depth)
+    paint_slice_through_solid(brush, slice, depth)
   }
 }
 
-fn solid_on_show(brush: Brush, round: Round) -> Halves? {
+fn solid_on_show(brush: Brush, round: Round, tick: Tick) -> Halves? {
   if not round.shows_solid() { return none }
   pass = round.pass_on_show()
-  halves(pass.points_at(game.tick_on_show), pass.mesh.faces, brush.lens)
+  halves(pass.points_at(tick), pass.mesh.faces, brush.lens)
 }
 
 fn paint_square(brush: Brush, slice: Slice) {

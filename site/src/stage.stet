@@ -71,7 +71,7 @@ fn animate(canvas: HTMLCanvasElement) {
   pen = canvas.get_context("2d") else return
   var last_frame = await Window.next_frame()
   loop {
-    paint_scene(fitted_brush(canvas, pen), game.round)
+    paint_scene(fitted_brush(canvas, pen), game.round, game.tick_on_show)
     now = await Window.next_frame()
     game.advance(min((now - last_frame) / 1000.0, longest_frame))
     last_frame = now

@@ -26,8 +26,8 @@ table best_side(errand: Errand) -> Camera {
 
 fn looking_in(yaw: F64, tilt: F64 = 1.17) -> Camera { Camera { yaw, tilt, span: 2.4, depth: 1.0 } }
 
-var start = looking_in(-0.5)
-var goal = looking_in(-0.5)
+var start = looking_in(-0.3)
+var goal = looking_in(-0.3)
 
 // A swing is under way while `progress` is between 0 and 1.
 var progress = 1.0

@@ -1,0 +1,123 @@
+// The solid and its slice as they're seen from outside, checked against lines of sight.
+import test_tabs { BrowserTab, TestColor, css, open_blank_tab, wait }
+import ./paint/camera { Camera, Lens }
+import ./playing { choose, freeze_at }
+import ./points { Point2, Point3, polygon }
+import ./rules/client { Client }
+import ./rules/pass { Pass, Tick }
+import ./rules/welcome { welcome_pass }
+import ./viewpoint
+
+with test_tabs
+
+// With reduced motion the camera stays put, and the window makes the canvas 400 pixels each way.
+fn still_tab() -> BrowserTab {
+  tab = open_blank_tab()
+  tab.resize(400, 900)
+  tab.set_reduced_motion(true)
+  tab.set_frame_rate(10)
+  tab.visit("/")
+  tab
+}
+
+fn reveal_of(client: Client, pressed: Tick, needle: Tick) -> BrowserTab {
+  tab = still_tab()
+  tab.click("Sound")
+  tab.click("Enter the town")
+  match client {
+    :citizen(errand) => choose(tab, errand.thing)
+    :traveler(number) => for _ in 0..number { tab.click("Meet a new traveler") }
+  }
+
+  freeze_at(tab, pressed)
+  tab.type("Moment in the pass", "{needle}")
+  wait(200ms)
+  tab
+}
+
+// What ought to be in the picture.
+data Sight { lens: Lens, points: List<Point3>, triangles: List<List<Point2>> }
+
+fn sight_of(pass: Pass, tick: Tick, camera: Camera) -> Sight {
+  lens = Camera { ..camera, aim: 0.6 * pass.height_at(tick) }.lens(400.0, 400.0)
+  points = pass.points_at(tick)
+  triangles = pass.mesh.triangles().map(triangle => {
+    [triangle.a, triangle.b, triangle.c].map(corner => lens.project(points[corner]))
+  })
+
+  Sight { lens, points, triangles }
+}
+
+fn is_inside(pixel: Point2, corners: [Point2]) -> Bool {
+  sides = [0, 1, 2].map(i => (corners[(i + 1) % 3] - corners[i]).cross(pixel - corners[i]))
+  sides.all(side => side > 0.0) or sides.all(side => side < 0.0)
+}
+
+// Whether the solid is at this pixel. It's none if the pixel is too near its edge to say.
+fn Sight.covers(self, pixel: Point2) -> Bool? {
+  hits = polygon(pixel, 2.5, 6).count(near => @triangles.any(corners => is_inside(near, corners)))
+  if hits == 6 { true } else if hits == 0 { false } else { none }
+}
+
+fn color_at(tab: BrowserTab, pixel: Point2) -> TestColor {
+  tab.color_at(css("canvas"), pixel.x, pixel.y)
+}
+
+// Only the solid and the crowd round the square are opaque, give or take the seams between facets.
+fn expect_solid(tab: BrowserTab, sight: Sight, pixels: [Point2]) {
+  var seen = Set<Bool>()
+  for pixel in pixels {
+    is_covered = sight.covers(pixel) else continue
+    if sight.lens.place_at(pixel) is some(place) and 1.6 < place.length() < 2.4 { continue }
+    expect (pixel, color_at(tab, pixel).a >= 250) == (pixel, is_covered)
+    seen.add(is_covered)
+  }
+
+  expect seen.size == 2
+}
+
+// Pixels just inside and just outside the solid's farthest point, in each direction.
+fn Sight.extremes(self) -> List<Point2> {
+  pixels = @points.map(point => @lens.project(point))
+  polygon(Point2.zero(), 1.0, 12).flat_map(way => {
+    var farthest = pixels[0]
+    for pixel in pixels {
+      if pixel.dot(way) > farthest.dot(way) { farthest = pixel }
+    }
+
+    [farthest - way * 5.0, farthest + way * 5.0]
+  })
+}
+
+test "the cube is posed for the needle's step, and the triangle doesn't stick out of it" {
+  set_time_limit(2m)
+  client = Client.citizen(:table)
+  pass = client.request().pass
+  sight = sight_of(pass, 149, viewpoint.outside(client))
+  corners = pass.slice_at(149).outlines[0].points.map(at => sight.lens.project(Point3.of(at, 0.0)))
+  tab = reveal_of(client, 300, 149)
+  expect_solid(tab, sight, sight.extremes() + corners.flat_map(corner => polygon(corner, 6.0, 6)))
+}
+
+test "the solid that's revealed is the client's own, wherever the needle is" {
+  set_time_limit(2m)
+  client = each(Client.citizen(:pen), Client.traveler(1), Client.traveler(2))
+  tab = reveal_of(client, 90, 0)
+  for tick in [59, 263, 449] {
+    tab.type("Moment in the pass", "{tick}")
+    wait(200ms)
+    sight = sight_of(client.request().pass, tick, viewpoint.outside(client))
+    expect_solid(tab, sight, sight.extremes())
+  }
+}
+
+// It swings between these ticks, and lingers at each.
+test "the welcome screen's solid moves along its own pass" {
+  set_time_limit(2m)
+  tab = still_tab()
+  for (time, tick) in [(3.9s, 499), (7.9s, 40)] {
+    wait(time)
+    sight = sight_of(welcome_pass(), tick, viewpoint.outside(:traveler(1)))
+    expect_solid(tab, sight, sight.extremes())
+  }
+}
