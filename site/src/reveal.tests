@@ -117,7 +117,7 @@ test "the welcome screen's solid moves along its own pass" {
   tab = still_tab()
   for (time, tick) in [(3.9s, 499), (7.9s, 40)] {
     wait(time)
-    sight = sight_of(welcome_pass(), tick, viewpoint.outside(:traveler(1)))
+    sight = sight_of(welcome_pass(), tick, viewpoint.opening)
     expect_solid(tab, sight, sight.extremes())
   }
 }

@@ -9,6 +9,9 @@ import ./rules/errand { Errand }
 pub const whole_town = Camera { span: town_radius * 1.04 }
 pub const square = Camera { span: square_radius * 1.02 }
 
+// From here the welcome screen looks into its teacup.
+pub const opening = looking_in(-0.95)
+
 pub fn outside(client: Client) -> Camera {
   if client is :citizen(errand) { best_side(errand) } else { looking_in(-0.3) }
 }
@@ -26,8 +29,8 @@ table best_side(errand: Errand) -> Camera {
 
 fn looking_in(yaw: F64, tilt: F64 = 1.17) -> Camera { Camera { yaw, tilt, span: 2.4, depth: 1.0 } }
 
-var start = looking_in(-0.3)
-var goal = looking_in(-0.3)
+var start = opening
+var goal = opening
 
 // A swing is under way while `progress` is between 0 and 1.
 var progress = 1.0
