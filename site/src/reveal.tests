@@ -5,6 +5,7 @@ import ./playing { choose, freeze_at }
 import ./points { Point2, Point3, polygon }
 import ./rules/client { Client }
 import ./rules/pass { Pass, Tick }
+import ./rules/shapes { winding }
 import ./rules/welcome { welcome_pass }
 import ./viewpoint
 
@@ -120,4 +121,28 @@ test "the welcome screen's solid moves along its own pass" {
     sight = sight_of(welcome_pass(), tick, viewpoint.opening)
     expect_solid(tab, sight, sight.extremes())
   }
+}
+
+// Gold has nearly as much green as red, and the slice's orange has under half.
+test "the teacup's near rim is gold all the way across the sheep pen" {
+  set_time_limit(2m)
+  client = Client.citizen(:pen)
+  pass = client.request().pass
+  sight = sight_of(pass, 282, viewpoint.outside(client))
+  slice = pass.slice_at(282)
+  tab = reveal_of(client, 282, 282)
+
+  // These are the mesh's points on the very lip of the cup.
+  var top = 0.0, crossings = 0
+  for point in pass.mesh.points { top = max(top, point.z) }
+  for i, point in pass.mesh.points {
+    pixel = sight.lens.project(sight.points[i])
+    place = sight.lens.place_at(pixel) else continue
+    if point.z < top - 0.02 or winding(slice, place) == 0 { continue }
+    color = color_at(tab, pixel)
+    expect color.g * 10 > color.r * 7 and color.g > color.b + 40
+    crossings += 1
+  }
+
+  expect crossings >= 4
 }
