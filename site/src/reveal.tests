@@ -37,26 +37,34 @@ fn reveal_of(client: Client, pressed: Tick, needle: Tick) -> BrowserTab {
 }
 
 // What ought to be in the picture.
-data Sight { lens: Lens, points: List<Point3>, triangles: List<List<Point2>> }
+data Sight { lens: Lens, points: List<Point3>, triangles: List<List<Point3>> }
 
 fn sight_of(pass: Pass, tick: Tick, camera: Camera) -> Sight {
   lens = Camera { ..camera, aim: 0.6 * pass.height_at(tick) }.lens(400.0, 400.0)
   points = pass.points_at(tick)
   triangles = pass.mesh.triangles().map(triangle => {
-    [triangle.a, triangle.b, triangle.c].map(corner => lens.project(points[corner]))
+    [triangle.a, triangle.b, triangle.c].map(corner => points[corner])
   })
 
   Sight { lens, points, triangles }
 }
 
-fn is_inside(pixel: Point2, corners: [Point2]) -> Bool {
-  sides = [0, 1, 2].map(i => (corners[(i + 1) % 3] - corners[i]).cross(pixel - corners[i]))
-  sides.all(side => side > 0.0) or sides.all(side => side < 0.0)
+// The heights at which the line from the eye through this pixel meets the solid.
+fn Sight.heights_at(self, pixel: Point2) -> List<F64> {
+  eye = @lens.eye()
+  offset = (pixel - @lens.origin) / @lens.scale
+  way = @lens.right * offset.x - @lens.up * offset.y - eye
+  @triangles.filter_map(corners => {
+    (a, b, c) = (corners[0] - eye, corners[1] - eye, corners[2] - eye)
+    (u, v, w) = (way.dot(b.cross(c)), way.dot(c.cross(a)), way.dot(a.cross(b)))
+    if min(u, min(v, w)) < 0.0 and max(u, max(v, w)) > 0.0 { return none }
+    eye.z + (a.z * u + b.z * v + c.z * w) / (u + v + w)
+  })
 }
 
 // Whether the solid is at this pixel. It's none if the pixel is too near its edge to say.
 fn Sight.covers(self, pixel: Point2) -> Bool? {
-  hits = polygon(pixel, 2.5, 6).count(near => @triangles.any(corners => is_inside(near, corners)))
+  hits = polygon(pixel, 2.5, 6).count(near => not @heights_at(near).is_empty())
   if hits == 6 { true } else if hits == 0 { false } else { none }
 }
 
@@ -145,4 +153,55 @@ test "the teacup's near rim is gold all the way across the sheep pen" {
   }
 
   expect crossings >= 4
+}
+
+fn Sight.hides_plane_at(self, pixel: Point2) -> Bool { @heights_at(pixel).any(z => z > 0.001) }
+
+fn is_bold(color: TestColor) -> Bool { color.r > 245 and color.g > 225 and color.b > 205 }
+
+test "the slice's outline is bold where it's in sight, and nowhere behind the solid" {
+  set_time_limit(2m)
+  (client, tick) = each(
+    (Client.citizen(:pen), 282),
+    (Client.citizen(:table), 149),
+    (Client.citizen(:stable), 300),
+    (Client.traveler(1), 260),
+  )
+  pass = client.request().pass
+  sight = sight_of(pass, tick, viewpoint.outside(client))
+  tab = reveal_of(client, 90, tick)
+  middles = pass.slice_at(tick).outlines.flat_map(outline => {
+    corners = outline.points
+    List.filled_by(corners.size, i => corners[i].mix(corners[(i + 1) % corners.size], 0.5))
+  })
+
+  var in_sight = 0, hidden = 0
+  for i in 0..middles.size by middles.size.ceil_div(24) {
+    pixel = sight.lens.project(Point3.of(middles[i], 0.0))
+    round_about = polygon(pixel, 1.7, 8)
+    if not sight.hides_plane_at(pixel) {
+      expect (pixel, round_about.any(near => is_bold(color_at(tab, near)))) == (pixel, true)
+      in_sight += 1
+    } else if polygon(pixel, 3.0, 8).all(near => sight.hides_plane_at(near)) {
+      expect (pixel, is_bold(color_at(tab, pixel))) == (pixel, false)
+      hidden += 1
+    }
+  }
+
+  expect in_sight > 0 and hidden > 0
+}
+
+test "the whole triangle shows faintly through the cube, out to its corners" {
+  set_time_limit(2m)
+  client = Client.citizen(:table)
+  pass = client.request().pass
+  sight = sight_of(pass, 149, viewpoint.outside(client))
+  slice = pass.slice_at(149)
+  tab = reveal_of(client, 300, 149)
+  for corner in slice.outlines[0].points {
+    color = color_at(tab, sight.lens.project(Point3.of(corner.mix(slice.center(), 0.3), 0.0)))
+
+    // The cube's blue is at least 75 above its red, and the slice's orange is 184 below it.
+    expect -10 < color.b - color.r < 60
+  }
 }
