@@ -21,6 +21,7 @@ import ./views/timeline { Timeline }
 // Whichever handler or task it is, the solid and its slice are only painted by `paint_scene`.
 claim never uses glaze.paint_facets except [scene.paint_scene]
 claim never uses visitor.paint_slice except [scene.paint_scene]
+claim never uses visitor.paint_waterline except [scene.paint_scene]
 claim never uses visitor.paint_slice_through_solid except [scene.paint_scene]
 
 // The pass only moves in the frame loop, which paints it before a press can come.

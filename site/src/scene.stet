@@ -7,7 +7,7 @@ import ./paint/glaze { paint_facets }
 import ./paint/sky { paint_sky }
 import ./paint/town { paint_buildings, paint_ground }
 import ./paint/visitor {
-  paint_chalk, paint_echo, paint_kept, paint_slice, paint_slice_through_solid,
+  paint_chalk, paint_echo, paint_kept, paint_slice, paint_slice_through_solid, paint_waterline,
 }
 import ./paint/yard { center_of, paint_choice, paint_owner, paint_thing }
 import ./preferences
@@ -59,6 +59,7 @@ pub fn paint_scene(brush: Brush, round: Round, tick: Tick) {
     if round.shows_solid() { identical(slice, shown.slice_at(tick)) }
   }
 
+  claim before paint_waterline(_, slice, _) { identical(slice, shown.slice_at(tick)) }
   claim before paint_slice_through_solid(_, slice, _) { identical(slice, shown.slice_at(tick)) }
 
   depth = viewpoint.camera.depth
@@ -80,6 +81,7 @@ pub fn paint_scene(brush: Brush, round: Round, tick: Tick) {
   paint_square(brush, slice)
   brush.faded(1.0 - 0.35 * depth, () => paint_yards(brush))
   if solid is some(parts) {
+    paint_waterline(brush, slice, depth)
     brush.faded(depth, () => paint_facets(brush, parts.above, kind))
     paint_slice_through_solid(brush, slice, depth)
   }

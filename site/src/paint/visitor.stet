@@ -3,6 +3,7 @@ import ../rules/slice { Slice }
 import ./brush { Brush, ink }
 
 const slice_color = "#f26b3a"
+const edge_color = "#fff6e6"
 
 pub fn paint_slice(brush: Brush, slice: Slice) {
   brush.trace_slice(slice)
@@ -10,11 +11,21 @@ pub fn paint_slice(brush: Brush, slice: Slice) {
   brush.stroke(ink, 0.022)
 }
 
-// The upper half of the solid hides its own slice, so the slice is shown again as if through glass.
+// This goes under the upper half of the solid, and so only shows where it meets a surface that's in
+// sight. Even there the solid covers its inner half.
+pub fn paint_waterline(brush: Brush, slice: Slice, opacity: F64) {
+  brush.trace_slice(slice)
+  brush.faded(opacity, () => {
+    brush.stroke(slice_color, max(0.064, 7.5 / brush.lens.scale))
+    brush.stroke(edge_color, max(0.04, 5.0 / brush.lens.scale))
+  })
+}
+
+// The upper half of the solid hides its own slice, so that's shown again faintly, as if through glass.
 pub fn paint_slice_through_solid(brush: Brush, slice: Slice, opacity: F64) {
   brush.trace_slice(slice)
-  brush.faded(0.8 * opacity, () => brush.fill(slice_color))
-  brush.faded(opacity, () => brush.stroke("#fff6e6", 0.018))
+  brush.faded(0.27 * opacity, () => brush.fill(slice_color))
+  brush.faded(0.4 * opacity, () => brush.stroke(edge_color, max(0.008, 1.0 / brush.lens.scale)))
 }
 
 // The outline that a citizen has drawn on the ground, to show what's wanted.
