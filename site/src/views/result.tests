@@ -1,4 +1,4 @@
-import test_tabs { css, role, wait }
+import test_tabs { BrowserTab, css, role, wait }
 import ../playing { choose, drawn_area, enter_town, freeze_at, tally, wait_for_tick }
 
 with test_tabs
@@ -47,4 +47,23 @@ test "the tally follows the teacup as it opens into a pen, and sheds its handle"
   expect tally(tab) == ["1 need 1", "1 need 1"] and tab.count(css(".matched")) == 2
   wait(3.5s)
   expect tally(tab) == ["2 need 1", "0 need 1"] and tab.count(css(".matched")) == 0
+}
+
+// The buttons and the hint are within the window, and neither covers the other.
+fn expect_whole_foot(tab: BrowserTab, height: Int) {
+  buttons = tab.bounding_boxes(css(".actions button"))
+  hint = tab.bounding_box(css(".hint"))
+  expect buttons.size == 2 and not tab.texts(css(".hint"))[0].is_blank()
+  for box in buttons + [hint] { expect box.y >= 0.0 and box.y + box.height <= F64(height) }
+  expect not buttons.any(button => button.overlaps(hint))
+}
+
+test "a phone shows both buttons and a whole hint" {
+  set_time_limit(2m)
+  tab = enter_town()
+  tab.resize(390, 800)
+  tab.set_frame_rate(10)
+  choose(tab, "A sheep pen")
+  freeze_at(tab, 282)
+  expect_whole_foot(tab, 800)
 }
