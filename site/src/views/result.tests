@@ -67,3 +67,21 @@ test "a phone shows both buttons and a whole hint" {
   freeze_at(tab, 282)
   expect_whole_foot(tab, 800)
 }
+
+test "so does a window of any size, whatever the result" {
+  set_time_limit(2m)
+  tab = enter_town()
+  tab.resize(340, 600)
+  tab.set_frame_rate(10)
+  choose(tab, "A sheep pen")
+
+  // These are miscounted, accepted and missed.
+  freeze_at(tab, each(60, 282, 700))
+  for (width, height) in [
+    (340, 600), (360, 740), (390, 800), (430, 930), (768, 1024), (800, 390), (1024, 560),
+    (1280, 800),
+  ] {
+    tab.resize(width, height)
+    expect_whole_foot(tab, height)
+  }
+}
