@@ -89,6 +89,11 @@ h1 em, h2 em { color: var(--slice); }
 .actions button:hover { filter: brightness(1.12); }
 .actions button.freeze { min-height: 5rem; font-size: 1.5rem; touch-action: none; }
 
+/* The result's buttons and their hint stay in sight together, and the note scrolls under them. */
+.foot { position: sticky; bottom: 0; display: grid; gap: 1rem; background: var(--night); box-shadow: 0 0.45rem 0 1.05rem var(--night); }
+.foot .actions { position: static; box-shadow: none; }
+.in-brief { display: none; }
+
 .options { display: flex; justify-content: space-between; color: var(--haze); }
 .options label { margin: 0; color: inherit; font-weight: 400; }
 
@@ -195,4 +200,16 @@ h1 em, h2 em { color: var(--slice); }
   .game > header { min-height: 3rem; }
   .actions { position: sticky; bottom: -0.75rem; }
   .note { grid-template-columns: 4.75rem minmax(0, 1fr); }
+}
+
+/* On any small screen, the result is set more tightly and has a shorter hint. */
+
+@media (orientation: portrait), (max-height: 32rem) {
+  .on-reveal .panel { gap: 0.5rem; padding-block: 0.5rem 0; }
+  .unveiled { min-height: 1.5rem; font-size: 1.3rem; line-height: 1.5rem; }
+  .result { row-gap: 0.45rem; padding-block: 0.6rem; }
+  .result .tally > div { padding-block: 0.2rem; }
+  .foot { gap: 0.35rem; padding-block: 0.4rem; margin-top: -0.4rem; box-shadow: none; }
+  .in-full { display: none; }
+  .in-brief { display: inline; }
 }

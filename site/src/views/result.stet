@@ -14,21 +14,30 @@ pub view Result() {
   </h2>
   if game.attempt.outcome is :kept(verdict) { <Judgment verdict={verdict}/> } else { <Missed/> }
   if game.is_unveiled {
-    <div class="actions">
-      <button class.primary={not @is_accepted} autofocus={not @is_accepted} on.click={game.start()}>
-        "Try again"
-      </button>
-      <button
-        class.primary={@is_accepted}
-        autofocus={@is_accepted}
-        on.click={await game.choose_next()}
-      >
-        if @is_accepted { "Next request" } else { "Skip for now" }
-      </button>
+    <div class="foot">
+      <div class="actions">
+        <button
+          class.primary={not @is_accepted}
+          autofocus={not @is_accepted}
+          on.click={game.start()}
+        >
+          "Try again"
+        </button>
+        <button
+          class.primary={@is_accepted}
+          autofocus={@is_accepted}
+          on.click={await game.choose_next()}
+        >
+          if @is_accepted { "Next request" } else { "Skip for now" }
+        </button>
+      </div>
+      <p class="hint">
+        <span class="in-full">
+          "Drag the picture to look around, scroll or pinch to zoom, and slide the needle to move the solid. Or tab to the picture, and use the arrow keys, + and −."
+        </span>
+        <span class="in-brief">"Drag to turn, pinch to zoom, or slide the needle."</span>
+      </p>
     </div>
-    <p class="hint">
-      "Drag the picture to look around, scroll or pinch to zoom, and slide the needle to move the solid. Or tab to the picture, and use the arrow keys, + and −."
-    </p>
   }
 }
 

@@ -76,7 +76,7 @@ test "so does a window of any size, whatever the result" {
   choose(tab, "A sheep pen")
 
   // These are miscounted, accepted and missed.
-  freeze_at(tab, each(60, 282, 700))
+  freeze_at(tab, each(60, 282, 606))
   for (width, height) in [
     (340, 600), (360, 740), (390, 800), (430, 930), (768, 1024), (800, 390), (1024, 560),
     (1280, 800),
