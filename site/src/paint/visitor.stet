@@ -21,7 +21,8 @@ pub fn paint_waterline(brush: Brush, slice: Slice, opacity: F64) {
   })
 }
 
-// The upper half of the solid hides its own slice, so that's shown again faintly, as if through glass.
+// The upper half of the solid hides its own slice, so that's shown again faintly, as if through
+// glass.
 pub fn paint_slice_through_solid(brush: Brush, slice: Slice, opacity: F64) {
   brush.trace_slice(slice)
   brush.faded(0.27 * opacity, () => brush.fill(slice_color))

@@ -30,6 +30,7 @@
 }
 
 .travelers:hover:enabled { background: #353268; }
+.travelers:disabled { color: var(--haze); opacity: 1; }
 .travelers.chosen { box-shadow: inset 0 0 0 2px var(--paper); }
 .travelers span { display: grid; flex: 1; }
 .travelers small { color: var(--haze); font-size: 0.78rem; }

@@ -75,7 +75,7 @@ view Waiting() {
     view label() {
       <Icon name={icons.hourglass}/>
       <span>{waiting_in_words(@numbers.size, progress.is_counting)}</span>
-      <Icon name={icons.chevron_down}/>
+      if not @numbers.is_empty() { <Icon name={icons.chevron_down}/> }
     }
     for number in @numbers {
       client = Client.traveler(number)
