@@ -81,6 +81,19 @@ test "a traveler who refused a slice can be found again, until they're served" {
   expect grades_next_time().size == 2
 }
 
+test "a meeting that couldn't be saved holds in its tab, and is saved with the next one" {
+  tab = enter_town()
+  tab.set_storage_full(true)
+  expect meet_new(tab) == "Traveler 1"
+  freeze_at(tab, 60)
+  tab.click("Skip for now")
+  expect tab.is_visible("1 traveler is waiting")
+  tab.set_storage_full(false)
+  tab.click("Call the visitor")
+  come_back(tab)
+  expect tab.is_visible("2 travelers are waiting") and meet_new(tab) == "Traveler 3"
+}
+
 test "a traveler whose slice is unjudged is still being counted, and isn't waiting" {
   tab = enter_town()
   tab.store(:local, "ledger", saved_text([
