@@ -14,7 +14,7 @@ It's written in Stet, whose pages are experimental. It has only been tried in Ch
 2. Watch the square. You get one press: Space, Enter, the Freeze button or a tap on the town.
 3. Look at the solid. Drag to turn, scroll or pinch to zoom, and slide the needle to wind the pass. With a keyboard, tab to the picture and use the arrow keys, + and -. The graph shows what each moment would have earned.
 
-An accepted slice goes to its owner's yard. Travelers keep coming too, each with a new pass. Half speed makes the game easier, and turning off the chalk outline makes it harder.
+An accepted slice goes to its owner's yard. Travelers keep coming too, each with a new pass, and any that you don't serve will wait. Half speed makes the game easier, and turning off the chalk outline makes it harder.
 
 ## The rules
 
@@ -25,13 +25,13 @@ An accepted slice goes to its owner's yard. Travelers keep coming too, each with
 - **A press keeps the slice on show, forever.** Refused slices are kept too, under "Kept slices", and a yard has the best that was accepted. Each is saved by itself in this browser's storage, where it outlasts a crash. The page never removes or replaces one. A press counts as it begins, and one on an empty plane does nothing.
 - **There's no export, and the game doesn't ask the browser to keep its storage.** So everything goes if the site's data is cleared, whether by the player, by a browser that's short of room, or by Safari after a week away.
 - **A saved entry that can't be read costs no other.** It isn't shown, and is left as it is. Earlier versions saved every slice in one list, under the key "ledger", and may have set others aside under "ledger.unread". Those lists are still read, and never written. Nothing is shown from one that isn't JSON at all.
-- **If the browser refuses to save a slice,** the page says so, and it's saved with that tab's next slice. Until then, the browser asks before the tab is closed.
+- **If the browser refuses to save a slice,** the page says so, and it's saved with that tab's next slice. Until then, the browser asks before the tab is closed. A refused meeting is likewise saved when that tab next calls a traveler's visitor.
 - **A verdict is always the one that its slice earns.** Saved slices are judged again each time that the page opens, whatever score was saved with them. Each yard's is judged at once, and the rest in the background, between passes. While any traveler's slice is unjudged, the number served says that it's still being counted, and that traveler isn't listed as waiting. It climbs by about a dozen a second, or more slowly if the worker won't load.
-- **A traveler who's offered as new has never been met.** A traveler is met once their visitor has been called, press or no press, and a saved slice counts as a meeting too. Only reading a request doesn't. Meetings are saved, and hold in every tab.
-- **A traveler who's met and not served is waiting,** and can be chosen from the town's panel, lowest number first, for the same request and pass.
+- **A traveler who's offered as new has never been met.** A traveler is met once their visitor has been called, press or no press, and a saved slice counts as a meeting too. Only reading a request doesn't. Meetings are saved, and hold in every tab. The next new traveler is the first unmet one after the traveler on show, or else from the start. One's only offered once the storage has been read.
+- **A traveler who's met and not served is waiting,** and can be chosen from the town's panel, lowest number first, for the same request and pass. What each wants is worked out in the background, and shows as "…" until then.
 - **"Early" and "late" are in the player's own seconds,** counted from the requested step. So at half speed, 30 steps late reads "1.00 s late". A pass keeps the speed that it was called at.
 - **Only the plane is shown until the attempt ends,** and then the solid is revealed, even if there was no press. The welcome screen's teacup is the one exception, and it's on a pass that no citizen or traveler asks for.
-- **The solid and the slice on show belong to the same pass and the same step.** The slice is faint where the solid hides it, and its outline is bold where it meets a surface that can be seen.
+- **The solid and the slice on show belong to the same pass and the same step.** The slice is faint where the solid hides it, and its outline is bold where it meets a surface that can be seen. As the needle moves, only a pale trace of the kept slice stays behind.
 
 ## What's proved
 
@@ -54,18 +54,31 @@ These hold for every input, for calls that return. Each ends with where its proo
 - A press keeps a slice if and only if a pass is running and the plane isn't empty, and it then ends the pass. What it keeps cuts again to the attempt's current slice, and has the verdict that the attempt shows.
 - That slice can't be copied or dropped, and can only go to the function that records it. Nothing else calls the function that saves one. That the keys and buttons make a press, and that it's saved once, is only tested.
 - The pass only moves in the frame loop, which paints before it waits for the next frame. During a pass, the slice that it paints as the visitor is the attempt's current one. That the loop hands over the current round, and the pixels themselves, are only tested.
-- A pass that has begun only goes forward, and the reveal comes when and only when it ends, by a press or at the last step. Apart from on the welcome screen, the solid's facets aren't painted before that. That its name and its timeline stay hidden, that the solid that's painted is the one that was cut, and that the page never swaps its round for a new one, are only tested.
+- A pass that has begun only goes forward, and the reveal comes when and only when it ends, by a press or at the last step. Apart from on the welcome screen, the solid's facets aren't painted before that. That its name and its timeline stay hidden, and that the page never swaps its round for a new one, are only tested.
+
+**The reveal**
+
+- The solid and the slice that are painted with it are posed and cut from the same pass, at the same step. That's the attempt's own pass, for a citizen or a traveler, or else the welcome screen's. That the step is the needle's, that the solid is painted at all, and turning it into pixels, are only tested.
+- No citizen's or traveler's request has the welcome screen's tumble. That no citizen would accept any of its slices is only tested.
+
+**The travelers**
+
+- A traveler counts as met if and only if there's a meeting or a slice for them. The traveler who's picked as new, on entering the town or after any client, hasn't been met. That it's the first such one, and that the buttons use this pick, is only tested.
+- Whenever a traveler's visitor is called, the meeting goes to the function that saves it. That it reaches the storage and other tabs is only tested.
+- Those who wait are just those who've been met and have no accepted or unjudged slice, lowest first, each once. The counting goes on if and only if some traveler's slice is unjudged, and after it everyone who's been met is either served or waiting. What the panel shows of this is only tested.
 
 The claims about which code may paint, move or save rely on Stet's experimental model of a page.
 
 **The archive**
 
-- The record that's made for a slice has its client and its step, and putting the records in order loses none. Only the preferences write to the part of the storage where earlier versions saved their list. That each record reaches the storage, and is never overwritten or removed, is only tested.
+- The record that's made for a slice has its client and its step, and putting the records in order loses none. Only the preferences write to the part of the storage where earlier versions saved their list. That they leave that list alone, and that each record reaches the storage, are only tested.
+- Saving a slice adds one record, under a key that ends in a new random id, and leaves every other as it was, however many there are. The prover can't follow the library's one call that does it, so that call is checked each time, and undone if it loses a record.
+- The compiler lets only saving.stet and meetings.stet write records, each opens just one set of them, and other files can change the slices' only by adding one. It wouldn't stop a new task in saving.stet, or a raw write in either of those two files. For those there's only a test, with 150 and 1,100 records.
 - When that list is sorted out entry by entry, each one that stands for a kept slice is read, each of the others is set aside, and none is made up. Finding that list in the text, and the storage itself, are only tested.
 
 ## What's checked as it runs
 
-Each cut panics if an outline doesn't close, or if two triangles lie on the same side of a crossed edge. Indexes and sums that aren't proved safe are guarded.
+Each cut panics if an outline doesn't close, or if two triangles lie on the same side of a crossed edge. Each save panics if it would remove or replace a record. Indexes and sums that aren't proved safe are guarded.
 
 ## What's only tested
 
@@ -73,8 +86,9 @@ Each cut panics if an outline doesn't close, or if two triangles lie on the same
 - Likeness agrees with hand-worked cases and with counting the squares of a grid.
 - Each of the town's requests has the pieces and holes that its words describe, can score 100%, and is accepted for at least half a second. The first 200 travelers' can score 100%, and are accepted for at least 0.4 s.
 - The town's twelve passes and nine travelers' haven't changed at any step, even by a turn or a mirroring, and nor have their requested steps or a sample of their scores. For the first sixty travelers, the requested step is pinned.
-- Saving: damaged entries, false scores, a worker that won't load, and random runs of presses and reloads in two tabs, with storage that fills up. Killing a real browser, and one that refuses to open its storage, were only tried by hand.
-- What's drawn and handled: the figures in the panel, some of the canvas's pixels, the reveal, repeated and held presses, the keyboard on every button, half speed, hidden tabs and a small phone. The sound is run, but nothing checks how it sounds.
+- Saving: damaged entries, false scores, a worker that won't load, and random runs of presses and reloads in two tabs, with storage that fills up. Killing a real browser, one that refuses to open its storage, asking for a traveler before the storage has been read, and that a panic keeps a bad save off the disk, were only tried by hand.
+- Travelers: random runs of calls, misses, presses and reloads in two tabs, and a hundred waiting. That the page keeps its frame rate with 100 and 1,000 was measured by hand.
+- What's drawn and handled: the figures in the panel, some of the canvas's pixels, the revealed solid and the slice's outline against lines of sight, repeated and held presses, the keyboard on every button, half speed, hidden tabs, a small phone, and the result's buttons and hint at eight sizes. The sound is run, but nothing checks how it sounds.
 
 ## The code
 
@@ -83,11 +97,11 @@ It's all in site/src.
 | Where | What |
 |-|-|
 | solids/ | The twelve meshes, and the tools that model them |
-| rules/ | Cutting, likeness, passes, requests, the round, the ledger and the saved archive, with most of the claims |
+| rules/ | Cutting, likeness, passes, requests, the welcome screen's pass, the round, the ledger and the saved archive, with most of the claims |
 | paint/ | The camera, and what's painted on the canvas |
 | views/ | The panel, the timeline and the cabinet of kept slices |
 | The top | The page, its state, its saving and its frame loop, with the claims about what they may call |
 
 A kept slice is saved as whose it was and its step, and is cut and judged again from those. So changing a solid, a pass, a request or the likeness changes what players have kept, and rules/client.tests fails to say so.
 
-The page uses Stet's look, dialog, tooltips, icons and gestures. It leaves widgets/shortcuts, since Freeze is the only command and needs no palette or help sheet, and extra/zoomable, which moves a flat picture where this needs a camera.
+The page uses Stet's look, dialog, menus, tooltips, icons and gestures. It leaves widgets/combobox and extra/data_table, since the waiting travelers are one short choice with nothing to search or sort, widgets/shortcuts, since Freeze is the only command and needs no palette or help sheet, and extra/zoomable, which moves a flat picture where this needs a camera.

@@ -14,6 +14,7 @@ pub type Round {
   pub readonly attempt: Attempt,
   opening: Frozen<Pass>,
 }
+  // The welcome screen's pass is kept, since its solid is slow to model.
   claim identical(@opening, Frozen.of(welcome_pass()))
   claim identical(@attempt.request, @commission.request)
   // The reveal comes when the attempt ends, and never before.
