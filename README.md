@@ -16,6 +16,8 @@ It's written in Stet, whose pages are experimental. It has only been tried in Ch
 
 An accepted slice goes to its owner's yard. Travelers keep coming too, each with a new pass, and any that you don't serve will wait. Half speed makes the game easier, and turning off the chalk outline makes it harder.
 
+When waiting for the chalk is too easy, take the trial by fog, from the town's panel. Fog hides five travelers' visitors before they're right, so you have to foresee each moment, and then name the solid. Your best lights the lighthouse.
+
 ## The rules
 
 - **Every slice is the true intersection** of the solid and the plane. A solid is a closed mesh, so its curves are made of small facets, and the mesh that's cut is the one that's revealed. A corner that's exactly in the plane counts as just below it.
@@ -30,8 +32,29 @@ An accepted slice goes to its owner's yard. Travelers keep coming too, each with
 - **A traveler who's offered as new has never been met.** A traveler is met once their visitor has been called, press or no press, and a saved slice counts as a meeting too. Only reading a request doesn't. Meetings are saved, and hold in every tab. The next new traveler is the first unmet one after the traveler on show, or else from the start. One's only offered once the storage has been read.
 - **A traveler who's met and not served is waiting,** and can be chosen from the town's panel, lowest number first, for the same request and pass. What each wants is worked out in the background, and shows as "…" until then.
 - **"Early" and "late" are in the player's own seconds,** counted from the requested step. So at half speed, 30 steps late reads "1.00 s late". A pass keeps the speed that it was called at.
-- **Only the plane is shown until the attempt ends,** and then the solid is revealed, even if there was no press. The welcome screen's teacup is the one exception, and it's on a pass that no citizen or traveler asks for.
+- **Only the plane is shown until the attempt ends,** and then the solid is revealed, even if there was no press. In a trial, the question comes between the two. The welcome screen's teacup is the one exception, and it's on a pass that no citizen or traveler asks for.
 - **The solid and the slice on show belong to the same pass and the same step.** The slice is faint where the solid hides it, and its outline is bold where it meets a surface that can be seen. As the needle moves, only a pale trace of the kept slice stays behind.
+
+## The trial's rules
+
+These three must always hold.
+
+- **From the fog's fall until the attempt ends, nothing that's seen, heard or read out depends on the hidden slice.** The one exception is the ticket's own: an empty plane still ignores a press.
+- **The tab doesn't show or name a round's solid until it's been answered,** and the reveal always follows the answer.
+- **A best is just what five presses or misses, and five answers, earned on passes that had never been seen.** Playing never lowers it.
+
+And these are the rest.
+
+- **Each of the five rounds takes the lowest-numbered traveler who hasn't been met and would accept no slice before step 160.** Those who are passed over stay new. If another tab meets the traveler before the visitor is called, the next takes their place. They're found in the background, once the storage has been read.
+- **The speed is fixed when the trial begins,** whatever another tab chooses. The chalk can be switched before any call.
+- **The fog falls before the first step that the traveler would accept:** 10 to 20 steps before in round one, 20 to 40 in round two, and so on, up to 50 to 100. The traveler's number decides where in that range. It gathers for 15 steps beforehand. From its fall the slice, its echoes, its counts and its bells are gone, and the crowd looks about. The request and the chalk stay.
+- **A press keeps that step's true slice,** which is saved at once and judged as ever.
+- **When the attempt ends, the fog lifts and the question is "What was it?"** There's one answer and no time limit, and "Kept slices" is shut. So that a repeated or held press can't answer, no name has the focus, and the names only wake once they've been left alone for a second.
+- **The reveal has no "Try again".** Its timeline shades the steps from the fog's fall to the end of the attempt, and so none if the press came first. The traveler is served or waiting as ever, and has no fog outside the trial.
+- **A round earns its stars, and two points for the right name,** so 25 is perfect. A total is a new best if it beats every trial at its speed that was saved before it. So a tie isn't, and a first trial is, even with no points.
+- **A trial is saved at its fifth answer,** as a record of its own with its speed, its presses and its answers. Each speed has its own best, which is worked out from those each time that the page opens, whatever total was saved. Until that's done, the panel says that it's still counting. A record that can't be read, or hasn't five different travelers in rising order, is ignored and left as it is.
+- **The lighthouse lights one of its five lamps for every full five points of the higher best.**
+- **A trial can be left before any call or from any reveal,** and a reload leaves it too. An unfinished one has no score, but its slices and meetings stay.
 
 ## What's proved
 
