@@ -11,12 +11,14 @@ import ./progress
 import ./rules/round { FreshSlice, Round }
 import ./saving
 import ./scene
+import ./scouting
 import ./stage { Stage }
 import ./views/briefing { Briefing, Watching, Welcome }
 import ./views/cabinet { Cabinet }
 import ./views/result { Result }
 import ./views/tally { Tally }
 import ./views/timeline { Timeline }
+import ./views/trial { RoundBriefing, Seeking, TrialBar }
 
 // Whichever handler or task it is, the solid and its slice are only painted by `paint_scene`.
 claim never uses glaze.paint_facets except [scene.paint_scene]
@@ -61,9 +63,12 @@ view Page() {
     </div>
     // The key starts each screen's panel at its top.
     <div class="panel" key={game.screen}>
+      if game.trial is some(trial) { <TrialBar trial={trial}/> }
       match game.screen {
         :welcome => <Welcome/>
         :town => <Briefing/>
+        :seeking => <Seeking/>
+        :briefing => <RoundBriefing/>
         :watching => <Watching/>
         :reveal => <Result/>
       }

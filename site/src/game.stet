@@ -2,6 +2,7 @@
 import ./preferences
 import ./progress
 import ./review
+import ./rules/candidate { Candidate }
 import ./rules/client { Client }
 import ./rules/errand { Errand }
 import ./rules/pass { Tick, last_tick, ticks_per_second }
@@ -20,6 +21,10 @@ pub live screen = @round.screen
 pub live client = @round.commission.client
 pub live attempt = @round.attempt
 pub live request = @round.commission.request
+pub live trial = @round.trial
+
+// A trial keeps the speed that it began at.
+pub live is_slow = @trial?.is_slow else preferences.chosen.is_slow
 
 // How far the pass has run. A frame seldom lasts a whole number of ticks.
 var ticks_due = 0.0
@@ -49,7 +54,7 @@ fn to_tick(ticks: F64) -> Tick { ticks.to_int_clamped(0, last_tick) }
 fn begin_screen() {
   @screen_began_at = @seconds
   match @screen {
-    :welcome | :town => viewpoint.swing_to(viewpoint.whole_town, 1.4)
+    :welcome | :town | :seeking | :briefing => viewpoint.swing_to(viewpoint.whole_town, 1.4)
     :watching => viewpoint.swing_to(viewpoint.square, lead_in - 0.3)
     :reveal => {
       viewpoint.swing_to(viewpoint.outside(@client), 1.7, delay: 0.45)
@@ -80,16 +85,32 @@ pub fn choose_new_traveler() {
   )
 }
 
+pub fn begin_trial() {
+  @round.begin_trial(@is_slow)
+  @delivery = none
+  begin_screen()
+}
+
+pub fn brief(candidate: Candidate) { @round.offer(candidate) }
+
+pub fn seek_traveler() { @round.seek() }
+
+pub fn leave_trial() {
+  @round.leave_trial()
+  begin_screen()
+  await enter_town()
+}
+
 pub fn start() {
-  claim after Round.start(started) returned _ {
+  claim after Round.start(started, _) returned true {
     any progress.meet(met) returned _ { met.client == started.commission.client }
   }
 
-  @round.start()
+  if not @round.start(progress.ledger.met) { return }
   progress.meet(@round.commission)
   @delivery = none
   @ticks_due = 0.0
-  @pace = F64(ticks_per_second) * if preferences.chosen.is_slow { 0.5 } else { 1.0 }
+  @pace = F64(ticks_per_second) * if @is_slow { 0.5 } else { 1.0 }
   sound.play_call()
   begin_screen()
 }

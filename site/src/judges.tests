@@ -1,10 +1,11 @@
-import test_tabs { BrowserTab, css, wait }
+import test_tabs { BrowserTab, becomes_true, css, wait }
 import ./playing { enter_town, saved_text, wait_for_tick }
 
 data NoWorker {}
 
 NoWorker is Judges {
   fn judge(self, _client: Client, _ticks: [Tick]) -> Judges.judge { :no_worker }
+  fn audition(self, _number: TravelerNumber) -> Judges.audition { :no_worker }
 }
 
 with test_tabs, Judges = NoWorker {}
@@ -50,4 +51,12 @@ test "whenever slices come, they're all judged, but never during a pass" {
   wait(2s)
   tab.click("Skip for now")
   expect served(tab) == "3 served"
+}
+
+test "with no worker, a trial's traveler is found over many frames" {
+  tab = enter_town()
+  tab.click("The trial by fog")
+  wait(1s)
+  expect tab.is_visible("Finding a traveler…")
+  expect becomes_true(10s, () => tab.is_visible("Traveler 1"))
 }

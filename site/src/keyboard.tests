@@ -1,6 +1,6 @@
 // Whatever a mouse can do, a keyboard can do too.
 import test_tabs { BrowserTab, TestColor, css, open_tab, role, wait }
-import ./playing { freeze_at, wait_for_tick }
+import ./playing { begin_trial, freeze_at, wait_for_tick }
 import ./rules/round { Screen }
 
 with test_tabs
@@ -11,6 +11,8 @@ fn tab_at(screen: Screen, browser: Str) -> BrowserTab {
   tab.set_frame_rate(10)
   tab.click("Sound")
   if screen != :welcome { tab.click("Enter the town") }
+  if screen == :seeking { tab.click("The trial by fog") }
+  if screen == :briefing { _ = begin_trial(tab) }
   if screen == :reveal { freeze_at(tab, 60) }
   if screen == :watching {
     tab.click("Call the visitor")

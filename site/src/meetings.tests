@@ -3,23 +3,16 @@ import json
 import random
 import test_tabs { BrowserTab, becomes_true, css, role, wait }
 import ./playing {
-  choose, enter_town, freeze_at, grades_next_time, saved_text, tally, wait_for_tick,
+  choose, client_on_show, come_back, enter_town, freeze_at, grades_next_time, saved_text, tally,
+  wait_for_tick,
 }
 import ./rules/traveler
 
 with test_tabs
 
-fn client_on_show(tab: BrowserTab) -> Text { tab.texts(css("figcaption")).join("") }
-
 fn meet_new(tab: BrowserTab) -> Text {
   tab.click("Meet a new traveler")
   client_on_show(tab)
-}
-
-fn come_back(tab: BrowserTab) {
-  tab.reload()
-  tab.click("Enter the town")
-  wait(200ms)
 }
 
 // Each one's name and thing, as the menu has them.

@@ -1,6 +1,6 @@
 // Steps that the page's tests share.
 import json
-import test_tabs { BrowserTab, css, open_tab, wait }
+import test_tabs { BrowserTab, becomes_true, css, open_tab, wait }
 
 // The sound is turned off, since it would move the test to Chromium, which is much slower.
 pub fn enter_town() -> BrowserTab {
@@ -63,4 +63,23 @@ pub fn grades_next_time() -> List<Text> {
   found = grades(tab)
   tab.close()
   found
+}
+
+pub fn client_on_show(tab: BrowserTab) -> Text { tab.texts(css("figcaption")).join("") }
+
+pub fn come_back(tab: BrowserTab) {
+  tab.reload()
+  tab.click("Enter the town")
+  wait(200ms)
+}
+
+// Waits until the trial's round has a traveler, and says who that is.
+pub fn wait_for_traveler(tab: BrowserTab) -> Text {
+  expect becomes_true(10s, () => tab.is_visible("Call the visitor"))
+  client_on_show(tab)
+}
+
+pub fn begin_trial(tab: BrowserTab) -> Text {
+  tab.click("The trial by fog")
+  wait_for_traveler(tab)
 }

@@ -100,7 +100,7 @@ fn paint_square(brush: Brush, slice: Slice) {
   if game.attempt.outcome is :kept(_) { paint_kept(brush, game.attempt.slice) }
   paint_slice(brush, slice)
   if game.screen == :watching { paint_echoes(brush) }
-  if game.screen != :welcome and preferences.chosen.shows_chalk {
+  if game.screen is not :welcome | :seeking and preferences.chosen.shows_chalk {
     brush.faded(1.0 - viewpoint.camera.depth, () => paint_chalk(brush, game.request.wanted))
   }
 }

@@ -19,7 +19,7 @@ var pointers = gestures.Pointers()
 
 live description = match game.screen {
   :welcome => "A teacup passes through a flat town"
-  :town => "The town from above"
+  :town | :seeking | :briefing => "The town from above"
   :watching => "The square, where the slice has {counts_in_words(game.slice_on_show.counts())}"
   :reveal => "The town from the side, with {game.request.pass.solid.title} passing through"
 }
@@ -47,6 +47,7 @@ fn press(event: PointerEvent) {
     :town => choose_yard_under(event)
     :watching => game.freeze()
     :welcome | :reveal => @pointers.press(event)
+    :seeking | :briefing => {}
   }
 }
 

@@ -1,17 +1,24 @@
 // Where the game is in its round, from the town, to watching the square, to the reveal. The
 // handlers keep to these rules as long as they call its methods, and don't make a new Round.
 import ./attempt { Attempt }
+import ./candidate { Candidate }
+import ./client { TravelerNumber }
 import ./commission { Commission }
+import ./fog { Fog }
 import ./keepsake { Keepsake }
 import ./pass { Pass, last_tick }
+import ./trial { Trial }
 import ./welcome { welcome_pass }
 
-pub type Screen = welcome | town | watching | reveal
+// A trial has `seeking` and `briefing` in place of the town, while a traveler is found and heard.
+pub type Screen = welcome | town | seeking | briefing | watching | reveal
 
 pub type Round {
   pub readonly screen: Screen,
   pub readonly commission: Commission,
   pub readonly attempt: Attempt,
+  pub readonly trial: Trial? = none,
+  pub readonly fog: Fog? = none,
   opening: Frozen<Pass>,
 }
   // The welcome screen's pass is kept, since its solid is slow to model.
@@ -19,11 +26,16 @@ pub type Round {
   claim identical(@attempt.request, @commission.request)
   // The reveal comes when the attempt ends, and never before.
   claim (@screen == :reveal) == (@attempt.outcome != :undecided)
+  claim if @screen is :welcome | :town { @trial is none }
+  claim if @screen is :seeking | :briefing { @trial is not none }
+  // Every round of a trial has its fog, and no other pass has any.
+  claim (@fog is not none) == (@trial is not none and @screen != :seeking)
   // Once the visitor has been called, the only way on is forward through its pass to the reveal.
   claim every method {
     if old @screen == :watching {
       @screen is :watching | :reveal
         and identical(@commission, old @commission)
+        and @fog == old @fog
         and @attempt.tick >= old @attempt.tick
     }
   }
@@ -58,19 +70,79 @@ pub fn Round.pass_on_show(self) -> read Pass {
 }
 
 pub fn Round.choose(edit self, commission: Commission) {
-  claim if old @screen != :watching { @screen == :town and identical(@commission, commission) }
+  claim if old @screen != :watching and old @trial is none {
+    @screen == :town and identical(@commission, commission)
+  } else {
+    identical(self, old self)
+  }
 
-  if @screen == :watching { return }
+  if @screen == :watching or @trial is not none { return }
   self = Round { ..self, screen: :town, commission, attempt: Attempt(commission.request) }
 }
 
-pub fn Round.start(edit self) {
-  claim @screen == :watching and identical(@commission, old @commission)
-  claim if old @screen != :watching { @attempt.tick == 0 }
+pub fn Round.begin_trial(edit self, is_slow: Bool) {
+  claim if old @screen == :town {
+    @screen == :seeking and identical(@trial, some(Trial(is_slow)))
+  } else {
+    identical(self, old self)
+  }
+
+  if @screen != :town { return }
+  self = Round { ..self, screen: :seeking, trial: Trial(is_slow) }
+}
+
+// Gives the trial's next round its traveler.
+pub fn Round.offer(edit self, candidate: Candidate) {
+  claim if old @screen == :seeking and old @trial is some(trial) {
+    @screen == :briefing
+      and identical(@commission, candidate.commission)
+      and @fog == Fog(candidate, trial.next_round())
+  } else {
+    identical(self, old self)
+  }
+
+  if @screen != :seeking { return }
+  trial = @trial else panic("only a trial seeks a traveler")
+  commission = candidate.commission
+  fog = Fog(candidate, trial.next_round())
+  self = Round { ..self, screen: :briefing, commission, attempt: Attempt(commission.request), fog }
+}
+
+// Lets go of a traveler whose visitor hasn't been called.
+pub fn Round.seek(edit self) {
+  if @screen != :briefing { return }
+  self = Round { ..self, screen: :seeking, fog: none }
+}
+
+pub fn Round.leave_trial(edit self) {
+  claim if old @screen == :watching { identical(self, old self) } else { @screen == :town }
 
   if @screen == :watching { return }
+  attempt = Attempt(@commission.request)
+  self = Round { ..self, screen: :town, attempt, trial: none, fog: none }
+}
+
+// Returns whether the visitor was called.
+pub fn Round.start(edit self, met: Set<TravelerNumber>) -> Bool {
+  claim if old @trial is none { result == (old @screen != :watching) }
+
+  // A trial has one try at each pass, and only at one that has never been seen.
+  claim if old @trial is not none {
+    result
+      == (old @screen == :briefing
+        and @commission.client is :traveler(number)
+        and not met.has(number))
+  }
+
+  claim identical(@commission, old @commission)
+  claim if result { @screen == :watching and @attempt.tick == 0 } else { identical(self, old self) }
+
+  is_new = @commission.client is :traveler(number) and not met.has(number)
+  may_call = if @trial is none { @screen != :watching } else { @screen == :briefing and is_new }
+  if not may_call { return false }
   @attempt = Attempt(@commission.request)
   @screen = :watching
+  true
 }
 
 pub fn Round.advance(edit self, ticks: Size) {

@@ -1,3 +1,4 @@
+import ./candidate { suitable }
 import ./errand { Errand }
 
 fn pressed(edit round: Round) -> Keepsake? {
@@ -11,7 +12,7 @@ test "a round goes from the town to the reveal, and only one press of many count
   round.choose(table_commission)
   round.advance(300)
   expect pressed(edit round) is none and round.screen == :town and not round.shows_solid()
-  round.start()
+  expect round.start(Set())
   expect pressed(edit round) is none and round.screen == :watching
   round.advance(300)
   expect not round.shows_solid()
@@ -21,10 +22,10 @@ test "a round goes from the town to the reveal, and only one press of many count
 
 test "a pass can't be left or begun again, and so always ends in the reveal" {
   var round = Round(Commission(:citizen(:table)))
-  round.start()
+  expect round.start(Set())
   round.advance(599)
   round.choose(Commission(:citizen(:rug)))
-  round.start()
+  expect not round.start(Set())
   expect round.attempt.tick == 599 and round.commission.client == :citizen(:table)
   round.advance(1)
   expect round.screen == :reveal and pressed(edit round) is none
@@ -36,4 +37,22 @@ test "the welcome screen shows no citizen's pass, and the town shows the chosen 
   expect round.pass_on_show().points_at(300) != commission.request.pass.points_at(300)
   round.choose(commission)
   expect round.pass_on_show().points_at(300) == commission.request.pass.points_at(300)
+}
+
+fn trial_with(candidate: Candidate) -> Round {
+  var round = Round(Commission(:citizen(:rug)))
+  round.choose(Commission(:citizen(:rug)))
+  round.begin_trial(false)
+  round.offer(candidate)
+  round
+}
+
+test "a trial calls no traveler who's been met, and gives no second try" {
+  var round = trial_with(suitable(1))
+  round.choose(Commission(:citizen(:table)))
+  expect not round.start(Set.of([1])) and round.screen == :briefing
+  expect round.start(Set.of([2])) and round.commission.client == :traveler(1)
+  round.leave_trial()
+  round.advance(600)
+  expect round.trial is not none and not round.start(Set())
 }

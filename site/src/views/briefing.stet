@@ -29,11 +29,15 @@ pub view Welcome() {
 
 pub view Briefing() {
   <RequestCard/>
+  <Call/>
+  <Errands/>
+  <Options/>
+}
+
+pub view Call() {
   <div class="actions">
     <button class="primary" autofocus on.click={game.start()}>"Call the visitor"</button>
   </div>
-  <Errands/>
-  <Options/>
 }
 
 pub view Watching() {
@@ -66,7 +70,7 @@ pub view Watching() {
   </p>
 }
 
-view RequestCard() {
+pub view RequestCard() {
   <section class="note request" aria-label="Request">
     <div class="sketch"><Figure slice={game.request.wanted}/></div>
     <hgroup>

@@ -37,6 +37,7 @@ pub view Errands() {
       <p class="finished">"Every yard is furnished, and word of the town has spread."</p>
     }
     <Travelers/>
+    <TrialGate/>
   </section>
 }
 
@@ -85,4 +86,13 @@ view Waiting() {
       </menus.RadioItem>
     }
   </menus.Menu>
+}
+
+view TrialGate() {
+  <button class="plain travelers" aria-label="The trial by fog" on.click={game.begin_trial()}>
+    <Icon name={icons.cloud_fog}/>
+    <span>
+      <strong>"The trial by fog"</strong><small>"Freeze five visitors unseen, and name them"</small>
+    </span>
+  </button>
 }

@@ -1,3 +1,4 @@
+import ../game
 import ../preferences { Preferences }
 
 // One of these makes the game easier, and turning the other off makes it harder.
@@ -7,7 +8,8 @@ pub view Options() {
       <input
         type="checkbox"
         role="switch"
-        checked={preferences.chosen.is_slow}
+        checked={game.is_slow}
+        disabled={game.trial is not none}
         on.change={preferences.choose(Preferences { ..preferences.chosen, is_slow: checked })}
       />
       "Half speed"

@@ -7,8 +7,6 @@ import ./figures { Comparison, Figure, StarRow }
 import ./tally { Tally }
 
 pub view Result() {
-  live is_accepted = game.attempt.outcome is :kept(verdict) and verdict.is_accepted()
-
   <h2 class="unveiled" role="status">
     if game.is_unveiled { "It was " <em>{game.request.pass.solid.title}</em> "." }
   </h2>
@@ -16,20 +14,7 @@ pub view Result() {
   if game.is_unveiled {
     <div class="foot">
       <div class="actions">
-        <button
-          class.primary={not @is_accepted}
-          autofocus={not @is_accepted}
-          on.click={game.start()}
-        >
-          "Try again"
-        </button>
-        <button
-          class.primary={@is_accepted}
-          autofocus={@is_accepted}
-          on.click={await game.choose_next()}
-        >
-          if @is_accepted { "Next request" } else { "Skip for now" }
-        </button>
+        if game.trial is none { <RetryOrMoveOn/> }
       </div>
       <p class="hint">
         <span class="in-full">
@@ -39,6 +24,17 @@ pub view Result() {
       </p>
     </div>
   }
+}
+
+view RetryOrMoveOn() {
+  live is_accepted = game.attempt.outcome is :kept(verdict) and verdict.is_accepted()
+
+  <button class.primary={not @is_accepted} autofocus={not @is_accepted} on.click={game.start()}>
+    "Try again"
+  </button>
+  <button class.primary={@is_accepted} autofocus={@is_accepted} on.click={await game.choose_next()}>
+    if @is_accepted { "Next request" } else { "Skip for now" }
+  </button>
 }
 
 view Judgment(verdict: Verdict) {

@@ -1,0 +1,33 @@
+// The panel's parts for a trial by fog.
+import ../game
+import ../rules/fog { round_count }
+import ../rules/trial { Trial }
+import ./briefing { Call, RequestCard }
+import ./options { Options }
+
+pub view TrialBar(trial: Trial) {
+  <div class="trial-bar">
+    <strong>"Round {trial.next_round()} of {round_count}"</strong>
+    if game.screen is :seeking | :briefing or game.is_unveiled {
+      <button class="plain" on.click={await game.leave_trial()}>"Leave the trial"</button>
+    }
+  </div>
+}
+
+pub view Seeking() {
+  <Explanation/>
+  <p class="seeking" role="status">"Finding a traveler…"</p>
+}
+
+pub view RoundBriefing() {
+  <Explanation/>
+  <RequestCard/>
+  <Call/>
+  <Options/>
+}
+
+view Explanation() {
+  <p class="explanation">
+    "Fog will hide the visitor before it's right, and sooner each round. Freeze it unseen, then name the solid. Each star is a point, and the right name is two."
+  </p>
+}

@@ -1,0 +1,29 @@
+import test_tabs { css, wait }
+import ../playing { begin_trial, client_on_show, enter_town }
+
+with test_tabs
+
+test "a trial keeps its speed, even if another tab changes it, but the chalk is still a choice" {
+  tab = enter_town()
+  tab.click("Half speed")
+  _ = begin_trial(tab)
+  tab.store(:local, "preferences", `{"is_slow":false,"has_sound":false}`)
+  expect tab.is_checked("Half speed") and tab.is_disabled("Half speed")
+  tab.click("Chalk outline")
+  expect not tab.is_checked("Chalk outline")
+  tab.click("Call the visitor")
+  wait(3.51s)
+  tab.press("space")
+  expect tab.is_visible("6.67 s early")
+}
+
+test "pressing a yard doesn't end the trial" {
+  tab = enter_town()
+  tab.resize(400, 900)
+  _ = begin_trial(tab)
+  wait(1.5s)
+  tab.point_at(css("canvas"), 348.0, 200.0)
+  tab.pointer_down()
+  tab.pointer_up()
+  expect client_on_show(tab) == "Traveler 1"
+}
