@@ -12,6 +12,7 @@ import ./rules/round { FreshSlice, Round }
 import ./saving
 import ./scene
 import ./scouting
+import ./sound { Speaker, WebAudio }
 import ./stage { Stage }
 import ./views/briefing { Briefing, Watching, Welcome }
 import ./views/cabinet { Cabinet }
@@ -25,6 +26,10 @@ claim never uses glaze.paint_facets except [scene.paint_scene]
 claim never uses visitor.paint_slice except [scene.paint_scene]
 claim never uses visitor.paint_waterline except [scene.paint_scene]
 claim never uses visitor.paint_slice_through_solid except [scene.paint_scene]
+claim never uses visitor.paint_echo except [scene.paint_scene]
+
+// The slice's bells are only rung by the function that knows about the fog.
+claim never uses sound.play_counts except [game.run_pass]
 
 // The pass only moves in the frame loop, which paints it before a press can come.
 claim never uses Round.advance except [stage.animate]
@@ -49,15 +54,15 @@ claim never uses Storage except [
 // Nothing else opens the records, and package.stet keeps other files from going round them.
 claim never uses storage.records except [saving.records, meetings.records]
 
-with Judges = InWorker {}
+with Judges = InWorker {}, Speaker = WebAudio {}
 
 view Page() {
   <main class="game dark on-{game.screen.name}" on.keydown={press(event)}>
     <Header/>
     <div class="stage">
       <Stage/>
-      if game.screen == :watching {
-        <Tally counts={game.slice_on_show.counts()} wanted={game.request.wanted.counts()}></Tally>
+      if game.screen == :watching and game.counts_in_sight is some(counts) {
+        <Tally counts={counts} wanted={game.request.wanted.counts()}></Tally>
       }
       if game.is_unveiled { <Timeline/> }
     </div>

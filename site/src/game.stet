@@ -48,6 +48,7 @@ pub live tick_on_show = match @screen {
 }
 
 pub live slice_on_show = @round.pass_on_show().slice_at(@tick_on_show)
+pub live counts_in_sight = @round.counts_in_sight()
 
 fn to_tick(ticks: F64) -> Tick { ticks.to_int_clamped(0, last_tick) }
 
@@ -134,12 +135,17 @@ pub fn advance(seconds: F64) {
 }
 
 fn run_pass(seconds: F64) {
+  // No bell rings from the fog's fall, not even as the pass ends.
+  claim if @round.fog is some(fog) and @round.attempt.tick >= fog.fall {
+    sound.play_counts never called
+  }
+
   @ticks_due += (@seconds_on_screen - lead_in).clamp(0.0, seconds) * @pace
   due = to_tick(@ticks_due)
   if due <= @attempt.tick { return }
 
-  before = @attempt.slice.counts()
+  before = @round.counts_in_sight()
   @round.advance(due - @attempt.tick)
-  if @attempt.slice.counts() != before { sound.play_counts(@attempt.slice.counts()) }
+  if @round.counts_in_sight() is some(counts) and before != counts { sound.play_counts(counts) }
   if @screen == :reveal { begin_screen() }
 }

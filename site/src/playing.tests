@@ -3,8 +3,8 @@ import json
 import test_tabs { BrowserTab, becomes_true, css, open_tab, wait }
 
 // The sound is turned off, since it would move the test to Chromium, which is much slower.
-pub fn enter_town() -> BrowserTab {
-  tab = open_tab("/")
+pub fn enter_town(browser: Str = "tab") -> BrowserTab {
+  tab = open_tab("/", browser: browser)
   tab.set_frame_rate(20)
   if tab.attribute("Sound", "aria-pressed") == "true" { tab.click("Sound") }
   tab.click("Enter the town")

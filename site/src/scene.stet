@@ -4,6 +4,7 @@ import ./paint/brush { Brush }
 import ./paint/citizen { paint_crowd }
 import ./paint/facets { Halves, halves }
 import ./paint/glaze { paint_facets }
+import ./paint/mist { paint_mist }
 import ./paint/sky { paint_sky }
 import ./paint/town { paint_buildings, paint_ground }
 import ./paint/visitor {
@@ -35,9 +36,16 @@ pub fn paint_scene(brush: Brush, round: Round, tick: Tick) {
     round.screen == :welcome or round.attempt.outcome != :undecided
   }
 
-  // Every frame has one slice in the square, and during a pass it's the one that a press would
-  // keep.
-  claim paint_slice.calls.size == 1
+  // In the fog there's no slice and no echo, and the crowd has nothing to follow.
+  claim if round.is_fogged() {
+    paint_slice never called and paint_echo never called and paint_kept never called
+  }
+
+  claim before paint_crowd(_, sight, _, _) { (sight is none) == round.is_fogged() }
+
+  // Every other frame has one slice in the square, and during a pass it's the one that a press
+  // would keep.
+  claim if not round.is_fogged() { paint_slice.calls.size == 1 }
   claim before paint_slice(_, slice) {
     if round.screen == :watching { identical(slice, round.attempt.slice) }
   }
@@ -78,7 +86,11 @@ pub fn paint_scene(brush: Brush, round: Round, tick: Tick) {
 
   paint_ground(brush, depth)
   brush.faded(1.0 - 0.35 * depth, () => paint_buildings(brush, game.seconds))
-  paint_square(brush, slice)
+  if round.is_fogged() { paint_fogged_square(brush) } else { paint_square(brush, round, slice) }
+  if game.screen is not :welcome | :seeking and preferences.chosen.shows_chalk {
+    brush.faded(1.0 - depth, () => paint_chalk(brush, game.request.wanted))
+  }
+
   brush.faded(1.0 - 0.35 * depth, () => paint_yards(brush))
   if solid is some(parts) {
     paint_waterline(brush, slice, depth)
@@ -93,16 +105,24 @@ fn solid_on_show(brush: Brush, round: Round, tick: Tick) -> Halves? {
   halves(pass.points_at(tick), pass.mesh.faces, brush.lens)
 }
 
-fn paint_square(brush: Brush, slice: Slice) {
+fn paint_fogged_square(brush: Brush) {
+  paint_mist(brush, 1.0, game.seconds)
+  paint_crowd(brush, none, game.seconds, 0.0)
+}
+
+fn paint_square(brush: Brush, round: Round, slice: Slice) {
   is_pleased = game.attempt.outcome is :kept(verdict) and verdict.is_accepted()
   joy = if is_pleased { viewpoint.eased(game.seconds_on_screen / 2.4) } else { 0.0 }
-  paint_crowd(brush, slice.center(), game.seconds, joy)
   if game.attempt.outcome is :kept(_) { paint_kept(brush, game.attempt.slice) }
   paint_slice(brush, slice)
   if game.screen == :watching { paint_echoes(brush) }
-  if game.screen is not :welcome | :seeking and preferences.chosen.shows_chalk {
-    brush.faded(1.0 - viewpoint.camera.depth, () => paint_chalk(brush, game.request.wanted))
-  }
+  paint_mist(brush, mist_over(round), game.seconds)
+  paint_crowd(brush, slice.center(), game.seconds, joy)
+}
+
+fn mist_over(round: Round) -> F64 {
+  fog = round.fog else return 0.0
+  if round.screen == :watching { fog.thickness_at(round.attempt.tick) } else { 0.0 }
 }
 
 fn paint_echoes(brush: Brush) {

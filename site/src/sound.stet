@@ -8,6 +8,17 @@ import ./rules/verdict { Stars, Verdict }
 const lowest_note = 220.0
 const pentatonic_scale = [0, 2, 4, 7, 9]
 
+// It's a port so that a test can hear which notes are played.
+pub port Speaker {
+  play(step: Size, volume: F64, delay: F64)
+}
+
+pub data WebAudio {}
+
+pub WebAudio is Speaker {
+  fn play(self, step: Size, volume: F64, delay: F64) { sound_note(step, volume, delay) }
+}
+
 // A browser allows sound only after a click or a key press, so this is made for the first note.
 var audio: AudioContext? = none
 
@@ -28,7 +39,10 @@ table tune_for(stars: Stars) -> List<Size> {
 }
 
 fn ring(step: Size, volume: F64, delay: F64 = 0.0) {
-  if not preferences.chosen.has_sound { return }
+  if preferences.chosen.has_sound { Speaker.play(step, volume, delay) }
+}
+
+fn sound_note(step: Size, volume: F64, delay: F64) {
   if @audio is none and window.supports("AudioContext") { @audio = AudioContext() }
   context = @audio else return
   semitones = 12 * min(step / 5, 3) + pentatonic_scale[step % 5]

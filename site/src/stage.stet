@@ -20,7 +20,11 @@ var pointers = gestures.Pointers()
 live description = match game.screen {
   :welcome => "A teacup passes through a flat town"
   :town | :seeking | :briefing => "The town from above"
-  :watching => "The square, where the slice has {counts_in_words(game.slice_on_show.counts())}"
+  :watching => if game.counts_in_sight is some(counts) {
+    "The square, where the slice has {counts_in_words(counts)}"
+  } else {
+    "The square, hidden by fog"
+  }
   :reveal => "The town from the side, with {game.request.pass.solid.title} passing through"
 }
 

@@ -16,14 +16,15 @@ pub fn paint_citizen(brush: Brush, place: Point2, size: F64, sides: Size, color:
   brush.shape(polygon(place + heading(facing) * size * 0.32, size * 0.19, 10), ink)
 }
 
-// The crowd stands round the square and watches `sight`. It dances while `joy` runs from 0 to 1.
-pub fn paint_crowd(brush: Brush, sight: Point2, seconds: F64, joy: F64) {
+// The crowd stands round the square and watches `sight`, or peers about if there's none. It dances
+// while `joy` runs from 0 to 1.
+pub fn paint_crowd(brush: Brush, sight: Point2?, seconds: F64, joy: F64) {
   for i in 0..crowd_size {
     own = F64(i * i) * 0.7
     angle = tau * F64(i) / F64(crowd_size) + 0.08 * own.sin() + 0.04 * (seconds * 0.4 + own).sin()
     leap = 0.12 * (joy * tau * 1.5).sin().abs()
     place = heading(angle) * (1.97 + 0.08 * own.cos() - leap)
-    look = sight - place
+    look = (sight else heading(own + 1.5 * (seconds * 0.8 + own).sin()) * 1.6) - place
     twirl = joy * tau * if i % 2 == 0 { 2.0 } else { -2.0 }
     size = 0.105 + 0.02 * (own * 3.0).sin()
     paint_citizen(brush, place, size, 3 + i * 3 % 5, coat_color(i), look.y.atan2(look.x) + twirl)

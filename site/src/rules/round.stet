@@ -7,6 +7,7 @@ import ./commission { Commission }
 import ./fog { Fog }
 import ./keepsake { Keepsake }
 import ./pass { Pass, last_tick }
+import ./slice { Counts }
 import ./trial { Trial }
 import ./welcome { welcome_pass }
 
@@ -61,6 +62,20 @@ pub fn Round.shows_solid(self) -> Bool {
   claim result == (@screen == :welcome or @attempt.outcome != :undecided)
 
   @screen is :welcome | :reveal
+}
+
+pub fn Round.is_fogged(self) -> Bool {
+  claim result == (@screen == :watching and @fog is some(fog) and @attempt.tick >= fog.fall)
+
+  @screen == :watching and @fog is some(fog) and fog.hides(@attempt.tick)
+}
+
+// What may be shown, spoken or rung of a pass that's running.
+pub fn Round.counts_in_sight(self) -> Counts? {
+  claim (result is none) == (@fog is some(fog) and @attempt.tick >= fog.fall)
+  claim if result is some(counts) { counts == @attempt.slice.counts() }
+
+  if @fog is some(fog) and fog.hides(@attempt.tick) { none } else { @attempt.slice.counts() }
 }
 
 pub fn Round.pass_on_show(self) -> read Pass {

@@ -65,7 +65,11 @@ pub view Watching() {
     </button>
   </div>
   <p class="hint">
-    if preferences.chosen.shows_chalk { "Wait until the visitor fills the chalk outline. " }
+    if game.trial is not none {
+      "The visitor goes on in the fog, so judge the moment. "
+    } else if preferences.chosen.shows_chalk {
+      "Wait until the visitor fills the chalk outline. "
+    }
     "You get one press: this button, Space, or a tap on the town."
   </p>
 }

@@ -1,0 +1,133 @@
+// What's seen, heard and read out as the fog falls.
+import test_tabs { BrowserTab, TestColor, css, wait }
+import ./playing { begin_trial, enter_town, picture, tally, wait_for_traveler, wait_for_tick }
+import ./points { Point2, heading, polygon }
+import ./rules/candidate { suitable }
+import ./rules/fog { Fog }
+import ./rules/shapes { winding }
+import ./sound { Speaker }
+
+data Listener {}
+
+Listener is Speaker {
+  fn play(self, _step: Size, _volume: F64, _delay: F64) {}
+}
+
+with test_tabs, Speaker = Listener {}
+
+const in_fog = "The square, hidden by fog"
+
+test "the bells and the counts follow the knot, but only until the fog falls" {
+  set_time_limit(2m)
+  tab = enter_town()
+  tab.click("Sound")
+  is_trial = each(false, true)
+  if is_trial { _ = begin_trial(tab) } else { tab.click("Meet a new traveler") }
+  tab.click("Call the visitor")
+  wait_for_tick(225)
+  expect Speaker.play.calls.size > 1 and tally(tab).size == 2
+  wait(250ms)
+  notes = Speaker.play.calls.size
+  var screens = Set<Text>()
+  for _ in 0..119 {
+    screens.add(tab.screen())
+    wait(50ms)
+  }
+
+  wait(1s)
+  if is_trial {
+    expect Speaker.play.calls.size == notes and screens.size == 1
+    expect screens.keys()[0].contains(in_fog) and not screens.keys()[0].contains("need")
+  } else {
+    expect Speaker.play.calls.size >= notes + 4 and screens.size >= 4
+  }
+}
+
+// The tick at which the fog is first reported, with a frame for each one from `earliest` on.
+fn fall_of_fog(tab: BrowserTab, earliest: Int) -> Int {
+  tab.set_frame_rate(60)
+  tab.click("Call the visitor")
+  wait_for_tick(earliest)
+  var tick = earliest
+  while picture(tab) != in_fog and tick < 600 {
+    wait(Duration.from_ms((tick + 1) * 1000 / 60 - tick * 1000 / 60))
+    tick += 1
+  }
+
+  tick
+}
+
+test "the fog falls on the first round's traveler, or on the one who takes their place" {
+  set_time_limit(2m)
+  tab = enter_town()
+  _ = begin_trial(tab)
+  (number, low, high) = each((1, 228, 238), (2, 166, 176))
+  if number == 2 {
+    tab.store_file("meetings/1", `{"traveler":1}`.bytes)
+    wait(200ms)
+  }
+
+  expect wait_for_traveler(tab) == "Traveler {number}"
+  fall = fall_of_fog(tab, low - 5)
+  expect low <= fall <= high and fall == Fog(suitable(number), 1).fall
+}
+
+// The canvas is 400 pixels each way, and reaches 2.295 of the town's units from its middle.
+fn color_at(tab: BrowserTab, place: Point2) -> TestColor {
+  tab.color_at(css("canvas"), 200.0 + 200.0 * place.x / 2.295, 200.0 - 200.0 * place.y / 2.295)
+}
+
+fn is_slice(color: TestColor) -> Bool { color.r > 200 and color.g < 120 and color.b < 90 }
+
+// These spiral out over the square, as far as the crowd.
+const samples = List.filled_by(120, i => heading(F64(i) * 2.4) * 2.05 * (F64(i) / 119.0).sqrt())
+
+// Calls the visitor of a trial's first round, with the travelers before this one already met.
+fn watch(number: Int, browser: Str) -> BrowserTab {
+  tab = enter_town(browser: browser)
+  tab.resize(400, 900)
+  tab.set_frame_rate(10)
+  tab.click("Chalk outline")
+  for met in 1..number {
+    tab.store_file("meetings/{met}", "\{\"traveler\":{met}\}".bytes)
+  }
+
+  tab.click("The trial by fog")
+  wait(3s)
+  expect wait_for_traveler(tab) == "Traveler {number}"
+  tab.click("Call the visitor")
+  tab
+}
+
+test "before the fog gathers, the square shows the true slice" {
+  set_time_limit(2m)
+  tab = watch(1, "tab")
+  wait_for_tick(210)
+  slice = suitable(1).commission.request.pass.slice_at(210)
+  var inside = 0
+  for place in samples.filter(place => place.length() < 1.6) {
+    near = Set.of(polygon(place, 0.04, 8).map(corner => winding(slice, corner)))
+    if near.size == 1 { expect is_slice(color_at(tab, place)) == near.has(1) }
+    if not near.has(0) { inside += 1 }
+  }
+
+  expect inside > 2
+}
+
+test "in the fog, a knot's pass and a cube's look just the same, and the fog drifts" {
+  set_time_limit(3m)
+  [knot, cube] = [1, 2].map(number => {
+    tab = watch(number, "browser {number}")
+    wait_for_tick(240)
+    pictures = [2.7s, 1.5s, 0s].map(pause => {
+      colors = samples.map(place => color_at(tab, place))
+      wait(pause)
+      colors
+    })
+
+    tab.close()
+    pictures
+  }) else panic("there are two")
+
+  expect knot == cube and knot[0] != knot[1]
+}
