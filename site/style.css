@@ -149,6 +149,8 @@ h1 em, h2 em { color: var(--slice); }
 .speech figcaption { margin: 0; color: var(--faint-ink); font-size: 0.8rem; }
 
 .unveiled { min-height: 2rem; font: 1.55rem / 2rem var(--font-heading); }
+.panel .answer { min-height: 1.25rem; margin-top: -0.75rem; color: var(--haze); line-height: 1.25rem; }
+.panel .answer.right { color: var(--gold); }
 .result .stars { font-size: 1.7rem; line-height: 1; }
 
 /* Pieces and holes */
@@ -207,6 +209,7 @@ h1 em, h2 em { color: var(--slice); }
 @media (orientation: portrait), (max-height: 32rem) {
   .on-reveal .panel { gap: 0.5rem; padding-block: 0.5rem 0; }
   .unveiled { min-height: 1.5rem; font-size: 1.3rem; line-height: 1.5rem; }
+  .panel .answer { margin-top: -0.5rem; }
   .result { row-gap: 0.45rem; padding-block: 0.6rem; }
   .result .tally > div { padding-block: 0.2rem; }
   .foot { gap: 0.35rem; padding-block: 0.4rem; margin-top: -0.4rem; box-shadow: none; }

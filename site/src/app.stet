@@ -9,6 +9,7 @@ import ./paint/visitor
 import ./preferences { Preferences }
 import ./progress
 import ./rules/round { FreshSlice, Round }
+import ./rules/trial { Trial }
 import ./saving
 import ./scene
 import ./scouting
@@ -16,10 +17,11 @@ import ./sound { Speaker, WebAudio }
 import ./stage { Stage }
 import ./views/briefing { Briefing, Watching, Welcome }
 import ./views/cabinet { Cabinet }
+import ./views/naming { Naming }
 import ./views/result { Result }
+import ./views/rounds { RoundBriefing, Seeking, TrialBar }
 import ./views/tally { Tally }
 import ./views/timeline { Timeline }
-import ./views/trial { RoundBriefing, Seeking, TrialBar }
 
 // Whichever handler or task it is, the solid and its slice are only painted by `paint_scene`.
 claim never uses glaze.paint_facets except [scene.paint_scene]
@@ -40,6 +42,9 @@ claim never uses saving.add except [progress.record]
 
 // No visitor is called but by the function that saves the meeting.
 claim never uses Round.start except [game.start]
+
+// A trial only earns points by an answer to its question.
+claim never uses Trial.add except [Round.answer]
 
 // Records are kept among the storage's files. Of its texts only the preferences are written, so the
 // list that earlier versions saved there is never touched.
@@ -75,6 +80,7 @@ view Page() {
         :seeking => <Seeking/>
         :briefing => <RoundBriefing/>
         :watching => <Watching/>
+        :naming => <Naming/>
         :reveal => <Result/>
       }
     </div>
@@ -108,7 +114,7 @@ view Header() {
       class="ghost icon"
       aria-label="Kept slices"
       data-tip="Kept slices"
-      disabled={game.screen == :watching}
+      disabled={game.round.is_committed()}
       on.click={@is_cabinet_open = true}
     >
       <Icon name={icons.shapes}/>

@@ -99,11 +99,8 @@ fn watch(number: Int, browser: Str) -> BrowserTab {
   tab
 }
 
-test "before the fog gathers, the square shows the true slice" {
-  set_time_limit(2m)
-  tab = watch(1, "tab")
-  wait_for_tick(210)
-  slice = suitable(1).commission.request.pass.slice_at(210)
+fn expect_true_slice(tab: BrowserTab, tick: Int) {
+  slice = suitable(1).commission.request.pass.slice_at(tick)
   var inside = 0
   for place in samples.filter(place => place.length() < 1.6) {
     near = Set.of(polygon(place, 0.04, 8).map(corner => winding(slice, corner)))
@@ -112,6 +109,13 @@ test "before the fog gathers, the square shows the true slice" {
   }
 
   expect inside > 2
+}
+
+test "before the fog gathers, the square shows the true slice" {
+  set_time_limit(2m)
+  tab = watch(1, "tab")
+  wait_for_tick(210)
+  expect_true_slice(tab, 210)
 }
 
 test "in the fog, a knot's pass and a cube's look just the same, and the fog drifts" {
@@ -130,4 +134,19 @@ test "in the fog, a knot's pass and a cube's look just the same, and the fog dri
   }) else panic("there are two")
 
   expect knot == cube and knot[0] != knot[1]
+}
+
+test "the fog lifts on the kept slice, with the town still flat" {
+  set_time_limit(2m)
+  tab = watch(1, "tab")
+  wait_for_tick(264)
+  tab.press("space")
+  wait(3s)
+  expect_true_slice(tab, 264)
+
+  // Once the camera has swung out, there's sky in the picture's corner.
+  expect tab.color_at(css("canvas"), 2.0, 2.0).a == 255
+  tab.click("a cone")
+  wait(2.5s)
+  expect tab.color_at(css("canvas"), 2.0, 2.0).a == 0
 }

@@ -7,6 +7,7 @@ import ./rules/client { Client }
 import ./rules/errand { Errand }
 import ./rules/pass { Tick, last_tick, ticks_per_second }
 import ./rules/round { Round }
+import ./solids/solid { Solid }
 import ./sound
 import ./viewpoint
 
@@ -57,6 +58,7 @@ fn begin_screen() {
   match @screen {
     :welcome | :town | :seeking | :briefing => viewpoint.swing_to(viewpoint.whole_town, 1.4)
     :watching => viewpoint.swing_to(viewpoint.square, lead_in - 0.3)
+    :naming => {}
     :reveal => {
       viewpoint.swing_to(viewpoint.outside(@client), 1.7, delay: 0.45)
       review.begin(if @attempt.outcome == :missed { @request.tick } else { @attempt.tick })
@@ -94,7 +96,10 @@ pub fn begin_trial() {
 
 pub fn brief(candidate: Candidate) { @round.offer(candidate) }
 
-pub fn seek_traveler() { @round.seek() }
+pub fn seek_traveler() {
+  @round.seek()
+  begin_screen()
+}
 
 pub fn leave_trial() {
   @round.leave_trial()
@@ -124,6 +129,10 @@ pub fn freeze() {
   begin_screen()
 }
 
+pub fn answer(solid: Solid) {
+  if @round.answer(solid) { begin_screen() }
+}
+
 pub fn advance(seconds: F64) {
   @seconds += seconds
   viewpoint.advance(seconds)
@@ -147,5 +156,5 @@ fn run_pass(seconds: F64) {
   before = @round.counts_in_sight()
   @round.advance(due - @attempt.tick)
   if @round.counts_in_sight() is some(counts) and before != counts { sound.play_counts(counts) }
-  if @screen == :reveal { begin_screen() }
+  if @screen != :watching { begin_screen() }
 }

@@ -1,7 +1,8 @@
 // Whatever a mouse can do, a keyboard can do too.
 import test_tabs { BrowserTab, TestColor, css, open_tab, role, wait }
-import ./playing { begin_trial, freeze_at, wait_for_tick }
+import ./playing { begin_trial, freeze_at, play_round, wait_for_tick }
 import ./rules/round { Screen }
+import ./solids/solid { Solid }
 
 with test_tabs
 
@@ -12,7 +13,8 @@ fn tab_at(screen: Screen, browser: Str) -> BrowserTab {
   tab.click("Sound")
   if screen != :welcome { tab.click("Enter the town") }
   if screen == :seeking { tab.click("The trial by fog") }
-  if screen == :briefing { _ = begin_trial(tab) }
+  if screen is :briefing | :naming { _ = begin_trial(tab) }
+  if screen == :naming { play_round(tab, 6) }
   if screen == :reveal { freeze_at(tab, 60) }
   if screen == :watching {
     tab.click("Call the visitor")
@@ -34,9 +36,11 @@ test "Space and Enter do what a click does, on every button of every screen" {
   screen = each(Screen.all)
   clicked = tab_at(screen, "mouse")
 
-  // The twelve requests' buttons are all alike, so the table's stands for them.
+  // The twelve requests' buttons are all alike, so the table's stands for them, as the cube's does
+  // for the names.
   targets = buttons(clicked)
     .filter(label => label.contains("table") or not label.contains("stars"))
+    .filter(label => label == "a cube" or not Solid.all.any(solid => solid.title == label))
     .map(label => role(:button, label.replace(", on", "")))
     .filter(target => clicked.count(target) == 1)
   target = each(targets)

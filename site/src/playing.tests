@@ -83,3 +83,27 @@ pub fn begin_trial(tab: BrowserTab) -> Text {
   tab.click("The trial by fog")
   wait_for_traveler(tab)
 }
+
+// Calls the visitor of a trial's round, presses at this tick if there is one, and waits until the
+// names can be chosen.
+pub fn play_round(tab: BrowserTab, tick: Int?, is_slow: Bool = false) {
+  _ = wait_for_traveler(tab)
+
+  // Each frame lasts for a number of ticks that divides the one that's wanted.
+  ticks_a_second = if is_slow { 30 } else { 60 }
+  goal = tick else 606
+  tab.set_frame_rate(ticks_a_second / ([6, 3, 2].first_where(ticks => goal % ticks == 0) else 1))
+  tab.click("Call the visitor")
+  wait(Duration.from_ms(1510 + goal * 1000 / ticks_a_second))
+  if tick is not none { tab.press("space") }
+  tab.set_frame_rate(10)
+  wait(1.2s)
+}
+
+pub fn answer(tab: BrowserTab, name: Str) {
+  tab.click(name)
+  wait(1.4s)
+}
+
+// The round and the running score.
+pub fn standing(tab: BrowserTab) -> List<Text> { tab.texts(css(".trial-bar :is(strong, span)")) }

@@ -20,6 +20,7 @@ import ./viewpoint
 
 const echo_count = 5
 const ticks_between_echoes = 20
+const lifting_seconds = 0.7
 
 live newest_echo = game.attempt.tick / ticks_between_echoes
 
@@ -31,9 +32,15 @@ live echoes = List.filled_by(min(echo_count, @newest_echo), i => {
 pub fn paint_scene(brush: Brush, round: Round, tick: Tick) {
   spec shown = round.pass_on_show()
 
-  // Nothing of the solid is painted until the attempt has ended.
+  // Nothing of the solid is painted until the attempt has ended, and in a trial been answered.
   claim before paint_facets(_, _, _) {
     round.screen == :welcome or round.attempt.outcome != :undecided
+  }
+
+  claim before paint_facets(_, _, _) {
+    if round.trial is some(trial) {
+      trial.marks.last() is some(mark) and round.commission.client == :traveler(mark.traveler)
+    }
   }
 
   // In the fog there's no slice and no echo, and the crowd has nothing to follow.
@@ -47,7 +54,7 @@ pub fn paint_scene(brush: Brush, round: Round, tick: Tick) {
   // would keep.
   claim if not round.is_fogged() { paint_slice.calls.size == 1 }
   claim before paint_slice(_, slice) {
-    if round.screen == :watching { identical(slice, round.attempt.slice) }
+    if round.screen is :watching | :naming { identical(slice, round.attempt.slice) }
   }
 
   // The solid and its slice belong to the same pass and the same tick.
@@ -122,7 +129,11 @@ fn paint_square(brush: Brush, round: Round, slice: Slice) {
 
 fn mist_over(round: Round) -> F64 {
   fog = round.fog else return 0.0
-  if round.screen == :watching { fog.thickness_at(round.attempt.tick) } else { 0.0 }
+  fog.thickness_at(round.attempt.tick) * match round.screen {
+    :watching => 1.0
+    :naming => 1.0 - viewpoint.eased(game.seconds_on_screen / lifting_seconds)
+    else => 0.0
+  }
 }
 
 fn paint_echoes(brush: Brush) {

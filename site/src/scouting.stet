@@ -11,9 +11,11 @@ var latest: Candidate? = none
 task find_traveler {
   run while game.screen == :seeking and not progress.is_loading
 
+  last = game.trial?.last_traveler() else panic("only a trial seeks a traveler")
+
   // Another tab may meet a traveler during their audition, so the line is looked at again after it.
   loop {
-    number = next_in_line(0, progress.ledger.met, @passed_over)
+    number = next_in_line(last, progress.ledger.met, @passed_over)
     if @latest is some(candidate) and candidate.number == number {
       game.brief(candidate)
       return

@@ -25,6 +25,11 @@ live description = match game.screen {
   } else {
     "The square, hidden by fog"
   }
+  :naming => if game.attempt.outcome == :missed {
+    "The square, which is empty"
+  } else {
+    "The square, where your slice has {counts_in_words(game.attempt.slice.counts())}"
+  }
   :reveal => "The town from the side, with {game.request.pass.solid.title} passing through"
 }
 
@@ -51,7 +56,7 @@ fn press(event: PointerEvent) {
     :town => choose_yard_under(event)
     :watching => game.freeze()
     :welcome | :reveal => @pointers.press(event)
-    :seeking | :briefing => {}
+    :seeking | :briefing | :naming => {}
   }
 }
 

@@ -1,5 +1,6 @@
 // The sentences that are put together from figures.
 import ./rules/slice { Counts }
+import ./rules/trial { Mark, name_points }
 import ./rules/verdict { Verdict }
 
 pub fn counts_in_words(counts: Counts) -> Text {
@@ -42,4 +43,14 @@ pub fn timing_in_words(ticks_late: Int, ticks_per_second: F64) -> Text {
 pub fn waiting_in_words(count: Size, is_counting: Bool) -> Text {
   who = if count == 0 { "No traveler is" } else { count.with_noun("traveler is", "travelers are") }
   if is_counting { "{who} waiting so far" } else { "{who} waiting" }
+}
+
+pub fn points_in_words(points: Int) -> Text { points.with_noun("point", "points") }
+
+pub fn answer_in_words(mark: Mark) -> Text {
+  if mark.is_right() {
+    "You were right, for {points_in_words(name_points)}."
+  } else {
+    "You were wrong: you said {mark.answer.title}."
+  }
 }

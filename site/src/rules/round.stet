@@ -1,5 +1,6 @@
 // Where the game is in its round, from the town, to watching the square, to the reveal. The
 // handlers keep to these rules as long as they call its methods, and don't make a new Round.
+import ../solids/solid { Solid }
 import ./attempt { Attempt }
 import ./candidate { Candidate }
 import ./client { TravelerNumber }
@@ -8,11 +9,12 @@ import ./fog { Fog }
 import ./keepsake { Keepsake }
 import ./pass { Pass, last_tick }
 import ./slice { Counts }
-import ./trial { Trial }
+import ./trial { Mark, Trial }
 import ./welcome { welcome_pass }
 
-// A trial has `seeking` and `briefing` in place of the town, while a traveler is found and heard.
-pub type Screen = welcome | town | seeking | briefing | watching | reveal
+// A trial has `seeking` and `briefing` in place of the town, while a traveler is found and heard,
+// and `naming` before each reveal.
+pub type Screen = welcome | town | seeking | briefing | watching | naming | reveal
 
 pub type Round {
   pub readonly screen: Screen,
@@ -25,19 +27,42 @@ pub type Round {
   // The welcome screen's pass is kept, since its solid is slow to model.
   claim identical(@opening, Frozen.of(welcome_pass()))
   claim identical(@attempt.request, @commission.request)
-  // The reveal comes when the attempt ends, and never before.
-  claim (@screen == :reveal) == (@attempt.outcome != :undecided)
+  // The reveal, or a trial's question, comes when the attempt ends, and never before.
+  claim (@screen is :naming | :reveal) == (@attempt.outcome != :undecided)
   claim if @screen is :welcome | :town { @trial is none }
-  claim if @screen is :seeking | :briefing { @trial is not none }
+  claim if @screen is :seeking | :briefing | :naming {
+    @trial is some(trial) and not trial.is_finished()
+  }
+  // A trial's solid is revealed if and only if its round has been answered.
+  claim if @trial is some(trial) and @screen != :seeking {
+    @commission.client is :traveler(number)
+      and if @screen == :reveal {
+        trial.marks.last() is some(mark)
+          and mark.traveler == number
+          and identical(mark.attempt, @attempt)
+      } else {
+        not trial.is_finished() and number > trial.last_traveler()
+      }
+  }
   // Every round of a trial has its fog, and no other pass has any.
   claim (@fog is not none) == (@trial is not none and @screen != :seeking)
   // Once the visitor has been called, the only way on is forward through its pass to the reveal.
   claim every method {
-    if old @screen == :watching {
-      @screen is :watching | :reveal
+    if old @screen is :watching | :naming {
+      @screen is :watching | :naming | :reveal
+        and (@trial is none) == (old @trial is none)
         and identical(@commission, old @commission)
         and @fog == old @fog
         and @attempt.tick >= old @attempt.tick
+        and if old @screen == :naming { identical(@attempt, old @attempt) }
+    }
+  }
+  // A trial's speed is fixed, and an answer can't be taken back.
+  claim every method {
+    if old @trial is some(before) and @trial is some(after) {
+      after.is_slow == before.is_slow
+        and after.marks.size >= before.marks.size
+        and every i, mark in before.marks { identical(after.marks[i], mark) }
     }
   }
 
@@ -59,10 +84,18 @@ pub fn Round.new(commission: Commission) -> Round {
 
 // While the player is guessing, nothing outside the plane is shown.
 pub fn Round.shows_solid(self) -> Bool {
-  claim result == (@screen == :welcome or @attempt.outcome != :undecided)
+  spec has_ended = @attempt.outcome != :undecided
+  claim if @trial is some(trial) {
+    result == (has_ended and @commission.client.number() == trial.marks.last()?.traveler)
+  } else {
+    result == (@screen == :welcome or has_ended)
+  }
 
   @screen is :welcome | :reveal
 }
+
+// From the call until the reveal, there's no way out, and nothing else to look at.
+pub fn Round.is_committed(self) -> Bool { @screen is :watching | :naming }
 
 pub fn Round.is_fogged(self) -> Bool {
   claim result == (@screen == :watching and @fog is some(fog) and @attempt.tick >= fog.fall)
@@ -108,7 +141,9 @@ pub fn Round.begin_trial(edit self, is_slow: Bool) {
 
 // Gives the trial's next round its traveler.
 pub fn Round.offer(edit self, candidate: Candidate) {
-  claim if old @screen == :seeking and old @trial is some(trial) {
+  claim if old @screen == :seeking
+      and old @trial is some(trial)
+      and candidate.number > trial.last_traveler() {
     @screen == :briefing
       and identical(@commission, candidate.commission)
       and @fog == Fog(candidate, trial.next_round())
@@ -118,21 +153,29 @@ pub fn Round.offer(edit self, candidate: Candidate) {
 
   if @screen != :seeking { return }
   trial = @trial else panic("only a trial seeks a traveler")
+  if candidate.number <= trial.last_traveler() { return }
   commission = candidate.commission
   fog = Fog(candidate, trial.next_round())
   self = Round { ..self, screen: :briefing, commission, attempt: Attempt(commission.request), fog }
 }
 
-// Lets go of a traveler whose visitor hasn't been called.
+// Moves on from a trial's reveal, or lets go of a traveler whose visitor hasn't been called.
 pub fn Round.seek(edit self) {
-  if @screen != :briefing { return }
-  self = Round { ..self, screen: :seeking, fog: none }
+  claim identical(@trial, old @trial)
+
+  trial = @trial else return
+  if @screen is not :briefing | :reveal or trial.is_finished() { return }
+  self = Round { ..self, screen: :seeking, attempt: Attempt(@commission.request), fog: none }
 }
 
 pub fn Round.leave_trial(edit self) {
-  claim if old @screen == :watching { identical(self, old self) } else { @screen == :town }
+  claim if old @screen is :watching | :naming {
+    identical(self, old self)
+  } else {
+    @screen == :town
+  }
 
-  if @screen == :watching { return }
+  if @is_committed() { return }
   attempt = Attempt(@commission.request)
   self = Round { ..self, screen: :town, attempt, trial: none, fog: none }
 }
@@ -164,12 +207,19 @@ pub fn Round.advance(edit self, ticks: Size) {
   claim if old @screen != :watching { identical(self, old self) }
   claim if old @screen == :watching {
     @attempt.tick == min(old @attempt.tick + ticks, last_tick)
-      and (@screen == :reveal) == (@attempt.tick == last_tick)
+      and @screen
+        == if @attempt.tick == last_tick { screen_after_pass(old @trial) } else { Screen.watching }
   }
 
   if @screen != :watching { return }
   @attempt.advance(ticks)
-  if @attempt.is_over() { @screen = :reveal }
+  if @attempt.is_over() { @screen = screen_after_pass(@trial) }
+}
+
+fn screen_after_pass(trial: Trial?) -> Screen {
+  claim if trial is none { result == :reveal } else { result == :naming }
+
+  if trial is none { :reveal } else { :naming }
 }
 
 pub fn Round.press(edit self) -> FreshSlice? {
@@ -184,10 +234,29 @@ pub fn Round.press(edit self) -> FreshSlice? {
       and kept.tick == old @attempt.tick
       and @attempt.outcome == :kept(kept.verdict)
       and identical(@attempt.slice, old @attempt.slice)
-      and @screen == :reveal
+      and @screen == screen_after_pass(old @trial)
   }
 
   if @screen != :watching or @attempt.keep() is none { return none }
-  @screen = :reveal
+  @screen = screen_after_pass(@trial)
   FreshSlice { keepsake: Keepsake(@commission, @attempt.tick) }
+}
+
+// Returns whether the question was open.
+pub fn Round.answer(edit self, solid: Solid) -> Bool {
+  claim result == (old @screen == :naming)
+  claim if not result { identical(self, old self) }
+  claim if result {
+    @screen == :reveal
+      and old @trial is some(before)
+      and @trial is some(after)
+      and after.marks.size == before.marks.size + 1
+      and after.marks.last()?.answer == solid
+  }
+
+  if @screen != :naming { return false }
+  var trial = @trial else panic("only a trial asks")
+  trial.add(Mark(@commission, @attempt, solid))
+  self = Round { ..self, screen: :reveal, trial }
+  true
 }

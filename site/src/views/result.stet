@@ -1,7 +1,7 @@
 // The panel once an attempt has ended.
 import ../game
 import ../rules/verdict { Verdict, one_star, three_stars, two_stars }
-import ../words { reply_to, timing_in_words }
+import ../words { answer_in_words, reply_to, timing_in_words }
 import ./briefing { Speech }
 import ./figures { Comparison, Figure, StarRow }
 import ./tally { Tally }
@@ -10,11 +10,20 @@ pub view Result() {
   <h2 class="unveiled" role="status">
     if game.is_unveiled { "It was " <em>{game.request.pass.solid.title}</em> "." }
   </h2>
+  if game.trial?.marks.last() is some(mark) {
+    <p class="answer" class.right={mark.is_right()} role="status">
+      if game.is_unveiled { {answer_in_words(mark)} }
+    </p>
+  }
   if game.attempt.outcome is :kept(verdict) { <Judgment verdict={verdict}/> } else { <Missed/> }
   if game.is_unveiled {
     <div class="foot">
       <div class="actions">
-        if game.trial is none { <RetryOrMoveOn/> }
+        if game.trial is none {
+          <RetryOrMoveOn/>
+        } else {
+          <button class="primary" autofocus on.click={game.seek_traveler()}>"Next round"</button>
+        }
       </div>
       <p class="hint">
         <span class="in-full">
@@ -67,6 +76,10 @@ view Missed() {
       <h3>"It got away"</h3>
       <p>"Nothing was kept."</p>
     </hgroup>
-    <Speech words="It was right there, for a moment. Shall we call it back?"/>
+    if game.trial is none {
+      <Speech words="It was right there, for a moment. Shall we call it back?"/>
+    } else {
+      <Speech words="It was in there somewhere. I'll wait for a clearer day."/>
+    }
   </section>
 }

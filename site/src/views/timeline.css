@@ -16,6 +16,7 @@
 
 .track { position: relative; height: 2.5rem; margin-block: 1.5rem; border-bottom: 1px solid var(--haze); }
 .track svg { width: 100%; height: 100%; overflow: visible; }
+.fogged { position: absolute; inset-block: 0; min-width: 2px; background: #c3c6dc66; }
 .graph { fill: #f26b3a99; }
 .threshold { stroke: #ffffff55; stroke-dasharray: 3 4; vector-effect: non-scaling-stroke; }
 

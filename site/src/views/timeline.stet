@@ -18,6 +18,15 @@ pub view Timeline() {
       <Icon name={if review.is_playing { icons.pause } else { icons.play }}/>
     </button>
     <div class="track">
+      if game.round.fog is some(fog) and fog.hides(game.attempt.tick) {
+        <div
+          class="fogged"
+          role="img"
+          aria-label="Fog hid steps {fog.fall} to {game.attempt.tick}"
+          style.left="{percent_of_pass(fog.fall)}%"
+          style.right="{100.0 - percent_of_pass(game.attempt.tick)}%"
+        ></div>
+      }
       <svg viewBox="0 0 {last_tick} 100" preserveAspectRatio="none" aria-hidden="true">
         <path class="graph" d={graph_of(review.survey)}/>
         <path class="threshold" d="M0 {100 - one_star}H{last_tick}"/>

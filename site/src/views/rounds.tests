@@ -1,5 +1,5 @@
 import test_tabs { css, wait }
-import ../playing { begin_trial, client_on_show, enter_town }
+import ../playing { answer, begin_trial, client_on_show, enter_town }
 
 with test_tabs
 
@@ -14,6 +14,8 @@ test "a trial keeps its speed, even if another tab changes it, but the chalk is 
   tab.click("Call the visitor")
   wait(3.51s)
   tab.press("space")
+  wait(1.2s)
+  answer(tab, "a cone")
   expect tab.is_visible("6.67 s early")
 }
 

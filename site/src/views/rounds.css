@@ -4,3 +4,4 @@
 
 .explanation { color: var(--haze); font-size: 0.875rem; line-height: 1.35; }
 .seeking { padding-block: 3rem; font: italic 1.15rem var(--font-heading); text-align: center; }
+.points { color: var(--gold); font-weight: 600; }

@@ -2,12 +2,16 @@
 import ../game
 import ../rules/fog { round_count }
 import ../rules/trial { Trial }
+import ../words { points_in_words }
 import ./briefing { Call, RequestCard }
 import ./options { Options }
 
 pub view TrialBar(trial: Trial) {
+  live round = if game.screen == :reveal { trial.marks.size } else { trial.next_round() }
+
   <div class="trial-bar">
-    <strong>"Round {trial.next_round()} of {round_count}"</strong>
+    <strong>"Round {@round} of {round_count}"</strong>
+    <span class="points">{points_in_words(trial.total())}</span>
     if game.screen is :seeking | :briefing or game.is_unveiled {
       <button class="plain" on.click={await game.leave_trial()}>"Leave the trial"</button>
     }
@@ -27,7 +31,9 @@ pub view RoundBriefing() {
 }
 
 view Explanation() {
-  <p class="explanation">
-    "Fog will hide the visitor before it's right, and sooner each round. Freeze it unseen, then name the solid. Each star is a point, and the right name is two."
-  </p>
+  if game.trial?.next_round() == 1 {
+    <p class="explanation">
+      "Fog will hide the visitor before it's right, and sooner each round. Freeze it unseen, then name the solid. Each star is a point, and the right name is two."
+    </p>
+  }
 }
