@@ -153,6 +153,15 @@ h1 em, h2 em { color: var(--slice); }
 .panel .answer.right { color: var(--gold); }
 .result .stars { font-size: 1.7rem; line-height: 1; }
 
+/* The table of a trial's rounds */
+
+.panel .rounds { flex: none; margin: 0; padding: 0; border: 0; border-radius: var(--radius); color: var(--ink); background: var(--paper); }
+.rounds table { width: 100%; min-width: 0; font-size: 0.8rem; }
+.rounds :is(th, td) { min-width: 0; padding: 0.25rem 0.15rem; border-color: #e6d9bb; color: var(--ink); background: var(--paper); line-height: 1.2; text-align: center; }
+.rounds .figure { width: 2.25rem; margin-inline: auto; }
+.rounds small { color: var(--faint-ink); font-size: 0.72rem; }
+.rounds strong { font-size: 1.1rem; }
+
 /* Pieces and holes */
 
 .tally { display: flex; gap: 0.5rem; }
@@ -185,6 +194,7 @@ h1 em, h2 em { color: var(--slice); }
 
 @media (orientation: portrait) {
   .game { grid-template: "header" auto "stage" min(100vw, 48dvh) "panel" minmax(0, 1fr) / minmax(0, 1fr); }
+  .game.on-summary { grid-template-rows: auto 22dvh minmax(0, 1fr); }
   .game > header { min-height: 3rem; padding: 0 0.5rem 0 1rem; }
   h1 { font-size: 1.2rem; }
   .panel { gap: 0.75rem; padding: 0.75rem max(1rem, 50vw - 17rem) 0; }

@@ -20,6 +20,7 @@ import ./views/cabinet { Cabinet }
 import ./views/naming { Naming }
 import ./views/result { Result }
 import ./views/rounds { RoundBriefing, Seeking, TrialBar }
+import ./views/summary { Summary }
 import ./views/tally { Tally }
 import ./views/timeline { Timeline }
 
@@ -73,7 +74,7 @@ view Page() {
     </div>
     // The key starts each screen's panel at its top.
     <div class="panel" key={game.screen}>
-      if game.trial is some(trial) { <TrialBar trial={trial}/> }
+      if game.screen != :summary and game.trial is some(trial) { <TrialBar trial={trial}/> }
       match game.screen {
         :welcome => <Welcome/>
         :town => <Briefing/>
@@ -82,6 +83,7 @@ view Page() {
         :watching => <Watching/>
         :naming => <Naming/>
         :reveal => <Result/>
+        :summary => if game.trial is some(trial) { <Summary trial={trial}/> }
       }
     </div>
     <tooltips.Tooltips/>

@@ -14,7 +14,7 @@ import ./viewpoint
 // The camera takes this long to settle on the square, and the pass waits for it.
 const lead_in = 1.5
 
-// A second press that comes on the heels of the first mustn't skip the reveal.
+// A second press that comes on the heels of the first mustn't skip the reveal, or the summary.
 const unveiling = 1.2
 
 pub var round = Round(progress.commission_from(:citizen(:rug)))
@@ -39,7 +39,8 @@ pub var delivery: Errand? = none
 pub var seconds = 0.0
 var screen_began_at = 0.0
 pub live seconds_on_screen = @seconds - @screen_began_at
-pub live is_unveiled = @screen == :reveal and @seconds_on_screen >= unveiling
+pub live has_settled = @seconds_on_screen >= unveiling
+pub live is_unveiled = @screen == :reveal and @has_settled
 
 // The moment of the pass that's on show.
 pub live tick_on_show = match @screen {
@@ -56,7 +57,7 @@ fn to_tick(ticks: F64) -> Tick { ticks.to_int_clamped(0, last_tick) }
 fn begin_screen() {
   @screen_began_at = @seconds
   match @screen {
-    :welcome | :town | :seeking | :briefing => viewpoint.swing_to(viewpoint.whole_town, 1.4)
+    :welcome | :town | :seeking | :briefing | :summary => viewpoint.swing_to(viewpoint.whole_town, 1.4)
     :watching => viewpoint.swing_to(viewpoint.square, lead_in - 0.3)
     :naming => {}
     :reveal => {
@@ -96,8 +97,8 @@ pub fn begin_trial() {
 
 pub fn brief(candidate: Candidate) { @round.offer(candidate) }
 
-pub fn seek_traveler() {
-  @round.seek()
+pub fn move_on() {
+  @round.move_on()
   begin_screen()
 }
 

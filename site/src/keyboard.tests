@@ -33,7 +33,9 @@ fn all_on_show(tab: BrowserTab) -> List<Text> { buttons(tab) + tab.texts(css(".s
 
 test "Space and Enter do what a click does, on every button of every screen" {
   set_time_limit(2m)
-  screen = each(Screen.all)
+
+  // The summary is five rounds away, so its one button is tried in summary.tests.
+  screen = each(Screen.all.filter(other => other != :summary))
   clicked = tab_at(screen, "mouse")
 
   // The twelve requests' buttons are all alike, so the table's stands for them, as the cube's does

@@ -107,3 +107,25 @@ pub fn answer(tab: BrowserTab, name: Str) {
 
 // The round and the running score.
 pub fn standing(tab: BrowserTab) -> List<Text> { tab.texts(css(".trial-bar :is(strong, span)")) }
+
+// A round's press, if there is one, and its answer.
+pub type Play = (Int?, Text)
+
+// The ticket's trial of Travelers 1 to 5, which earns 15.
+pub const fifteen: List<Play> = [
+  (260, "a trefoil knot"), (400, "a cone"), (282, "a trefoil knot"), (none, "a teacup"),
+  (330, "a teapot"),
+]
+
+// Plays a trial that has begun as far as its last reveal, and gives the standing at each reveal.
+pub fn play_trial(tab: BrowserTab, plays: [Play], is_slow: Bool = false) -> List<Text> {
+  var standings = List<Text>()
+  for i, (tick, name) in plays {
+    if i > 0 { tab.click("Next round") }
+    play_round(tab, tick, is_slow: is_slow)
+    answer(tab, name)
+    standings.push(standing(tab).join(", "))
+  }
+
+  standings
+}

@@ -94,7 +94,7 @@ pub fn paint_scene(brush: Brush, round: Round, tick: Tick) {
   paint_ground(brush, depth)
   brush.faded(1.0 - 0.35 * depth, () => paint_buildings(brush, game.seconds))
   if round.is_fogged() { paint_fogged_square(brush) } else { paint_square(brush, round, slice) }
-  if game.screen is not :welcome | :seeking and preferences.chosen.shows_chalk {
+  if game.screen is not :welcome | :seeking | :summary and preferences.chosen.shows_chalk {
     brush.faded(1.0 - depth, () => paint_chalk(brush, game.request.wanted))
   }
 

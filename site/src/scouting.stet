@@ -51,5 +51,5 @@ task give_way {
     and game.client is :traveler(number)
     and progress.ledger.met.has(number)
 
-  game.seek_traveler()
+  game.move_on()
 }

@@ -19,7 +19,7 @@ var pointers = gestures.Pointers()
 
 live description = match game.screen {
   :welcome => "A teacup passes through a flat town"
-  :town | :seeking | :briefing => "The town from above"
+  :town | :seeking | :briefing | :summary => "The town from above"
   :watching => if game.counts_in_sight is some(counts) {
     "The square, where the slice has {counts_in_words(counts)}"
   } else {
@@ -56,7 +56,7 @@ fn press(event: PointerEvent) {
     :town => choose_yard_under(event)
     :watching => game.freeze()
     :welcome | :reveal => @pointers.press(event)
-    :seeking | :briefing | :naming => {}
+    :seeking | :briefing | :naming | :summary => {}
   }
 }
 

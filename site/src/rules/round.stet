@@ -13,8 +13,8 @@ import ./trial { Mark, Trial }
 import ./welcome { welcome_pass }
 
 // A trial has `seeking` and `briefing` in place of the town, while a traveler is found and heard,
-// and `naming` before each reveal.
-pub type Screen = welcome | town | seeking | briefing | watching | naming | reveal
+// `naming` before each reveal, and `summary` after the last.
+pub type Screen = welcome | town | seeking | briefing | watching | naming | reveal | summary
 
 pub type Round {
   pub readonly screen: Screen,
@@ -33,8 +33,9 @@ pub type Round {
   claim if @screen is :seeking | :briefing | :naming {
     @trial is some(trial) and not trial.is_finished()
   }
+  claim if @screen == :summary { @trial is some(trial) and trial.is_finished() }
   // A trial's solid is revealed if and only if its round has been answered.
-  claim if @trial is some(trial) and @screen != :seeking {
+  claim if @trial is some(trial) and @screen is not :seeking | :summary {
     @commission.client is :traveler(number)
       and if @screen == :reveal {
         trial.marks.last() is some(mark)
@@ -45,7 +46,7 @@ pub type Round {
       }
   }
   // Every round of a trial has its fog, and no other pass has any.
-  claim (@fog is not none) == (@trial is not none and @screen != :seeking)
+  claim (@fog is not none) == (@trial is not none and @screen is not :seeking | :summary)
   // Once the visitor has been called, the only way on is forward through its pass to the reveal.
   claim every method {
     if old @screen is :watching | :naming {
@@ -160,12 +161,13 @@ pub fn Round.offer(edit self, candidate: Candidate) {
 }
 
 // Moves on from a trial's reveal, or lets go of a traveler whose visitor hasn't been called.
-pub fn Round.seek(edit self) {
+pub fn Round.move_on(edit self) {
   claim identical(@trial, old @trial)
 
   trial = @trial else return
-  if @screen is not :briefing | :reveal or trial.is_finished() { return }
-  self = Round { ..self, screen: :seeking, attempt: Attempt(@commission.request), fog: none }
+  if @screen is not :briefing | :reveal { return }
+  screen: Screen = if trial.is_finished() { :summary } else { :seeking }
+  self = Round { ..self, screen, attempt: Attempt(@commission.request), fog: none }
 }
 
 pub fn Round.leave_trial(edit self) {

@@ -7,6 +7,7 @@ import ./fog { RoundNumber, round_count }
 import ./verdict { Stars }
 
 pub const name_points = 2
+pub const perfect_total = round_count * (3 + name_points)
 
 // A round that has been played and answered.
 pub type Mark {

@@ -56,7 +56,7 @@ view Exhibit(press: Press) {
   </li>
 }
 
-view Grade(verdict: Verdict) {
+pub view Grade(verdict: Verdict) {
   if verdict is :scored(likeness) {
     <small><StarRow stars={verdict.stars()}/> " {likeness}%"</small>
   } else {

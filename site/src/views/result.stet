@@ -19,10 +19,12 @@ pub view Result() {
   if game.is_unveiled {
     <div class="foot">
       <div class="actions">
-        if game.trial is none {
-          <RetryOrMoveOn/>
+        if game.trial is some(trial) {
+          <button class="primary" autofocus on.click={game.move_on()}>
+            if trial.is_finished() { "See the summary" } else { "Next round" }
+          </button>
         } else {
-          <button class="primary" autofocus on.click={game.seek_traveler()}>"Next round"</button>
+          <RetryOrMoveOn/>
         }
       </div>
       <p class="hint">
