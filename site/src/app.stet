@@ -15,6 +15,7 @@ import ./scene
 import ./scouting
 import ./sound { Speaker, WebAudio }
 import ./stage { Stage }
+import ./trials
 import ./views/briefing { Briefing, Watching, Welcome }
 import ./views/cabinet { Cabinet }
 import ./views/naming { Naming }
@@ -46,6 +47,7 @@ claim never uses Round.start except [game.start]
 
 // A trial only earns points by an answer to its question.
 claim never uses Trial.add except [Round.answer]
+claim never uses trials.add except [game.answer]
 
 // Records are kept among the storage's files. Of its texts only the preferences are written, so the
 // list that earlier versions saved there is never touched.
@@ -58,7 +60,7 @@ claim never uses Storage except [
 ]
 
 // Nothing else opens the records, and package.stet keeps other files from going round them.
-claim never uses storage.records except [saving.records, meetings.records]
+claim never uses storage.records except [saving.records, meetings.records, trials.records]
 
 with Judges = InWorker {}, Speaker = WebAudio {}
 

@@ -131,7 +131,9 @@ pub fn freeze() {
 }
 
 pub fn answer(solid: Solid) {
-  if @round.answer(solid) { begin_screen() }
+  if not @round.answer(solid) { return }
+  if @round.trial is some(trial) and trial.is_finished() { progress.record_trial(trial) }
+  begin_screen()
 }
 
 pub fn advance(seconds: F64) {

@@ -89,10 +89,11 @@ pub fn begin_trial(tab: BrowserTab) -> Text {
 pub fn play_round(tab: BrowserTab, tick: Int?, is_slow: Bool = false) {
   _ = wait_for_traveler(tab)
 
-  // Each frame lasts for a number of ticks that divides the one that's wanted.
+  // The frame rate is one at which a frame falls on the tick. With fewer than ten
+  // frames a second, the game would slow down.
   ticks_a_second = if is_slow { 30 } else { 60 }
   goal = tick else 606
-  tab.set_frame_rate(ticks_a_second / ([6, 3, 2].first_where(ticks => goal % ticks == 0) else 1))
+  tab.set_frame_rate([10, 15, 20, 30].first_where(rate => goal * rate % ticks_a_second == 0) else 60)
   tab.click("Call the visitor")
   wait(Duration.from_ms(1510 + goal * 1000 / ticks_a_second))
   if tick is not none { tab.press("space") }
@@ -129,3 +130,6 @@ pub fn play_trial(tab: BrowserTab, plays: [Play], is_slow: Bool = false) -> List
 
   standings
 }
+
+// The bests at full speed and at half speed.
+pub fn bests(tab: BrowserTab) -> List<Text> { tab.texts(css(".bests dd")) }

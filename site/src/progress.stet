@@ -9,15 +9,31 @@ import ./rules/errand { Errand }
 import ./rules/keepsake { Findings, Judgments, Keepsake, Press, judge_all }
 import ./rules/ledger { Ledger }
 import ./rules/round { FreshSlice }
+import ./rules/scorecard { Best, Scorecard, favorites, presses_in }
 import ./rules/slice { Slice }
 import ./rules/traveler
+import ./rules/trial { Trial }
 import ./saving
 import ./solids/solid { Solid }
+import ./trials
 
-pub live is_loading = saving.is_loading or meetings.is_loading
+pub live is_loading = saving.is_loading or meetings.is_loading or trials.is_loading
 pub live presses = saving.entries.map(entry => entry.press())
 pub var judgments = Judgments()
-pub live ledger = Ledger(@presses, @judgments, meetings.called)
+
+// A trial's travelers have been met, even if their meetings were lost.
+live called = meetings.called + trials.cards.flat_map(card => card.turns.map(turn => turn.traveler))
+pub live ledger = Ledger(@presses, @judgments, @called)
+
+pub live full_speed_best = Best(trials.cards, @judgments, false)
+pub live half_speed_best = Best(trials.cards, @judgments, true)
+
+// The trials that had been saved before this tab's latest.
+var earlier_cards = List<Scorecard>()
+
+// These are judged from the last. A trial has its own copy of each press, in case a slice is lost.
+live unjudged = (presses_in(trials.cards) + @ledger.unjudged + presses_in(favorites(trials.cards)))
+  .filter(press => @judgments.find(press) is none)
 
 // Until the storage has been read, a traveler who seems to be waiting may have been served.
 pub live is_counting = @is_loading or @ledger.is_counting()
@@ -34,11 +50,11 @@ pub fn commission_from(client: Client) -> Commission {
 }
 
 // Judges the slices that came from the storage. The yards' are needed at once. The rest go to a
-// worker, newest first, since a traveler's request alone takes several frames to work out. Then it
-// finds what the other waiting travelers want.
+// worker, since a traveler's request alone takes several frames to work out: the best trials', and
+// then the newest first. Then it finds what the other waiting travelers want.
 task judge_saved {
   run while game.screen != :watching
-  restart on @presses, meetings.called
+  restart on @presses, meetings.called, trials.cards
 
   for errand in Errand.all {
     tick = favorite(saving.entries, errand) else continue
@@ -48,8 +64,8 @@ task judge_saved {
   }
 
   loop {
-    client = @ledger.unjudged.last()?.client else first_without_thing() else return
-    ticks = @ledger.unjudged.filter(press => press.client == client).map(press => press.tick)
+    client = @unjudged.last()?.client else first_without_thing() else return
+    ticks = Set.of(@unjudged.filter(press => press.client == client).map(press => press.tick)).keys()
     if await Judges.judge(client, ticks) is :judged { continue }
 
     // With no worker the page does the work itself, and rests in between so that it can be used.
@@ -107,3 +123,14 @@ pub fn record(take fresh: FreshSlice) -> Keepsake {
   saving.add(keepsake)
   keepsake
 }
+
+pub fn record_trial(trial: Trial) {
+  proved require trial.is_finished()
+  claim trials.add(card: Scorecard(trial)) called
+
+  @earlier_cards = trials.cards
+  trials.add(Scorecard(trial))
+}
+
+// What the trial that this tab has just finished had to beat.
+pub fn best_before(trial: Trial) -> Best { Best(@earlier_cards, @judgments, trial.is_slow) }

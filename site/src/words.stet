@@ -1,6 +1,7 @@
 // The sentences that are put together from figures.
+import ./rules/scorecard { Best }
 import ./rules/slice { Counts }
-import ./rules/trial { Mark, name_points }
+import ./rules/trial { Mark, Trial, name_points, perfect_total }
 import ./rules/verdict { Verdict }
 
 pub fn counts_in_words(counts: Counts) -> Text {
@@ -53,4 +54,17 @@ pub fn answer_in_words(mark: Mark) -> Text {
   } else {
     "You were wrong: you said {mark.answer.title}."
   }
+}
+
+pub fn best_in_words(best: Best, is_loading: Bool) -> Text {
+  is_counting = best.is_counting or is_loading
+  points = best.points else return if is_counting { "still counting" } else { "none yet" }
+  if is_counting { "{points}, still counting" } else { "{points} of {perfect_total}" }
+}
+
+// How a finished trial compares with the best that came before it.
+pub fn record_in_words(trial: Trial, earlier: Best) -> Text {
+  speed = if trial.is_slow { "half speed" } else { "full speed" }
+  is_new = earlier.is_beaten_by(trial.total()) else return "Your earlier trials are being counted…"
+  if is_new { "A new best at {speed}!" } else { "Not a new best at {speed}." }
 }

@@ -15,13 +15,23 @@ const leeway = 12
 // A piece or a hole that's smaller than this is too easy to overlook.
 const least_area = 0.03
 
-pub fn pass_of(number: Int) -> Pass {
+// This is much quicker than making the whole pass.
+pub fn solid_of(number: Int) -> Solid {
   var rng = random.new(number)
-  solid = Solid.all[rng.below(Solid.all.size)]
+  any_solid(edit rng)
+}
+
+pub fn pass_of(number: Int) -> Pass {
+  claim result.solid == solid_of(number)
+
+  var rng = random.new(number)
+  solid = any_solid(edit rng)
   down = any_direction(edit rng)
   spin = any_direction(edit rng) * (0.35 + 0.45 * rng.float())
   Pass(solid, Tumble { down, height: 0.0, spin })
 }
+
+fn any_solid(edit rng: random.Rng) -> Solid { Solid.all[rng.below(Solid.all.size)] }
 
 fn any_direction(edit rng: random.Rng) -> Point3 {
   vec3(rng.normal(), rng.normal(), rng.normal()).normalize() else vec3(0.0, 0.0, 1.0)

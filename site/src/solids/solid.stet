@@ -1,4 +1,5 @@
 // The solids that visit the town.
+import json { Json }
 import vectors { vec3 }
 import ../points { Point3, heading }
 import ./blocks { blocks }
@@ -23,6 +24,8 @@ pub table Solid | title: Str {
   sponge        | "a Menger sponge"
   teapot        | "a teapot"
 }
+
+pub Solid is Json
 
 pub fn Solid.mesh(self) -> Mesh {
   rough = match self {

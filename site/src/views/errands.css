@@ -36,4 +36,9 @@
 .travelers small { color: var(--haze); font-size: 0.78rem; }
 .served { max-width: 4.75rem; text-align: end; }
 
+.bests { display: flex; justify-content: space-between; padding: 0.4rem 0.7rem 0; font-size: 0.8rem; line-height: 1.3; }
+.bests > :last-child { text-align: end; }
+.bests dt { color: var(--haze); font-size: inherit; font-weight: 400; }
+.bests dd { margin: 0; color: var(--gold); font-weight: 600; }
+
 .finished { padding-block: 0.6rem 0.3rem; color: var(--gold); font: italic 1.05rem / 1.3 var(--font-heading); text-align: center; }

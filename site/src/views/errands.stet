@@ -5,7 +5,7 @@ import ../game
 import ../progress
 import ../rules/client { Client }
 import ../rules/errand { Errand }
-import ../words { waiting_in_words }
+import ../words { best_in_words, waiting_in_words }
 import ./figures { Figure, StarRow }
 
 pub view Errands() {
@@ -95,4 +95,14 @@ view TrialGate() {
       <strong>"The trial by fog"</strong><small>"Freeze five visitors unseen, and name them"</small>
     </span>
   </button>
+  <dl class="bests">
+    <div>
+      <dt>"Best at full speed"</dt>
+      <dd>{best_in_words(progress.full_speed_best, progress.is_loading)}</dd>
+    </div>
+    <div>
+      <dt>"Best at half speed"</dt>
+      <dd>{best_in_words(progress.half_speed_best, progress.is_loading)}</dd>
+    </div>
+  </dl>
 }

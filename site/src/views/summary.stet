@@ -2,8 +2,10 @@
 import fields { Fields }
 import extra/data_table
 import ../game
+import ../progress
 import ../rules/client { Client }
 import ../rules/trial { Mark, Trial, perfect_total }
+import ../words { record_in_words }
 import ./cabinet { Grade }
 import ./figures { Figure }
 
@@ -21,6 +23,7 @@ pub view Summary(trial: Trial) {
 
   <hgroup>
     <h2 tabindex="-1" autofocus><em>"{trial.total()}"</em>" of {perfect_total}"</h2>
+    <p role="status">{record_in_words(trial, progress.best_before(trial))}</p>
   </hgroup>
   <data_table.Table table={@table} label="The five rounds" class="rounds" cards={false}>
     view cell(row, field) { <Cell mark={trial.marks[row.index]} field={field}/> }

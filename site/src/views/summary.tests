@@ -14,7 +14,7 @@ test "the summary has each round's request, slice, solid, answer and points" {
   ]
   expect tab.is_focused("See the summary")
   for _ in 0..2 { tab.press("enter") }
-  expect tab.texts(css("h2")) == ["15 of 25"]
+  expect tab.texts(css("h2")) == ["15 of 25"] and tab.is_visible("A new best at full speed!")
   expect tab.texts(css(".rounds td")).chunks(5).map(row => row.join(" | ")) == [
     "A set of 4 cushions | ★★★ 100% | a trefoil knot | a trefoil knot | 5",
     "A saddle blanket | ★★★ 94% | a cube | a cone | 2",

@@ -1,0 +1,147 @@
+// A finished trial as it's saved, and the bests that are worked out from those.
+import json { Json }
+import ../solids/solid { Solid }
+import ./client { Client, TravelerNumber }
+import ./keepsake { Judgments, Press }
+import ./pass { Tick }
+import ./traveler { solid_of }
+import ./trial { Mark, Trial, name_points }
+
+// What the player did in one round. There's no tick if the visitor got away.
+pub data Turn { traveler: TravelerNumber, tick: Tick?, answer: Solid }
+pub Turn is Json
+
+// A round earns its stars, and two points for the right name.
+spec fn earned(turn: Turn) -> Int {
+  request = Client.traveler(turn.traveler).request()
+  stars = if turn.tick is some(tick) { request.verdict_at(tick).stars() } else { 0 }
+  stars + if turn.answer == request.pass.solid { 2 } else { 0 }
+}
+
+fn Turn.new(mark: Mark) -> Turn {
+  claim result.traveler == mark.traveler and result.answer == mark.answer
+  claim earned(result) == mark.points()
+
+  tick: Tick? = if mark.attempt.outcome == :missed { none } else { mark.attempt.tick }
+  Turn { traveler: mark.traveler, tick, answer: mark.answer }
+}
+
+fn Turn.press(self) -> Press? { Press { client: :traveler(@traveler), tick: try @tick } }
+
+fn Turn.is_judged(self, judgments: Judgments) -> Bool {
+  if @press() is some(press) { judgments.find(press) is not none } else { true }
+}
+
+fn Turn.points(self, judgments: Judgments) -> Int {
+  claim if @is_judged(judgments) { result == earned(self) }
+
+  stars = if @press() is some(press) and judgments.find(press) is some(kept) {
+    kept.verdict.stars()
+  } else {
+    0
+  }
+
+  stars + if @answer == solid_of(@traveler) { name_points } else { 0 }
+}
+
+// Anyone could have written this total, so it's never shown. It only says what to judge first.
+pub type Scorecard { pub readonly is_slow: Bool, pub readonly turns: List<Turn>, total: Int }
+  // A record that has other than five rounds, or has a pass twice, can't be read.
+  claim @turns.size == 5
+  claim every i in 1..@turns.size { @turns[i - 1].traveler < @turns[i].traveler }
+
+pub Scorecard is Json
+
+spec fn worth(card: Scorecard) -> Int { card.turns.sum(earned) }
+
+pub fn Scorecard.new(trial: Trial) -> Scorecard {
+  proved require trial.is_finished()
+
+  // What's saved comes to the very total that the player was shown.
+  claim result.is_slow == trial.is_slow and worth(result) == trial.total()
+
+  Scorecard {
+    is_slow: trial.is_slow,
+    turns: trial.marks.map(mark => Turn(mark)),
+    total: trial.total(),
+  }
+}
+
+fn Scorecard.is_judged(self, judgments: Judgments) -> Bool {
+  @turns.all(turn => turn.is_judged(judgments))
+}
+
+// There's none until each of its presses has been judged.
+fn Scorecard.points(self, judgments: Judgments) -> Int? {
+  claim (result is not none) == @is_judged(judgments)
+  claim if result is some(points) { points == worth(self) and 0 <= points <= 25 }
+
+  if not @is_judged(judgments) { return none }
+  @turns.sum(turn => turn.points(judgments))
+}
+
+pub fn presses_in(cards: [Scorecard]) -> List<Press> {
+  cards.flat_map(card => card.turns.filter_map(turn => turn.press()))
+}
+
+// The trials that hold the two bests, if the saved totals are true.
+pub fn favorites(cards: [Scorecard]) -> List<Scorecard> {
+  [false, true].filter_map(is_slow => {
+    cards.filter(card => card.is_slow == is_slow).max_by(card => card.total)
+  })
+}
+
+// The best at one speed. While it's counting, a trial that's still unjudged may be better.
+pub data Best { points: Int?, is_counting: Bool }
+
+pub fn Best.new(cards: [Scorecard], judgments: Judgments, is_slow: Bool) -> Best {
+  // It's just what one trial at that speed earned, and no other that's been judged earned more.
+  claim if result.points is some(best) {
+    any card in cards {
+      card.is_slow == is_slow and card.is_judged(judgments) and worth(card) == best
+    }
+  }
+
+  claim every card in cards {
+    if card.is_slow == is_slow and card.is_judged(judgments) {
+      result.points is some(best) and best >= worth(card)
+    }
+  }
+
+  claim result.is_counting
+    == any card in cards { card.is_slow == is_slow and not card.is_judged(judgments) }
+
+  rivals = cards.filter(card => card.is_slow == is_slow)
+  Best {
+    points: rivals.filter_map(card => card.points(judgments)).max(),
+    is_counting: rivals.any(card => not card.is_judged(judgments)),
+  }
+}
+
+// Playing only adds trials and judgments, and neither can lower a best.
+pub proof fn a_best_never_falls(
+  cards: [Scorecard],
+  judgments: Judgments,
+  more_cards: [Scorecard],
+  more_judgments: Judgments,
+  is_slow: Bool,
+) {
+  require every card in cards { more_cards.has(card) }
+  require every press: Press {
+    judgments.find(press) is none or more_judgments.find(press) is not none
+  }
+
+  claim if Best(cards, judgments, is_slow).points is some(earlier) {
+    Best(more_cards, more_judgments, is_slow).points is some(later) and later >= earlier
+  }
+}
+
+// There's no telling while an unjudged trial might be as good.
+pub fn Best.is_beaten_by(self, total: Int) -> Bool? {
+  claim (result == true)
+    == (not @is_counting and (@points is none or @points is some(best) and total > best))
+  claim (result == false) == (@points is some(best) and total <= best)
+
+  if @points is some(best) and total <= best { return false }
+  if @is_counting { none } else { true }
+}

@@ -1,0 +1,12 @@
+// Where finished trials are saved.
+import page
+import storage
+import ./rules/scorecard { Scorecard }
+
+live records = storage.records<Scorecard>("trials")
+
+pub live cards = @records.all.values()
+pub live is_loading = @records.is_loading
+
+// Each has a new key, so no trial replaces another.
+pub fn add(card: Scorecard) { @records.set(page.uuid(), card) }
