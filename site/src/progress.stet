@@ -9,7 +9,7 @@ import ./rules/errand { Errand }
 import ./rules/keepsake { Findings, Judgments, Keepsake, Press, judge_all }
 import ./rules/ledger { Ledger }
 import ./rules/round { FreshSlice }
-import ./rules/scorecard { Best, Scorecard, favorites, presses_in }
+import ./rules/scorecard { Best, Scorecard, favorites, lamps_lit, presses_in }
 import ./rules/slice { Slice }
 import ./rules/traveler
 import ./rules/trial { Trial }
@@ -27,6 +27,7 @@ pub live ledger = Ledger(@presses, @judgments, @called)
 
 pub live full_speed_best = Best(trials.cards, @judgments, false)
 pub live half_speed_best = Best(trials.cards, @judgments, true)
+pub live lamps = lamps_lit(@full_speed_best, @half_speed_best)
 
 // The trials that had been saved before this tab's latest.
 var earlier_cards = List<Scorecard>()

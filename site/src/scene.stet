@@ -4,6 +4,7 @@ import ./paint/brush { Brush }
 import ./paint/citizen { paint_crowd }
 import ./paint/facets { Halves, halves }
 import ./paint/glaze { paint_facets }
+import ./paint/lighthouse { paint_headland, paint_lighthouse }
 import ./paint/mist { paint_mist }
 import ./paint/sky { paint_sky }
 import ./paint/town { paint_buildings, paint_ground }
@@ -92,7 +93,12 @@ pub fn paint_scene(brush: Brush, round: Round, tick: Tick) {
   }
 
   paint_ground(brush, depth)
-  brush.faded(1.0 - 0.35 * depth, () => paint_buildings(brush, game.seconds))
+  paint_headland(brush, depth)
+  brush.faded(1.0 - 0.35 * depth, () => {
+    paint_buildings(brush, game.seconds)
+    paint_lighthouse(brush, progress.lamps)
+  })
+
   if round.is_fogged() { paint_fogged_square(brush) } else { paint_square(brush, round, slice) }
   if game.screen is not :welcome | :seeking | :summary and preferences.chosen.shows_chalk {
     brush.faded(1.0 - depth, () => paint_chalk(brush, game.request.wanted))

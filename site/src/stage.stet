@@ -5,6 +5,8 @@ import extra/gestures
 import ./game
 import ./paint/brush { Brush }
 import ./paint/yard { errand_at }
+import ./progress
+import ./rules/scorecard { lamp_count }
 import ./scene { paint_scene }
 import ./viewpoint
 import ./words { counts_in_words }
@@ -19,7 +21,7 @@ var pointers = gestures.Pointers()
 
 live description = match game.screen {
   :welcome => "A teacup passes through a flat town"
-  :town | :seeking | :briefing | :summary => "The town from above"
+  :town | :seeking | :briefing | :summary => "The town from above, with {progress.lamps} of the lighthouse's {lamp_count} lamps lit"
   :watching => if game.counts_in_sight is some(counts) {
     "The square, where the slice has {counts_in_words(counts)}"
   } else {

@@ -1,5 +1,6 @@
 // Finished trials, and the bests that come of them.
 import test_tabs { BrowserTab, becomes_true, css, wait }
+import ./paint/lighthouse { lamp_place }
 import ./playing {
   Play, answer, begin_trial, bests, client_on_show, come_back, enter_town, fifteen,
   grades_next_time, picture, play_round, play_trial, tally, wait_for_tick,
@@ -16,6 +17,19 @@ fn counted_bests(tab: BrowserTab) -> List<Text> {
   bests(tab)
 }
 
+// Which lamps shine in the picture, from the foot up. The window makes it 400 pixels each way.
+fn lamps(tab: BrowserTab) -> List<Bool> {
+  tab.resize(400, 900)
+  wait(1.5s)
+  List.filled_by(5, story => {
+    place = lamp_place(story) * (200.0 / 8.32)
+    color = tab.color_at(css("canvas"), 200.0 + place.x, 200.0 - place.y)
+    color.r > 240 and color.g > 200 and color.b < 100
+  })
+}
+
+const three_lamps: List<Bool> = [true, true, true, false, false]
+
 // The total, and whether it's a new best.
 fn summary(tab: BrowserTab) -> List<Text> {
   tab.click("See the summary")
@@ -28,13 +42,15 @@ test "a trial's best, slices and travelers are all there after a reload, and in 
   second = enter_town()
   second.hide()
   tab = enter_town()
-  expect counted_bests(tab) == ["none yet", "none yet"]
+  expect counted_bests(tab) == ["none yet", "none yet"] and not lamps(tab).has(true)
   _ = begin_trial(tab)
   _ = play_trial(tab, fifteen)
 
   // It was saved at the fifth answer, and so doesn't wait for the summary.
   come_back(tab)
   expect counted_bests(tab) == ["15 of 25", "none yet"]
+  expect lamps(tab) == three_lamps
+  expect picture(tab) == "The town from above, with 3 of the lighthouse's 5 lamps lit"
   expect grades_next_time() == ["★★★ 100%", "★★★ 86%", "★★★ 94%", "★★★ 100%"]
   expect tab.texts(css(".served")) == ["4 served"] and tab.is_visible("1 traveler is waiting")
   tab.click("Meet a new traveler")
@@ -62,7 +78,7 @@ test "half speed has a best of its own" {
   _ = play_trial(tab, fifteen, is_slow: true)
   expect summary(tab) == ["15 of 25", "A new best at half speed!"]
   come_back(tab)
-  expect counted_bests(tab) == ["none yet", "15 of 25"]
+  expect counted_bests(tab) == ["none yet", "15 of 25"] and lamps(tab) == three_lamps
 }
 
 test "a worse trial leaves the best alone" {

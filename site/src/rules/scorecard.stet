@@ -145,3 +145,13 @@ pub fn Best.is_beaten_by(self, total: Int) -> Bool? {
   if @points is some(best) and total <= best { return false }
   if @is_counting { none } else { true }
 }
+
+pub const lamp_count = 5
+
+// The lighthouse lights a lamp for every full five points of the higher best.
+pub fn lamps_lit(one: Best, other: Best) -> Int {
+  spec higher = max(one.points else 0, other.points else 0)
+  claim if higher >= 0 { 5 * result <= higher < 5 * (result + 1) }
+
+  max(one.points else 0, other.points else 0) / 5
+}

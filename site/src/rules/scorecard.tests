@@ -60,3 +60,10 @@ test "a record can only be read if it has five rounds, each on a pass of its own
   )
   expect json.try_decode<Scorecard>(card_text(turns, 15)) is none
 }
+
+test "a lamp takes a full five points, at either speed" {
+  (points, lamps) = each((0, 0), (4, 0), (5, 1), (14, 2), (15, 3), (24, 4), (25, 5))
+  best = Best { points, is_counting: false }
+  expect lamps_lit(best, Best { points: none, is_counting: false }) == lamps
+  expect lamps_lit(Best { points: 4, is_counting: false }, best) == lamps
+}
