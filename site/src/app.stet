@@ -33,7 +33,7 @@ claim never uses visitor.paint_slice_through_solid except [scene.paint_scene]
 claim never uses visitor.paint_echo except [scene.paint_scene]
 
 // The slice's bells are only rung by the function that knows about the fog.
-claim never uses sound.play_counts except [game.run_pass]
+claim never uses sound.play_counts except [game.ring_for_change]
 
 // The pass only moves in the frame loop, which paints it before a press can come.
 claim never uses Round.advance except [stage.animate]

@@ -7,6 +7,7 @@ import ./rules/client { Client }
 import ./rules/errand { Errand }
 import ./rules/pass { Tick, last_tick, ticks_per_second }
 import ./rules/round { Round }
+import ./rules/slice { Counts }
 import ./solids/solid { Solid }
 import ./sound
 import ./viewpoint
@@ -57,7 +58,8 @@ fn to_tick(ticks: F64) -> Tick { ticks.to_int_clamped(0, last_tick) }
 fn begin_screen() {
   @screen_began_at = @seconds
   match @screen {
-    :welcome | :town | :seeking | :briefing | :summary => viewpoint.swing_to(viewpoint.whole_town, 1.4)
+    :welcome | :town | :seeking | :briefing | :summary =>
+      viewpoint.swing_to(viewpoint.whole_town, 1.4)
     :watching => viewpoint.swing_to(viewpoint.square, lead_in - 0.3)
     :naming => {}
     :reveal => {
@@ -109,6 +111,7 @@ pub fn leave_trial() {
 }
 
 pub fn start() {
+  claim Round.start called
   claim after Round.start(started, _) returned true {
     any progress.meet(met) returned _ { met.client == started.commission.client }
   }
@@ -147,17 +150,21 @@ pub fn advance(seconds: F64) {
 }
 
 fn run_pass(seconds: F64) {
-  // No bell rings from the fog's fall, not even as the pass ends.
-  claim if @round.fog is some(fog) and @round.attempt.tick >= fog.fall {
-    sound.play_counts never called
-  }
-
   @ticks_due += (@seconds_on_screen - lead_in).clamp(0.0, seconds) * @pace
   due = to_tick(@ticks_due)
   if due <= @attempt.tick { return }
 
   before = @round.counts_in_sight()
   @round.advance(due - @attempt.tick)
-  if @round.counts_in_sight() is some(counts) and before != counts { sound.play_counts(counts) }
+  ring_for_change(before, @round)
   if @screen != :watching { begin_screen() }
+}
+
+fn ring_for_change(before: Counts?, round: Round) {
+  // No bell rings from the fog's fall, not even as the pass ends.
+  claim if round.fog is some(fog) and round.attempt.tick >= fog.fall {
+    sound.play_counts never called
+  }
+
+  if round.counts_in_sight() is some(counts) and before != counts { sound.play_counts(counts) }
 }

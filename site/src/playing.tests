@@ -93,7 +93,9 @@ pub fn play_round(tab: BrowserTab, tick: Int?, is_slow: Bool = false) {
   // frames a second, the game would slow down.
   ticks_a_second = if is_slow { 30 } else { 60 }
   goal = tick else 606
-  tab.set_frame_rate([10, 15, 20, 30].first_where(rate => goal * rate % ticks_a_second == 0) else 60)
+  tab.set_frame_rate(
+    [10, 15, 20, 30].first_where(rate => goal * rate % ticks_a_second == 0) else 60
+  )
   tab.click("Call the visitor")
   wait(Duration.from_ms(1510 + goal * 1000 / ticks_a_second))
   if tick is not none { tab.press("space") }

@@ -33,8 +33,9 @@ pub live lamps = lamps_lit(@full_speed_best, @half_speed_best)
 var earlier_cards = List<Scorecard>()
 
 // These are judged from the last. A trial has its own copy of each press, in case a slice is lost.
-live unjudged = (presses_in(trials.cards) + @ledger.unjudged + presses_in(favorites(trials.cards)))
-  .filter(press => @judgments.find(press) is none)
+live unjudged = (
+  presses_in(trials.cards) + @ledger.unjudged + presses_in(favorites(trials.cards))
+).filter(press => @judgments.find(press) is none)
 
 // Until the storage has been read, a traveler who seems to be waiting may have been served.
 pub live is_counting = @is_loading or @ledger.is_counting()
@@ -66,7 +67,8 @@ task judge_saved {
 
   loop {
     client = @unjudged.last()?.client else first_without_thing() else return
-    ticks = Set.of(@unjudged.filter(press => press.client == client).map(press => press.tick)).keys()
+    ticks =
+      Set.of(@unjudged.filter(press => press.client == client).map(press => press.tick)).keys()
     if await Judges.judge(client, ticks) is :judged { continue }
 
     // With no worker the page does the work itself, and rests in between so that it can be used.

@@ -53,7 +53,7 @@ pub fn paint_scene(brush: Brush, round: Round, tick: Tick) {
 
   // Every other frame has one slice in the square, and during a pass it's the one that a press
   // would keep.
-  claim if not round.is_fogged() { paint_slice.calls.size == 1 }
+  claim round.is_fogged() or paint_slice.calls.size == 1
   claim before paint_slice(_, slice) {
     if round.screen is :watching | :naming { identical(slice, round.attempt.slice) }
   }

@@ -21,7 +21,8 @@ var pointers = gestures.Pointers()
 
 live description = match game.screen {
   :welcome => "A teacup passes through a flat town"
-  :town | :seeking | :briefing | :summary => "The town from above, with {progress.lamps} of the lighthouse's {lamp_count} lamps lit"
+  :town | :seeking | :briefing | :summary =>
+    "The town from above, with {progress.lamps} of the lighthouse's {lamp_count} lamps lit"
   :watching => if game.counts_in_sight is some(counts) {
     "The square, where the slice has {counts_in_words(counts)}"
   } else {

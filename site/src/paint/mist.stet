@@ -22,7 +22,12 @@ pub fn paint_mist(brush: Brush, thickness: F64, seconds: F64) {
       own = F64(i * i) * 0.9
       drift = seconds * (0.16 + 0.07 * own.sin()) + own
       place = heading(drift) * (0.35 + 1.1 * F64(i) / F64(puff_count))
-      paint_puff(brush, place, 0.7 + 0.2 * own.cos(), if i % 3 == 0 { "#b3b7d2" } else { "#e4e6f2" })
+      paint_puff(
+        brush,
+        place,
+        0.7 + 0.2 * own.cos(),
+        if i % 3 == 0 { "#b3b7d2" } else { "#e4e6f2" },
+      )
     }
   })
 }

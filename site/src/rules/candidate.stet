@@ -9,6 +9,12 @@ const earliest_acceptance = 160
 
 spec fn accepts(request: Request, tick: Tick) -> Bool { request.verdict_at(tick).is_accepted() }
 
+// Nobody is passed over but for accepting too early, or for accepting nothing at all.
+spec fn is_unsuitable(request: Request) -> Bool {
+  (any tick: Tick { tick < 160 and accepts(request, tick) })
+    or every tick: Tick { not accepts(request, tick) }
+}
+
 pub type Candidate {
   pub readonly number: TravelerNumber,
   pub readonly commission: Commission,
@@ -35,14 +41,9 @@ pub fn Audition.new(number: TravelerNumber) -> Audition {
 
 // Judges one more tick, and gives the finding once there is one.
 pub fn Audition.step(edit self) -> Finding? {
-  claim @number == old @number
+  claim @number == old @number and identical(@commission, old @commission)
   claim if result is some(:suits(candidate)) { candidate.number == @number }
-
-  // Nobody is passed over but for accepting too early, or for accepting nothing at all.
-  claim if result is some(:passed_over) {
-    (any tick: Tick { tick < 160 and accepts(@commission.request, tick) })
-      or every tick: Tick { not accepts(@commission.request, tick) }
-  }
+  claim if result is some(:passed_over) { is_unsuitable(@commission.request) }
 
   if @commission.request.verdict_at(@tick).is_accepted() {
     if @tick < earliest_acceptance { return :passed_over }
@@ -56,6 +57,7 @@ pub fn Audition.step(edit self) -> Finding? {
 
 pub fn audition(number: TravelerNumber) -> Finding {
   claim if result is :suits(candidate) { candidate.number == number }
+  claim if result is :passed_over { is_unsuitable(Commission(:traveler(number)).request) }
 
   var looking = Audition(number)
   loop {

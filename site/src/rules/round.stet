@@ -163,6 +163,11 @@ pub fn Round.offer(edit self, candidate: Candidate) {
 // Moves on from a trial's reveal, or lets go of a traveler whose visitor hasn't been called.
 pub fn Round.move_on(edit self) {
   claim identical(@trial, old @trial)
+  claim if old @screen is :briefing | :reveal and @trial is some(trial) {
+    @screen == if trial.is_finished() { Screen.summary } else { Screen.seeking }
+  } else {
+    identical(self, old self)
+  }
 
   trial = @trial else return
   if @screen is not :briefing | :reveal { return }

@@ -11,19 +11,13 @@ import ./trial { Mark, Trial, name_points }
 pub data Turn { traveler: TravelerNumber, tick: Tick?, answer: Solid }
 pub Turn is Json
 
-// A round earns its stars, and two points for the right name.
-spec fn earned(turn: Turn) -> Int {
-  request = Client.traveler(turn.traveler).request()
-  stars = if turn.tick is some(tick) { request.verdict_at(tick).stars() } else { 0 }
-  stars + if turn.answer == request.pass.solid { 2 } else { 0 }
-}
-
 fn Turn.new(mark: Mark) -> Turn {
   claim result.traveler == mark.traveler and result.answer == mark.answer
-  claim earned(result) == mark.points()
+  claim every judgments: Judgments {
+    if result.is_judged(judgments) { result.points(judgments) == mark.points() }
+  }
 
-  tick: Tick? = if mark.attempt.outcome == :missed { none } else { mark.attempt.tick }
-  Turn { traveler: mark.traveler, tick, answer: mark.answer }
+  Turn { traveler: mark.traveler, tick: mark.kept?.tick, answer: mark.answer }
 }
 
 fn Turn.press(self) -> Press? { Press { client: :traveler(@traveler), tick: try @tick } }
@@ -33,7 +27,14 @@ fn Turn.is_judged(self, judgments: Judgments) -> Bool {
 }
 
 fn Turn.points(self, judgments: Judgments) -> Int {
-  claim if @is_judged(judgments) { result == earned(self) }
+  // A round earns its stars, and two points for the right name.
+  spec for_name = if @answer == solid_of(@traveler) { 2 } else { 0 }
+  claim if @tick is none { result == for_name }
+  claim if @tick is some(tick) and @is_judged(judgments) {
+    result == Client.traveler(@traveler).request().verdict_at(tick).stars() + for_name
+  }
+
+  claim 0 <= result <= 5
 
   stars = if @press() is some(press) and judgments.find(press) is some(kept) {
     kept.verdict.stars()
@@ -52,13 +53,14 @@ pub type Scorecard { pub readonly is_slow: Bool, pub readonly turns: List<Turn>,
 
 pub Scorecard is Json
 
-spec fn worth(card: Scorecard) -> Int { card.turns.sum(earned) }
-
 pub fn Scorecard.new(trial: Trial) -> Scorecard {
   proved require trial.is_finished()
 
   // What's saved comes to the very total that the player was shown.
-  claim result.is_slow == trial.is_slow and worth(result) == trial.total()
+  claim result.is_slow == trial.is_slow
+  claim every judgments: Judgments {
+    if result.points(judgments) is some(points) { points == trial.total() }
+  }
 
   Scorecard {
     is_slow: trial.is_slow,
@@ -74,7 +76,9 @@ fn Scorecard.is_judged(self, judgments: Judgments) -> Bool {
 // There's none until each of its presses has been judged.
 fn Scorecard.points(self, judgments: Judgments) -> Int? {
   claim (result is not none) == @is_judged(judgments)
-  claim if result is some(points) { points == worth(self) and 0 <= points <= 25 }
+  claim if result is some(points) {
+    points == @turns.sum(turn => turn.points(judgments)) and 0 <= points <= 25
+  }
 
   if not @is_judged(judgments) { return none }
   @turns.sum(turn => turn.points(judgments))
@@ -97,14 +101,12 @@ pub data Best { points: Int?, is_counting: Bool }
 pub fn Best.new(cards: [Scorecard], judgments: Judgments, is_slow: Bool) -> Best {
   // It's just what one trial at that speed earned, and no other that's been judged earned more.
   claim if result.points is some(best) {
-    any card in cards {
-      card.is_slow == is_slow and card.is_judged(judgments) and worth(card) == best
-    }
+    any card in cards { card.is_slow == is_slow and card.points(judgments) == best }
   }
 
   claim every card in cards {
-    if card.is_slow == is_slow and card.is_judged(judgments) {
-      result.points is some(best) and best >= worth(card)
+    if card.is_slow == is_slow and card.points(judgments) is some(points) {
+      result.points is some(best) and best >= points
     }
   }
 

@@ -1,9 +1,11 @@
 // A trial by fog that's under way, and what its rounds have earned.
 import ../solids/solid { Solid }
 import ./attempt { Attempt }
-import ./client { Client, TravelerNumber }
+import ./client { TravelerNumber }
 import ./commission { Commission }
 import ./fog { RoundNumber, round_count }
+import ./keepsake { Keepsake }
+import ./traveler { solid_of }
 import ./verdict { Stars }
 
 pub const name_points = 2
@@ -13,10 +15,18 @@ pub const perfect_total = round_count * (3 + name_points)
 pub type Mark {
   pub readonly traveler: TravelerNumber,
   pub readonly attempt: Attempt,
+  pub readonly kept: Keepsake?,
   pub readonly answer: Solid,
 }
-  claim identical(@attempt.request, Frozen.of(Client.traveler(@traveler).request()))
-  claim @attempt.outcome != :undecided
+  // The attempt has ended, and was at this traveler's own pass.
+  claim @attempt.request.pass.solid == solid_of(@traveler)
+  claim if @kept is some(kept) {
+    kept.client == :traveler(@traveler)
+      and kept.tick == @attempt.tick
+      and @attempt.outcome == :kept(kept.verdict)
+  } else {
+    @attempt.outcome == :missed
+  }
 
 pub fn Mark.new(commission: Commission, attempt: Attempt, answer: Solid) -> Mark {
   proved require identical(attempt.request, commission.request) and attempt.is_over()
@@ -24,18 +34,24 @@ pub fn Mark.new(commission: Commission, attempt: Attempt, answer: Solid) -> Mark
   claim identical(result.attempt, attempt) and result.answer == answer
 
   traveler = commission.client.number() else panic("a trial only has travelers")
-  Mark { traveler, attempt, answer }
+  kept: Keepsake? = if attempt.outcome == :missed {
+    none
+  } else {
+    Keepsake(commission, attempt.tick)
+  }
+
+  Mark { traveler, attempt, kept, answer }
 }
 
 pub fn Mark.solid(self) -> Solid { @attempt.request.pass.solid }
 
 pub fn Mark.is_right(self) -> Bool { @answer == @solid() }
 
-pub fn Mark.stars(self) -> Stars {
-  if @attempt.outcome is :kept(verdict) { verdict.stars() } else { 0 }
-}
+pub fn Mark.stars(self) -> Stars { @kept?.verdict.stars() else 0 }
 
-pub fn Mark.points(self) -> Int { @stars() + if @is_right() { name_points } else { 0 } }
+pub fn Mark.points(self) -> Int {
+  @stars() + if @is_right() { name_points } else { 0 }
+}
 
 pub type Trial { pub readonly is_slow: Bool, pub readonly marks: List<Mark> = [] }
   claim @marks.size <= 5
@@ -48,7 +64,11 @@ pub fn Trial.new(is_slow: Bool) -> Trial {
   Trial { is_slow }
 }
 
-pub fn Trial.is_finished(self) -> Bool { @marks.size == round_count }
+pub fn Trial.is_finished(self) -> Bool {
+  claim result == (@marks.size == 5)
+
+  @marks.size == round_count
+}
 
 pub fn Trial.next_round(self) -> RoundNumber { @marks.size + 1 }
 
