@@ -45,6 +45,11 @@ pub fn Audition.step(edit self) -> Finding? {
   claim if result is some(:suits(candidate)) { candidate.number == @number }
   claim if result is some(:passed_over) { is_unsuitable(@commission.request) }
 
+  // Those who are passed over stay new, and so are heard again on each visit. This one look settles
+  // most of them.
+  likeliest = min(@commission.request.tick, earliest_acceptance - 1)
+  if @tick == 0 and @commission.request.verdict_at(likeliest).is_accepted() { return :passed_over }
+
   if @commission.request.verdict_at(@tick).is_accepted() {
     if @tick < earliest_acceptance { return :passed_over }
     return :suits(Candidate { number: @number, commission: @commission, first_accepted: @tick })

@@ -18,3 +18,16 @@ test "the next in line is the lowest who's neither met nor passed over" {
   expect next_in_line(0, Set.of([4, 1, 6]), Set.of([3, 2])) == 5
   expect next_in_line(5, Set.of([6]), Set()) == 7
 }
+
+test "an audition agrees with judging every tick of the pass" {
+  set_time_limit(2m)
+  number = each(20..=45)
+  request = Commission(:traveler(number)).request
+  first =
+    List.filled_by(601, tick => tick).first_where(tick => request.verdict_at(tick).is_accepted())
+  match audition(number) {
+    :suits(candidate) =>
+      expect first == candidate.first_accepted and candidate.first_accepted >= 160
+    :passed_over => expect first is some(tick) and tick < 160
+  }
+}
