@@ -1,10 +1,12 @@
 // Finished trials, and the bests that come of them.
-import test_tabs { BrowserTab, becomes_true, css, wait }
+import test_tabs { BrowserTab, becomes_true, css, role, wait }
 import ./paint/lighthouse { lamp_place }
 import ./playing {
   Play, answer, begin_trial, bests, client_on_show, come_back, enter_town, fifteen,
   grades_next_time, picture, play_round, play_trial, tally, wait_for_tick,
 }
+import ./rules/candidate { suitable }
+import ./rules/fog { Fog }
 import ./rules/scorecard { Turn, card_text, fifteen_turns, missed_turns }
 
 with test_tabs
@@ -70,12 +72,13 @@ test "a trial's best, slices and travelers are all there after a reload, and in 
   expect counted_bests(second) == ["15 of 25", "none yet"]
 }
 
-test "half speed has a best of its own" {
+test "half speed has the same fog, and a best of its own" {
   set_time_limit(4m)
   tab = enter_town()
   tab.click("Half speed")
   _ = begin_trial(tab)
   _ = play_trial(tab, fifteen, is_slow: true)
+  expect tab.is_visible(role(:img, "Fog hid steps {Fog(suitable(5), 5).fall} to 330"))
   expect summary(tab) == ["15 of 25", "A new best at half speed!"]
   come_back(tab)
   expect counted_bests(tab) == ["none yet", "15 of 25"] and lamps(tab) == three_lamps
