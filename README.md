@@ -18,6 +18,12 @@ An accepted slice goes to its owner's yard. Travelers keep coming too, each with
 
 When waiting for the chalk is too easy, take the trial by fog, from the town's panel. Fog hides five travelers' visitors before they're right, so you have to foresee each moment, and then name the solid. Your best lights the lighthouse.
 
+## Open questions
+
+- **Should a press in the fog on an empty plane be ignored?** The ticket says so, and it is. But that does tell the player that the plane is empty, which is the one thing that the fog gives away.
+- **Which steps are "fogged"?** The timeline shades those from the fog's fall to the end of the attempt. It could shade the rest of the pass too.
+- **Is a first trial with no points a new best?** It's taken to be, since there was none before.
+
 ## The rules
 
 - **Every slice is the true intersection** of the solid and the plane. A solid is a closed mesh, so its curves are made of small facets, and the mesh that's cut is the one that's revealed. A corner that's exactly in the plane counts as just below it.
@@ -45,14 +51,15 @@ These three must always hold.
 
 And these are the rest.
 
-- **Each of the five rounds takes the lowest-numbered traveler who hasn't been met and would accept no slice before step 160.** Those who are passed over stay new. If another tab meets the traveler before the visitor is called, the next takes their place. They're found in the background, once the storage has been read.
+- **Each of the five rounds takes the lowest-numbered traveler who hasn't been met and would accept no slice before step 160.** Those who are passed over stay new. If another tab meets the traveler before the visitor is called, the next takes their place. They're found in the background, once the storage has been read, usually in half a second. Those who were passed over are heard again on each visit, so its first round takes about 3 s to find after 20 trials, and 14 s after 100.
 - **The speed is fixed when the trial begins,** whatever another tab chooses. The chalk can be switched before any call.
 - **The fog falls before the first step that the traveler would accept:** 10 to 20 steps before in round one, 20 to 40 in round two, and so on, up to 50 to 100. The traveler's number decides where in that range. It gathers for 15 steps beforehand. From its fall the slice, its echoes, its counts and its bells are gone, and the crowd looks about. The request and the chalk stay.
 - **A press keeps that step's true slice,** which is saved at once and judged as ever.
 - **When the attempt ends, the fog lifts and the question is "What was it?"** There's one answer and no time limit, and "Kept slices" is shut. So that a repeated or held press can't answer, no name has the focus, and the names only wake once they've been left alone for a second.
 - **The reveal has no "Try again".** Its timeline shades the steps from the fog's fall to the end of the attempt, and so none if the press came first. The traveler is served or waiting as ever, and has no fog outside the trial.
 - **A round earns its stars, and two points for the right name,** so 25 is perfect. A total is a new best if it beats every trial at its speed that was saved before it. So a tie isn't, and a first trial is, even with no points.
-- **A trial is saved at its fifth answer,** as a record of its own with its speed, its presses and its answers. Each speed has its own best, which is worked out from those each time that the page opens, whatever total was saved. Until that's done, the panel says that it's still counting. A record that can't be read, or hasn't five different travelers in rising order, is ignored and left as it is.
+- **A trial is saved at its fifth answer,** as a record of its own with its speed, its presses and its answers. Each speed has its own best, which is worked out from those each time that the page opens, whatever total was saved. Until that's done, the panel says that it's still counting. A record that can't be read, or hasn't five different travelers in rising order, is ignored and left as it is. The travelers in one that can be read count as met. If the browser refuses to save a trial, the page says so, as it does for a slice.
+- **"Never seen" means not met when the visitor is called.** It relies on the saved meetings, so another tab can't know of one that the browser refused to save. Nor does anything stop a player from watching the same traveler in another tab after the call.
 - **The lighthouse lights one of its five lamps for every full five points of the higher best.**
 - **A trial can be left before any call or from any reveal,** and a reload leaves it too. An unfinished one has no score, but its slices and meetings stay.
 
@@ -76,8 +83,8 @@ These hold for every input, for calls that return. Each ends with where its proo
 
 - A press keeps a slice if and only if a pass is running and the plane isn't empty, and it then ends the pass. What it keeps cuts again to the attempt's current slice, and has the verdict that the attempt shows.
 - That slice can't be copied or dropped, and can only go to the function that records it. Nothing else calls the function that saves one. That the keys and buttons make a press, and that it's saved once, is only tested.
-- The pass only moves in the frame loop, which paints before it waits for the next frame. During a pass, the slice that it paints as the visitor is the attempt's current one. That the loop hands over the current round, and the pixels themselves, are only tested.
-- A pass that has begun only goes forward, and the reveal comes when and only when it ends, by a press or at the last step. Apart from on the welcome screen, the solid's facets aren't painted before that. That its name and its timeline stay hidden, and that the page never swaps its round for a new one, are only tested.
+- The pass only moves in the frame loop, which paints before it waits for the next frame. During a pass, the slice that it paints as the visitor is the attempt's current one, and only the fog leaves it out. That the loop hands over the current round, and the pixels themselves, are only tested.
+- A pass that has begun only goes forward, and the reveal, or a trial's question, comes when and only when it ends, by a press or at the last step. Apart from on the welcome screen, the solid's facets aren't painted before that. That its name and its timeline stay hidden, and that the page never swaps its round for a new one, are only tested.
 
 **The reveal**
 
@@ -90,13 +97,23 @@ These hold for every input, for calls that return. Each ends with where its proo
 - Whenever a traveler's visitor is called, the meeting goes to the function that saves it. That it reaches the storage and other tabs is only tested.
 - Those who wait are just those who've been met and have no accepted or unjudged slice, lowest first, each once. The counting goes on if and only if some traveler's slice is unjudged, and after it everyone who's been met is either served or waiting. What the panel shows of this is only tested.
 
+**The trial**
+
+- A round's traveler accepts no slice before step 160, and nobody is passed over unless they'd accept one, or none at all. The next to be heard is the lowest after the last round's who's neither met nor passed over. That the page's search joins these up, and stays off the page's own thread, is only tested.
+- A trial's visitor can be called if and only if its request is on show and its traveler isn't among those met. No traveler comes twice in a trial, its speed never changes, and no answer can be taken back. That the page hands over the right list of those met, and runs the pass at that speed, is only tested.
+- Every round of a trial has fog, and no other pass has any. In round n it falls 10n to 20n steps before the first that's accepted. That it varies by traveler, and how it gathers, are only tested.
+- In the fog no slice, echo or kept slice is painted, the crowd is given nothing to watch, the round gives out no counts, and the slice's bells don't ring, even as the pass ends. That nothing else in the picture or the page's text follows the slice is only tested.
+- From the call, the only way on is through the pass and the question to the reveal, which comes with the answer. A round's solid isn't painted until then. That it isn't named, that "Kept slices" is shut, and that a repeated or held press can't answer, are only tested.
+- A round earns its true stars and two points for the right name. The record that's made of a trial, once it's judged, comes to the total of its rounds, whatever total it carries. Only the function that takes an answer can save one. That it does so at the fifth, and that the record reaches the storage, are only tested.
+- A best is what one judged trial at that speed earned, and no other judged one earned more. More trials or judgments never lower it, and a tie doesn't beat it. A lamp is lit for every full five points of the higher of two bests. That every saved trial is read and judged, that none is replaced, and what the panel and the lighthouse show, are only tested.
+
 The claims about which code may paint, move or save rely on Stet's experimental model of a page.
 
 **The archive**
 
 - The record that's made for a slice has its client and its step, and putting the records in order loses none. Only the preferences write to the part of the storage where earlier versions saved their list. That they leave that list alone, and that each record reaches the storage, are only tested.
 - Saving a slice adds one record, under a key that ends in a new random id, and leaves every other as it was, however many there are. The prover can't follow the library's one call that does it, so that call is checked each time, and undone if it loses a record.
-- The compiler lets only saving.stet and meetings.stet write records, each opens just one set of them, and other files can change the slices' only by adding one. It wouldn't stop a new task in saving.stet, or a raw write in either of those two files. For those there's only a test, with 150 and 1,100 records.
+- The compiler lets only saving.stet, meetings.stet and trials.stet write records, each opens just one set of them, and other files can change the slices' only by adding one. It wouldn't stop a new task in saving.stet, or a raw write in any of those three files. For those there's only a test, with 150 and 1,100 records.
 - When that list is sorted out entry by entry, each one that stands for a kept slice is read, each of the others is set aside, and none is made up. Finding that list in the text, and the storage itself, are only tested.
 
 ## What's checked as it runs
@@ -111,6 +128,7 @@ Each cut panics if an outline doesn't close, or if two triangles lie on the same
 - The town's twelve passes and nine travelers' haven't changed at any step, even by a turn or a mirroring, and nor have their requested steps or a sample of their scores. For the first sixty travelers, the requested step is pinned.
 - Saving: damaged entries, false scores, a worker that won't load, and random runs of presses and reloads in two tabs, with storage that fills up. Killing a real browser, one that refuses to open its storage, asking for a traveler before the storage has been read, and that a panic keeps a bad save off the disk, were only tried by hand.
 - Travelers: random runs of calls, misses, presses and reloads in two tabs, and a hundred waiting. That the page keeps its frame rate with 100 and 1,000 was measured by hand.
+- The trial: the ticket's eight cases, a tie, damaged and false records, a worker that won't load, and repeated and held presses by key, mouse and finger. In the fog, two different passes give the same sampled pixels, and one pass the same text and no notes. That the page keeps its frame rate while a traveler is found, with up to 100 saved trials, was measured by hand.
 - What's drawn and handled: the figures in the panel, some of the canvas's pixels, the revealed solid and the slice's outline against lines of sight, repeated and held presses, the keyboard on every button, half speed, hidden tabs, a small phone, and the result's buttons and hint at eight sizes. The sound is run, but nothing checks how it sounds.
 
 ## The code
@@ -120,11 +138,11 @@ It's all in site/src.
 | Where | What |
 |-|-|
 | solids/ | The twelve meshes, and the tools that model them |
-| rules/ | Cutting, likeness, passes, requests, the welcome screen's pass, the round, the ledger and the saved archive, with most of the claims |
+| rules/ | Cutting, likeness, passes, requests, the welcome screen's pass, the round, the trial with its fog and its scores, the ledger and the saved archive, with most of the claims |
 | paint/ | The camera, and what's painted on the canvas |
-| views/ | The panel, the timeline and the cabinet of kept slices |
-| The top | The page, its state, its saving and its frame loop, with the claims about what they may call |
+| views/ | The panel, the trial's question and summary, the timeline and the cabinet of kept slices |
+| The top | The page, its state, its saving, its search for a trial's travelers and its frame loop, with the claims about what they may call |
 
-A kept slice is saved as whose it was and its step, and is cut and judged again from those. So changing a solid, a pass, a request or the likeness changes what players have kept, and rules/client.tests fails to say so.
+A kept slice is saved as whose it was and its step, and is cut and judged again from those. So changing a solid, a pass, a request or the likeness changes what players have kept, and their bests, and rules/client.tests fails to say so.
 
-The page uses Stet's look, dialog, menus, tooltips, icons and gestures. It leaves widgets/combobox and extra/data_table, since the waiting travelers are one short choice with nothing to search or sort, widgets/shortcuts, since Freeze is the only command and needs no palette or help sheet, and extra/zoomable, which moves a flat picture where this needs a camera.
+The page uses Stet's look, dialog, menus, tooltips, icons and gestures, and extra/data_table for the trial's summary. It leaves widgets/combobox, since the waiting travelers and the twelve names are each one short choice with nothing to search, widgets/shortcuts, since Freeze is the only command and needs no palette or help sheet, and extra/zoomable, which moves a flat picture where this needs a camera.
