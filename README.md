@@ -11,23 +11,19 @@ It's written in Stet, whose pages are experimental. It has only been tried in Ch
 ## How to play
 
 1. Choose one of the town's twelve requests, from the list or by its yard, and call the visitor.
-2. Watch the square. You get one press: Space, Enter, the Freeze button or a tap on the town.
+2. Watch the square, where the chalk outline turns green while the pieces and holes are right. You get one press: Space, Enter, the Freeze button or a tap on the town.
 3. Look at the solid. Drag to turn, scroll or pinch to zoom, and slide the needle to wind the pass. With a keyboard, tab to the picture and use the arrow keys, + and -. The graph shows what each moment would have earned.
 
 An accepted slice goes to its owner's yard. Travelers keep coming too, each with a new pass, and any that you don't serve will wait. Half speed makes the game easier, and turning off the chalk outline makes it harder.
 
 When waiting for the chalk is too easy, take the trial by fog, from the town's panel. Fog hides five travelers' visitors before they're right, so you have to foresee each moment, and then name the solid. Your best lights the lighthouse.
 
-## Open questions
-
-- **Should a press in the fog on an empty plane be ignored?** The ticket says so, and it is. But that does tell the player that the plane is empty, which is the one thing that the fog gives away.
-- **Which steps are "fogged"?** The timeline shades those from the fog's fall to the end of the attempt. It could shade the rest of the pass too.
-- **Is a first trial with no points a new best?** It's taken to be, since there was none before.
-
 ## The rules
 
 - **Every slice is the true intersection** of the solid and the plane. A solid is a closed mesh, so its curves are made of small facets, and the mesh that's cut is the one that's revealed. A corner that's exactly in the plane counts as just below it.
 - **Pieces and holes must match exactly** before likeness is scored.
+- **During a pass, the chalk in the square is lit while the slice on show has exactly the request's pieces and holes.** It's then an unbroken green line, a little bolder, and otherwise it's dashed blue. It changes on the very step, with no fade and no sound, and likeness plays no part. An empty plane never lights it, and nor does a slice in the trial's fog. It's unlit before the call and once the attempt has ended, and the yards' outlines and the request's sketch never light. While it's lit, the picture's description ends with ", and the chalk is lit". With "Chalk outline" off there's no chalk, and neither the description nor the hint speaks of it.
+- **The chalk is never lit for a slice that would be refused for its pieces or holes,** and it has no bearing on what a press keeps or earns.
 - **Likeness** is the area that both shapes cover, as a share of the area that either covers. Their centers are put together and the slice is turned to fit best, but it's never resized or mirrored. It's sampled along 180 rays, turns are tried every half degree, and it's rounded to a whole percent. One star, at 80%, is enough to be accepted, and the others come at 90% and 96%.
 - **Every request is a slice of its own pass.** A pass is 600 steps in ten seconds, and is the same each time that it's tried.
 - **A press keeps the slice on show, forever.** Refused slices are kept too, under "Kept slices", and a yard has the best that was accepted. Each is saved by itself in this browser's storage, where it outlasts a crash. The page never removes or replaces one. A press counts as it begins, and one on an empty plane does nothing.
@@ -45,7 +41,7 @@ When waiting for the chalk is too easy, take the trial by fog, from the town's p
 
 These three must always hold.
 
-- **From the fog's fall until the attempt ends, nothing that's seen, heard or read out depends on the hidden slice.** The one exception is the ticket's own: an empty plane still ignores a press.
+- **From the fog's fall until the attempt ends, nothing that's seen, heard or read out depends on the hidden slice.** The one exception is that an empty plane still ignores a press.
 - **The tab doesn't show or name a round's solid until it's been answered,** and the reveal always follows the answer.
 - **A best is just what five presses or misses, and five answers, earned on passes that had never been seen.** Playing never lowers it.
 
@@ -53,7 +49,7 @@ And these are the rest.
 
 - **Each of the five rounds takes the lowest-numbered traveler who hasn't been met and would accept no slice before step 160.** Those who are passed over stay new. If another tab meets the traveler before the visitor is called, the next takes their place. They're found in the background, once the storage has been read, usually in half a second. Those who were passed over are heard again on each visit, so its first round takes about 3 s to find after 20 trials, and 14 s after 100.
 - **The speed is fixed when the trial begins,** whatever another tab chooses. The chalk can be switched before any call.
-- **The fog falls before the first step that the traveler would accept:** 10 to 20 steps before in round one, 20 to 40 in round two, and so on, up to 50 to 100. The traveler's number decides where in that range. It gathers for 15 steps beforehand. From its fall the slice, its echoes, its counts and its bells are gone, and the crowd looks about. The request and the chalk stay.
+- **The fog falls before the first step that the traveler would accept:** 10 to 20 steps before in round one, 20 to 40 in round two, and so on, up to 50 to 100. The traveler's number decides where in that range. It gathers for 15 steps beforehand. From its fall the slice, its echoes, its counts and its bells are gone, and the crowd looks about. The request and the chalk stay, but the chalk is unlit from the fall, since its light would give away the hidden counts. Until then it lights as in any pass.
 - **A press keeps that step's true slice,** which is saved at once and judged as ever.
 - **When the attempt ends, the fog lifts and the question is "What was it?"** There's one answer and no time limit, and "Kept slices" is shut. So that a repeated or held press can't answer, no name has the focus, and the names only wake once they've been left alone for a second.
 - **The reveal has no "Try again".** Its timeline shades the steps from the fog's fall to the end of the attempt, and so none if the press came first. The traveler is served or waiting as ever, and has no fog outside the trial.
