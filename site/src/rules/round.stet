@@ -112,6 +112,27 @@ pub fn Round.counts_in_sight(self) -> Counts? {
   if @fog is some(fog) and fog.hides(@attempt.tick) { none } else { @attempt.slice.counts() }
 }
 
+// Whether the chalk in the square is lit, for a player who has it on.
+pub fn Round.lights_chalk(self) -> Bool {
+  spec wanted = @commission.request.wanted
+  claim result
+    == (@screen == :watching
+      and not @is_fogged()
+      and not @attempt.slice.is_empty()
+      and @attempt.slice.counts().pieces == wanted.counts().pieces
+      and @attempt.slice.counts().holes == wanted.counts().holes)
+
+  // It never invites a press that would be refused for its pieces or holes.
+  claim if result { @commission.request.verdict_at(@attempt.tick) != :miscounted }
+
+  // It tells nothing of a slice that the fog hides.
+  claim if @fog is some(fog) and @attempt.tick >= fog.fall { not result }
+
+  @screen == :watching
+    and not @attempt.slice.is_empty()
+    and @counts_in_sight() == @commission.request.wanted.counts()
+}
+
 pub fn Round.pass_on_show(self) -> read Pass {
   claim identical(result, if @screen == :welcome { welcome_pass() } else { @attempt.request.pass })
 

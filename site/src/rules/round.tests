@@ -1,5 +1,6 @@
 import ./candidate { suitable }
 import ./errand { Errand }
+import ./verdict { Verdict }
 
 fn pressed(edit round: Round) -> Keepsake? {
   fresh = try round.press()
@@ -55,4 +56,48 @@ test "a trial calls no traveler who's been met, and gives no second try" {
   round.leave_trial()
   round.advance(600)
   expect round.trial is not none and not round.start(Set())
+}
+
+// Calls the visitor, and lets the whole pass go by a tick at a time.
+fn ticks_with_lit_chalk(take round: Round) -> List<Int> {
+  expect not round.lights_chalk() and round.start(Set())
+  var lit = List<Int>()
+  for tick in 0..=last_tick {
+    if round.lights_chalk() { lit.push(tick) }
+    round.advance(1)
+  }
+
+  lit
+}
+
+fn ticks_through(first: Int, last: Int) -> List<Int> {
+  List.filled_by(last - first + 1, i => first + i)
+}
+
+test "the chalk is lit at just the ticks that have the right pieces and holes" {
+  (commission, first, last) = each(
+    (Commission(:citizen(:pen)), 128, 313),
+    (Commission(:citizen(:table)), 5, 595),
+    (Commission(:citizen(:stable)), 275, 325),
+    (Commission(:traveler(5)), 313, 342),
+  )
+  var round = Round(commission)
+  round.choose(commission)
+  expect ticks_with_lit_chalk(round) == ticks_through(first, last)
+}
+
+test "a poor likeness lights the chalk too, and a press puts it out" {
+  var round = Round(Commission(:citizen(:pen)))
+  expect round.start(Set())
+  round.advance(200)
+  expect round.lights_chalk()
+  expect pressed(edit round)?.verdict == Verdict.scored(40) and not round.lights_chalk()
+}
+
+test "in a trial the chalk lights as in any pass, but only until the fog falls" {
+  candidate = suitable(2)
+  fall = Fog(candidate, 1).fall
+  in_clear_air = ticks_with_lit_chalk(Round(candidate.commission))
+  expect in_clear_air.has(fall - 1) and in_clear_air.has(fall)
+  expect ticks_with_lit_chalk(trial_with(candidate)) == in_clear_air.filter(tick => tick < fall)
 }
