@@ -32,6 +32,9 @@ claim never uses visitor.paint_waterline except [scene.paint_scene]
 claim never uses visitor.paint_slice_through_solid except [scene.paint_scene]
 claim never uses visitor.paint_echo except [scene.paint_scene]
 
+// Nor does anything else light the chalk.
+claim never uses visitor.paint_lit_chalk except [scene.paint_scene]
+
 // The slice's bells are only rung by the function that knows about the fog.
 claim never uses sound.play_counts except [game.ring_for_change]
 

@@ -4,6 +4,10 @@ import ./solids/solid { Solid }
 
 with test_tabs
 
+// The rug and the table each want just that, so it lights their chalk.
+const one_piece_in_view =
+  "The square, where the slice has 1 piece and no holes, and the chalk is lit"
+
 test "the page opens on a town that floats in the dark" {
   tab = open_tab("/")
   tab.resize(1280, 800)
@@ -20,7 +24,7 @@ test "a key, the button or the picture freezes the visitor, which is then reveal
   tab = enter_town()
   tab.click("Call the visitor")
   wait_for_tick(60)
-  expect picture(tab) == "The square, where the slice has 1 piece and no holes"
+  expect picture(tab) == one_piece_in_view
   match each(0..5) {
     0 => tab.key_down("space")
     1 => tab.press("enter")
@@ -50,7 +54,7 @@ test "nor does letting go of that press once it has arrived" {
   tab.pointer_down()
   wait(400ms)
   tab.pointer_up()
-  expect picture(tab) == "The square, where the slice has 1 piece and no holes"
+  expect picture(tab) == one_piece_in_view
 }
 
 type Control = space | enter | button | picture | finger_on_button | finger_on_picture
@@ -91,7 +95,7 @@ test "however a press is made, only the moment at which it begins counts" {
   if has_arrived {
     expect tab.is_visible("3.00 s early")
   } else {
-    expect picture(tab) == "The square, where the slice has 1 piece and no holes"
+    expect picture(tab) == one_piece_in_view
   }
 }
 
@@ -191,7 +195,7 @@ test "a pass waits while its tab is hidden" {
   wait(1m)
   tab.show()
   wait(200ms)
-  expect picture(tab) == "The square, where the slice has 1 piece and no holes"
+  expect picture(tab) == one_piece_in_view
 }
 
 test "every screen fits a small phone, with its main button in sight" {

@@ -9,7 +9,8 @@ import ./paint/mist { paint_mist }
 import ./paint/sky { paint_sky }
 import ./paint/town { paint_buildings, paint_ground }
 import ./paint/visitor {
-  paint_chalk, paint_echo, paint_kept, paint_slice, paint_slice_through_solid, paint_waterline,
+  paint_chalk, paint_echo, paint_kept, paint_lit_chalk, paint_slice, paint_slice_through_solid,
+  paint_waterline,
 }
 import ./paint/yard { center_of, paint_choice, paint_owner, paint_thing }
 import ./preferences
@@ -58,6 +59,11 @@ pub fn paint_scene(brush: Brush, round: Round, tick: Tick) {
     if round.screen is :watching | :naming { identical(slice, round.attempt.slice) }
   }
 
+  // Only the request's outline in the square is ever lit, and only when the round lights it.
+  claim before paint_lit_chalk(_, outline) {
+    round.lights_chalk() and identical(outline, round.commission.request.wanted)
+  }
+
   // The solid and its slice belong to the same pass and the same tick.
   claim before halves(points, faces, lens) {
     identical(points, shown.points_at(tick))
@@ -101,7 +107,11 @@ pub fn paint_scene(brush: Brush, round: Round, tick: Tick) {
 
   if round.is_fogged() { paint_fogged_square(brush) } else { paint_square(brush, round, slice) }
   if game.screen is not :welcome | :seeking | :summary and preferences.chosen.shows_chalk {
-    brush.faded(1.0 - depth, () => paint_chalk(brush, game.request.wanted))
+    if round.lights_chalk() {
+      paint_lit_chalk(brush, round.commission.request.wanted)
+    } else {
+      brush.faded(1.0 - depth, () => paint_chalk(brush, game.request.wanted))
+    }
   }
 
   brush.faded(1.0 - 0.35 * depth, () => paint_yards(brush))

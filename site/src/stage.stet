@@ -5,6 +5,7 @@ import extra/gestures
 import ./game
 import ./paint/brush { Brush }
 import ./paint/yard { errand_at }
+import ./preferences
 import ./progress
 import ./rules/scorecard { lamp_count }
 import ./scene { paint_scene }
@@ -24,7 +25,9 @@ live description = match game.screen {
   :town | :seeking | :briefing | :summary =>
     "The town from above, with {progress.lamps} of the lighthouse's {lamp_count} lamps lit"
   :watching => if game.counts_in_sight is some(counts) {
-    "The square, where the slice has {counts_in_words(counts)}"
+    is_lit = preferences.chosen.shows_chalk and game.round.lights_chalk()
+    ending = if is_lit { ", and the chalk is lit" } else { "" }
+    "The square, where the slice has {counts_in_words(counts)}{ending}"
   } else {
     "The square, hidden by fog"
   }

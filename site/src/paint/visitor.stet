@@ -4,6 +4,7 @@ import ./brush { Brush, ink }
 
 const slice_color = "#f26b3a"
 const edge_color = "#fff6e6"
+const chalk_tint = "#2f62c412"
 
 pub fn paint_slice(brush: Brush, slice: Slice) {
   brush.trace_slice(slice)
@@ -32,8 +33,17 @@ pub fn paint_slice_through_solid(brush: Brush, slice: Slice, opacity: F64) {
 // The outline that a citizen has drawn on the ground, to show what's wanted.
 pub fn paint_chalk(brush: Brush, slice: Slice) {
   brush.trace_slice(slice)
-  brush.fill("#2f62c412")
+  brush.fill(chalk_tint)
   brush.dash("#2f62c4", max(0.018, 1.3 / brush.lens.scale))
+}
+
+// Green alone is hard to tell from the slice's orange, so the line has a pale rim.
+pub fn paint_lit_chalk(brush: Brush, slice: Slice) {
+  width = max(0.028, 2.4 / brush.lens.scale)
+  brush.trace_slice(slice)
+  brush.fill(chalk_tint)
+  brush.stroke(edge_color, 1.7 * width)
+  brush.stroke("#0a8a3a", width)
 }
 
 // The slice that a press has kept stays in the plane while its solid moves on.
