@@ -201,6 +201,7 @@ h1 em, h2 em { color: var(--slice); }
   .panel::after { content: ""; }
   .actions { position: sticky; bottom: 0.75rem; }
   .actions button.freeze { min-height: 4rem; }
+  .on-watching .trial-bar ~ .hint { font-size: 0.8rem; line-height: 1.25; }
   .note { grid-template-columns: 4.75rem minmax(0, 1fr); gap: 0.6rem 0.85rem; padding: 0.75rem; }
   .thresholds { display: none; }
   .welcome { gap: 0.75rem; }

@@ -213,3 +213,29 @@ test "in a trial the chalk goes out as the fog falls, though the hidden counts a
   wait(1s)
   expect look_along(tab, request.wanted) == :dashed_blue and not is_said_to_be_lit(tab)
 }
+
+test "the hint says what green means if the chalk is on, and a phone shows all of it" {
+  set_time_limit(2m)
+  (is_trial, shows_chalk, advice) = each(
+    (
+      false,
+      true,
+      "Wait until the visitor fills the chalk outline. Green means the right pieces and holes. ",
+    ),
+    (false, false, ""),
+    (
+      true,
+      true,
+      "The visitor goes on in the fog, so judge the moment. Before the fog, green means the right pieces and holes. ",
+    ),
+    (true, false, "The visitor goes on in the fog, so judge the moment. "),
+  )
+  tab = on_a_phone()
+  if not shows_chalk { tab.click("Chalk outline") }
+  if is_trial { _ = begin_trial(tab) } else { choose(tab, "A sheep pen") }
+  tab.click("Call the visitor")
+  expect tab.texts(css(".hint"))
+    == ["{advice}You get one press: this button, Space, or a tap on the town."]
+  hint = tab.bounding_box(css(".hint"))
+  expect hint.y + hint.height <= 800.0 and not hint.overlaps(tab.bounding_box("Freeze"))
+}
