@@ -123,7 +123,9 @@ pub fn Round.lights_chalk(self) -> Bool {
       and @attempt.slice.counts().holes == wanted.counts().holes)
 
   // It never invites a press that would be refused for its pieces or holes.
-  claim if result { @commission.request.verdict_at(@attempt.tick) != :miscounted }
+  claim if @commission.request.verdict_at(@attempt.tick) returns verdict {
+    if verdict == :miscounted { not result }
+  }
 
   // It tells nothing of a slice that the fog hides.
   claim if @fog is some(fog) and @attempt.tick >= fog.fall { not result }

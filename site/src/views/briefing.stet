@@ -67,7 +67,9 @@ pub view Watching() {
   <p class="hint">
     if game.trial is not none {
       "The visitor goes on in the fog, so judge the moment. "
-      if preferences.chosen.shows_chalk { "Before the fog, green means the right pieces and holes. " }
+      if preferences.chosen.shows_chalk {
+        "Before the fog, green means the right pieces and holes. "
+      }
     } else if preferences.chosen.shows_chalk {
       "Wait until the visitor fills the chalk outline. Green means the right pieces and holes. "
     }
