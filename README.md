@@ -22,7 +22,7 @@ When waiting for the chalk is too easy, take the trial by fog, from the town's p
 
 - **Every slice is the true intersection** of the solid and the plane. A solid is a closed mesh, so its curves are made of small facets, and the mesh that's cut is the one that's revealed. A corner that's exactly in the plane counts as just below it.
 - **Pieces and holes must match exactly** before likeness is scored.
-- **During a pass, the chalk in the square is lit while the slice on show has exactly the request's pieces and holes.** It's then an unbroken green line, a little bolder, and otherwise it's dashed blue. It changes on the very step, with no fade and no sound, and likeness plays no part. An empty plane never lights it, and nor does a slice in the trial's fog. It's unlit before the call and once the attempt has ended, and the yards' outlines and the request's sketch never light. While it's lit, the picture's description ends with ", and the chalk is lit". With "Chalk outline" off there's no chalk, and neither the description nor the hint speaks of it.
+- **During a pass, the chalk in the square is lit while the slice on show has exactly the request's pieces and holes.** It's then an unbroken green line, a little bolder, and otherwise it's dashed blue. It changes on the very step, with no fade and no sound, and likeness plays no part. An empty plane never lights it, and nor does a slice in the trial's fog. It's unlit before the call and once the attempt has ended, and the yards' outlines and the request's sketch never light. While it's lit, the picture's description ends with ", and the chalk is lit". The hint under Freeze says what green means. With "Chalk outline" off there's no chalk in the square, and neither the description nor the hint speaks of it.
 - **The chalk is never lit for a slice that would be refused for its pieces or holes,** and it has no bearing on what a press keeps or earns.
 - **Likeness** is the area that both shapes cover, as a share of the area that either covers. Their centers are put together and the slice is turned to fit best, but it's never resized or mirrored. It's sampled along 180 rays, turns are tried every half degree, and it's rounded to a whole percent. One star, at 80%, is enough to be accepted, and the others come at 90% and 96%.
 - **Every request is a slice of its own pass.** A pass is 600 steps in ten seconds, and is the same each time that it's tried.
@@ -82,6 +82,11 @@ These hold for every input, for calls that return. Each ends with where its proo
 - The pass only moves in the frame loop, which paints before it waits for the next frame. During a pass, the slice that it paints as the visitor is the attempt's current one, and only the fog leaves it out. That the loop hands over the current round, and the pixels themselves, are only tested.
 - A pass that has begun only goes forward, and the reveal, or a trial's question, comes when and only when it ends, by a press or at the last step. Apart from on the welcome screen, the solid's facets aren't painted before that. That its name and its timeline stay hidden, and that the page never swaps its round for a new one, are only tested.
 
+**The chalk**
+
+- A round lights the chalk if and only if a pass is running, the fog hasn't fallen, and the slice isn't empty and has the request's pieces and holes. So it's never lit for a slice that would be refused for those, or for one that the fog hides.
+- Nothing is painted as lit chalk but the request's outline in the square, and that only when the round lights it. That it's then painted, how it looks, that "Chalk outline" turns it off, and what the description and the hint say, are only tested.
+
 **The reveal**
 
 - The solid and the slice that are painted with it are posed and cut from the same pass, at the same step. That's the attempt's own pass, for a citizen or a traveler, or else the welcome screen's. That the step is the needle's, that the solid is painted at all, and turning it into pixels, are only tested.
@@ -125,6 +130,7 @@ Each cut panics if an outline doesn't close, or if two triangles lie on the same
 - Saving: damaged entries, false scores, a worker that won't load, and random runs of presses and reloads in two tabs, with storage that fills up. Killing a real browser, one that refuses to open its storage, asking for a traveler before the storage has been read, and that a panic keeps a bad save off the disk, were only tried by hand.
 - Travelers: random runs of calls, misses, presses and reloads in two tabs, and a hundred waiting. That the page keeps its frame rate with 100 and 1,000 was measured by hand.
 - The trial: the ticket's eight cases, a tie, damaged and false records, a worker that won't load, and repeated and held presses by key, mouse and finger. In the fog, two different passes give the same sampled pixels, and one pass the same text and no notes. That the page keeps its frame rate while a traveler is found, with up to 100 saved trials, was measured by hand.
+- The chalk: the description at every step of four passes, one of them at half speed too, and the line's pixels at 390 by 800 as it lights, goes out, meets the fog and is turned off. The yards' outlines are sampled before the call, and the sheep pen's during a pass, since the table's is then out of the picture.
 - What's drawn and handled: the figures in the panel, some of the canvas's pixels, the revealed solid and the slice's outline against lines of sight, repeated and held presses, the keyboard on every button, half speed, hidden tabs, a small phone, and the result's buttons and hint at eight sizes. The sound is run, but nothing checks how it sounds.
 
 ## The code
