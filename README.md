@@ -61,61 +61,68 @@ And these are the rest.
 
 ## What's proved
 
-These hold for every input, for calls that return. Each ends with where its proof stops.
+These hold for every input, whenever the code gives an answer. Three jobs lie outside all of the proofs, and are only tested:
+
+- **The controls:** that the keys and buttons use the proved rules, and hand them the current round.
+- **The display:** the panel's words and figures, and the pixels. Where a rule below says what's painted, it's about which shapes go to be painted.
+- **The storage:** that what's saved reaches it and other tabs, and is all read back and judged. So "met", "served", "waiting" and "best" below go by what this tab has read or played. If the storage won't open, that leaves out every earlier visit.
 
 **The slice**
 
-- A pass's slice is made of the closed loops in which the plane meets the solid's own mesh. Each side of a loop runs across a triangle that has corners on both sides of the plane, every such triangle has one, and there are as many sides as such triangles. Only a loop whose area comes to exactly zero is dropped. That the loops enclose just what's inside the solid is only tested, and so are the modeling and turning of the mesh.
-- A loop's corner is on its edge's line to within rounding, unless the edge is all but level or lies far outside the square.
-- Every loop counts once, however small: as a hole if its area is negative, and otherwise as a piece. Working out that area, and so that these are the true pieces and holes, is only tested.
+- A slice is the closed loops in which the plane meets the solid's own mesh. No part of one is made up or left out, except a loop with no area at all. Modeling and turning the mesh, and that the loops enclose just what's inside the solid, are only tested.
+- Each corner of a loop is in line with the mesh's edge that it comes from, to within rounding, unless that edge is all but level or far outside the square.
+- Every loop counts once, however small, as a piece or a hole. That it's counted as the right one of the two is only tested.
 
 **The verdict**
 
 - A slice gets a likeness if and only if it has the request's numbers of pieces and holes, and otherwise gets no stars. Stars come at 80%, 90% and 96%. Measuring the likeness is only tested.
-- Every request is exactly the slice of its pass at some step, and that step's slice passes the count. That it isn't empty, and scores 100%, is only tested.
-- A kept slice's verdict is what its client's request gives at its step, whether it was just pressed or came from the storage. The slice that's chosen for a yard is the closest of those accepted so far, the errand has that slice's stars, and more slices never mean fewer. A traveler counts as served if and only if one of their slices has been judged and accepted. That every saved slice does get judged is only tested.
+- Every request is exactly a slice of its own pass. That it isn't empty, and scores 100%, is only tested.
+- A kept slice has the verdict that it earns, whether it was just pressed or came from the storage.
+- The slice that's chosen for a yard is the closest of those accepted, and the request has that slice's stars. More slices never mean fewer stars.
+- A traveler is served if and only if one of their slices has been judged and accepted.
 
 **The press**
 
-- A press keeps a slice if and only if a pass is running and the plane isn't empty, and it then ends the pass. What it keeps cuts again to the attempt's current slice, and has the verdict that the attempt shows.
-- That slice can't be copied or dropped, and can only go to the function that records it. Nothing else calls the function that saves one. That the keys and buttons make a press, and that it's saved once, is only tested.
-- The pass only moves in the frame loop, which paints before it waits for the next frame. During a pass, the slice that it paints as the visitor is the attempt's current one, and only the fog leaves it out. That the loop hands over the current round, and the pixels themselves, are only tested.
-- A pass that has begun only goes forward, and the reveal, or a trial's question, comes when and only when it ends, by a press or at the last step. Apart from on the welcome screen, the solid's facets aren't painted before that. That its name and its timeline stay hidden, and that the page never swaps its round for a new one, are only tested.
+- A press keeps a slice if and only if a pass is running and the plane isn't empty. It ends the pass, and keeps that step's slice and verdict.
+- During a pass, the slice that's painted is the one that a press would keep, unless the fog hides it. The pass never moves without being painted before the next frame.
+- A pressed slice always goes to be saved, and only a press can save one. That it's saved just once is only tested.
+- A pass only goes forward. The reveal, or a trial's question, comes when and only when the pass ends, by a press or at the last step. The solid isn't painted before that, except on the welcome screen. That its name stays hidden too, and that the page never drops a round partway, are only tested.
 
 **The chalk**
 
-- A round lights the chalk if and only if a pass is running, the fog hasn't fallen, and the slice isn't empty and has the request's pieces and holes. So it's never lit for a slice that would be refused for those, or for one that the fog hides.
-- Nothing is painted as lit chalk but the request's outline in the square, and that only when the round lights it. That it's then painted, how it looks, that "Chalk outline" turns it off, and what the description and the hint say, are only tested.
+- The rule lights the chalk if and only if a pass is running, the fog hasn't fallen, and the slice isn't empty and has the request's pieces and holes. So it's never lit for a slice that would be refused for those.
+- Only the request's outline in the square is ever painted lit, and only when that rule says so. That it does then turn green, and that "Chalk outline" turns it off, are only tested.
 
 **The reveal**
 
-- The solid and the slice that are painted with it are posed and cut from the same pass, at the same step. That's the attempt's own pass, for a citizen or a traveler, or else the welcome screen's. That the step is the needle's, that the solid is painted at all, and turning it into pixels, are only tested.
-- No citizen's or traveler's request has the welcome screen's tumble. That no citizen would accept any of its slices is only tested.
+- The solid and the slice that are painted together come from the same step of the same pass. That's the pass that was just played, or else the welcome screen's. That the solid is painted at all, and at the needle's step, is only tested.
+- Nobody asks for the welcome screen's pass. That no citizen would accept any of its slices is only tested.
 
 **The travelers**
 
-- A traveler counts as met if and only if there's a meeting or a slice for them. The traveler who's picked as new, on entering the town or after any client, hasn't been met. That it's the first such one, and that the buttons use this pick, is only tested.
-- Whenever a traveler's visitor is called, the meeting goes to the function that saves it. That it reaches the storage and other tabs is only tested.
-- Those who wait are just those who've been met and have no accepted or unjudged slice, lowest first, each once. The counting goes on if and only if some traveler's slice is unjudged, and after it everyone who's been met is either served or waiting. What the panel shows of this is only tested.
+- Calling a traveler's visitor always sends the meeting to be saved.
+- A traveler is met if and only if they have a meeting or a slice, and the one who's picked as new hasn't been met. That it's the first such one, and that a saved trial's rounds count as meetings, are only tested.
+- Those who wait are just those who've been met and have no accepted or unjudged slice, lowest first, each once. Once every slice has been judged, everyone who's been met is either served or waiting.
 
 **The trial**
 
-- A round's traveler accepts no slice before step 160, and nobody is passed over unless they'd accept one, or none at all. The next to be heard is the lowest after the last round's who's neither met nor passed over. That the page's search joins these up, and stays off the page's own thread, is only tested.
-- A trial's visitor can be called if and only if its request is on show and its traveler isn't among those met. No traveler comes twice in a trial, its speed never changes, and no answer can be taken back. That the page hands over the right list of those met, and runs the pass at that speed, is only tested.
-- Every round of a trial has fog, and no other pass has any. In round n it falls 10n to 20n steps before the first that's accepted. That it varies by traveler, and how it gathers, are only tested.
-- In the fog no slice, echo or kept slice is painted, the crowd is given nothing to watch, the round gives out no counts, and the slice's bells don't ring, even as the pass ends. That nothing else in the picture or the page's text follows the slice is only tested.
-- From the call, the only way on is through the pass and the question to the reveal, which comes with the answer. A round's solid isn't painted until then. That it isn't named, that "Kept slices" is shut, and that a repeated or held press can't answer, are only tested.
-- A round earns its true stars and two points for the right name. The record that's made of a trial, once it's judged, comes to the total of its rounds, whatever total it carries. Only the function that takes an answer can save one. That it does so at the fifth, and that the record reaches the storage, are only tested.
-- A best is what one judged trial at that speed earned, and no other judged one earned more. More trials or judgments never lower it, and a tie doesn't beat it. A lamp is lit for every full five points of the higher of two bests. That every saved trial is read and judged, that none is replaced, and what the panel and the lighthouse show, are only tested.
+- A round's traveler would accept no slice before step 160. Nobody is passed over unless they'd accept one before then, or none at all. The next to be considered is the lowest after the last round's who's neither met nor passed over. That the page's search follows these steps is only tested.
+- A round's visitor can be called if and only if its request is on show and its traveler hasn't been met. No traveler comes twice in a trial, and no answer can be taken back.
+- A trial keeps the speed that it began at. That its passes run at that speed is only tested.
+- Every round of a trial has fog, and no other pass has any. In round n it falls 10n to 20n steps before the first step that would be accepted. That it varies by traveler, and how it gathers, are only tested.
+- In the fog, the slice and its echoes aren't painted, the crowd has nothing to watch, the counts are withheld and the slice's bells don't ring. That nothing else gives the slice away is only tested.
+- From the call, the only way on is through the pass and the question. The solid isn't painted until the answer, which brings the reveal. That it isn't named, that "Kept slices" is shut, and that a repeated or held press can't answer, are only tested.
+- A round earns its true stars, and two points for the right name. A trial's record comes to the total of its rounds, whatever total was saved with it. Only an answer can save a trial. That the fifth one does, and replaces no other trial, is only tested.
+- A best is the most that any judged trial at that speed earned. More trials never lower it, and a tie doesn't beat it. A lamp is earned for every full five points of the higher best.
+
+**The saved slices**
+
+- A slice's record has whose it was and its step, and putting the records in order loses none.
+- That saving a slice adds one record, and leaves the others as they were, is checked on every save. The prover can't follow the library's call that does it.
+- Only saving.stet, meetings.stet and trials.stet can write records, and other files can change the slices' only by adding one. That those three files never remove one is only tested, with 150 and 1,100 slices.
+- Earlier versions saved all the slices in one list. When a damaged list is sorted out, every sound entry is read, the others are set aside, and none is made up. Only the preferences are written where that list is kept. That they leave it alone, and finding its entries in the saved text, are only tested.
 
 The claims about which code may paint, move or save rely on Stet's experimental model of a page.
-
-**The archive**
-
-- The record that's made for a slice has its client and its step, and putting the records in order loses none. Only the preferences write to the part of the storage where earlier versions saved their list. That they leave that list alone, and that each record reaches the storage, are only tested.
-- Saving a slice adds one record, under a key that ends in a new random id, and leaves every other as it was, however many there are. The prover can't follow the library's one call that does it, so that call is checked each time, and undone if it loses a record.
-- The compiler lets only saving.stet, meetings.stet and trials.stet write records, each opens just one set of them, and other files can change the slices' only by adding one. It wouldn't stop a new task in saving.stet, or a raw write in any of those three files. For those there's only a test, with 150 and 1,100 records.
-- When that list is sorted out entry by entry, each one that stands for a kept slice is read, each of the others is set aside, and none is made up. Finding that list in the text, and the storage itself, are only tested.
 
 ## What's checked as it runs
 
