@@ -29,7 +29,8 @@ When waiting for the chalk is too easy, take the trial by fog, from the town's p
 - **A press keeps the slice on show, forever.** Refused slices are kept too, under "Kept slices", and a yard has the best that was accepted. Each is saved by itself in this browser's storage, where it outlasts a crash. The page never removes or replaces one. A press counts as it begins, and one on an empty plane does nothing.
 - **There's no export, and the game doesn't ask the browser to keep its storage.** So everything goes if the site's data is cleared, whether by the player, by a browser that's short of room, or by Safari after a week away.
 - **A saved entry that can't be read costs no other.** It isn't shown, and is left as it is. Earlier versions saved every slice in one list, under the key "ledger", and may have set others aside under "ledger.unread". Those lists are still read, and never written. Nothing is shown from one that isn't JSON at all.
-- **If the browser refuses to save a slice,** the page says so, and it's saved with that tab's next slice. Until then, the browser asks before the tab is closed. A refused meeting is likewise saved when that tab next calls a traveler's visitor.
+- **Outside a pass, the page never lets you believe that something is saved when the browser has refused it.** While a tab holds a refused slice, meeting, trial or setting, a warning names those kinds, in the title's place and at the top of "Kept slices". It can't be dismissed, and goes once all of them have been saved.
+- **A refused slice is saved with that tab's next slice,** a refused meeting when that tab next calls a traveler's visitor, and a refused trial with that tab's next trial. Until then, the browser asks before the tab is closed. A refused setting is saved with that tab's next setting or slice.
 - **A verdict is always the one that its slice earns.** Saved slices are judged again each time that the page opens, whatever score was saved with them. Each yard's is judged at once, and the rest in the background, between passes. While any traveler's slice is unjudged, the number served says that it's still being counted, and that traveler isn't listed as waiting. It climbs by about a dozen a second, or more slowly if the worker won't load.
 - **A traveler who's offered as new has never been met.** A traveler is met once their visitor has been called, press or no press, and a saved slice counts as a meeting too. Only reading a request doesn't. Meetings are saved, and hold in every tab. The next new traveler is the first unmet one after the traveler on show, or else from the start. One's only offered once the storage has been read.
 - **A traveler who's met and not served is waiting,** and can be chosen from the town's panel, lowest number first, for the same request and pass. What each wants is worked out in the background, and shows as "…" until then.
@@ -42,7 +43,7 @@ When waiting for the chalk is too easy, take the trial by fog, from the town's p
 These three must always hold.
 
 - **From the fog's fall until the attempt ends, nothing that's seen, heard or read out depends on the hidden slice.** The one exception is that an empty plane still ignores a press.
-- **The tab doesn't show or name a round's solid until it's been answered,** and the reveal always follows the answer.
+- **The tab doesn't show or name a round's solid until it's been answered,** and the reveal always follows the answer. Another tab's "Kept slices" can name it, once its slice has been kept.
 - **A best is just what five presses or misses, and five answers, earned on passes that had never been seen.** Playing never lowers it.
 
 And these are the rest.
@@ -54,7 +55,7 @@ And these are the rest.
 - **When the attempt ends, the fog lifts and the question is "What was it?"** There's one answer and no time limit, and "Kept slices" is shut. So that a repeated or held press can't answer, no name has the focus, and the names only wake once they've been left alone for a second.
 - **The reveal has no "Try again".** Its timeline shades the steps from the fog's fall to the end of the attempt, and so none if the press came first. The traveler is served or waiting as ever, and has no fog outside the trial.
 - **A round earns its stars, and two points for the right name,** so 25 is perfect. A total is a new best if it beats every trial at its speed that was saved before it. So a tie isn't, and a first trial is, even with no points.
-- **A trial is saved at its fifth answer,** as a record of its own with its speed, its presses and its answers. Each speed has its own best, which is worked out from those each time that the page opens, whatever total was saved. Until that's done, the panel says that it's still counting. A record that can't be read, or hasn't five different travelers in rising order, is ignored and left as it is. The travelers in one that can be read count as met. If the browser refuses to save a trial, the page says so, as it does for a slice.
+- **A trial is saved at its fifth answer,** as a record of its own with its speed, its presses and its answers. Each speed has its own best, which is worked out from those each time that the page opens, whatever total was saved. Until that's done, the panel says that it's still counting. A record that can't be read, or hasn't five different travelers in rising order, is ignored and left as it is. The travelers in one that can be read count as met.
 - **"Never seen" means not met when the visitor is called.** It relies on the saved meetings, so another tab can't know of one that the browser refused to save. Nor does anything stop a player from watching the same traveler in another tab after the call.
 - **The lighthouse lights one of its five lamps for every full five points of the higher best.**
 - **A trial can be left before any call or from any reveal,** and a reload leaves it too. An unfinished one has no score, but its slices and meetings stay.

@@ -24,6 +24,7 @@ import ./views/rounds { RoundBriefing, Seeking, TrialBar }
 import ./views/summary { Summary }
 import ./views/tally { Tally }
 import ./views/timeline { Timeline }
+import ./views/warning { Warning }
 
 // Whichever handler or task it is, the solid and its slice are only painted by `paint_scene`.
 claim never uses glaze.paint_facets except [scene.paint_scene]
@@ -98,6 +99,7 @@ view Page() {
 view Header() {
   var is_cabinet_open = false
   live has_sound = preferences.chosen.has_sound
+  live is_warning = warning.has_unsaved and game.screen != :watching
 
   // Space and Enter belong to this button while it has the focus, so it hands that back in a pass.
   fn switch_sound() {
@@ -106,7 +108,9 @@ view Header() {
   }
 
   <header>
-    <h1>"A Visitor " <em>"in Slices"</em></h1>
+    // The warning takes the title's place, which is always in sight, and so covers nothing.
+    <h1 class.sr-only={@is_warning}>"A Visitor " <em>"in Slices"</em></h1>
+    if @is_warning { <Warning/> }
     <button
       class="ghost icon"
       aria-label="Sound"

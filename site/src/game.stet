@@ -128,6 +128,7 @@ pub fn start() {
 pub fn freeze() {
   fresh = @round.press() else return
   keepsake = progress.record(take fresh)
+  preferences.save_again()
   if @client is :citizen(errand) and progress.ledger.best(errand) == keepsake { @delivery = errand }
   sound.play_verdict(keepsake.verdict)
   begin_screen()

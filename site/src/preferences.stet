@@ -7,5 +7,11 @@ Preferences is Json
 
 live saved = storage.slot("preferences", Preferences {})
 pub live chosen = @saved.value
+pub live is_refused = @saved.has_failed
 
 pub fn choose(preferences: Preferences) { @saved.set(preferences) }
+
+// A player seldom changes a setting, so one that was refused can't wait for the next.
+pub fn save_again() {
+  if @is_refused { choose(@chosen) }
+}

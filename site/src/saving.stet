@@ -16,6 +16,7 @@ var set_aside = Storage.keys(:local)
 pub live entries = @set_aside + @archive.value.keepsakes + oldest_first(@records.all)
 pub live is_loading = @records.is_loading
 pub live is_unavailable = @records.is_unavailable
+pub live is_refused = @records.has_failed
 
 pub fn add(kept: Keepsake) {
   // The archive only grows, however many slices it has.

@@ -7,6 +7,7 @@ live records = storage.records<Scorecard>("trials")
 
 pub live cards = @records.all.values()
 pub live is_loading = @records.is_loading
+pub live is_refused = @records.has_failed
 
 // Each has a new key, so no trial replaces another.
 pub fn add(card: Scorecard) { @records.set(page.uuid(), card) }

@@ -16,6 +16,11 @@ fn holes_in_words(counts: Counts) -> Text {
   if counts.holes == 0 { "no holes" } else { counts.holes.with_noun("hole", "holes") }
 }
 
+pub fn list_in_words(items: [Str]) -> Text {
+  if items.size < 2 { return items.join("") }
+  "{items[..items.size - 1].join(", ")} and {items[items.size - 1]}"
+}
+
 // What a citizen says on being handed a slice.
 pub fn reply_to(verdict: Verdict, offered: Counts, wanted: Counts) -> Text {
   if offered.pieces != wanted.pieces {

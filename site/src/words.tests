@@ -12,3 +12,9 @@ test "a refusal names the number that's wrong" {
   expect reply_to(:miscounted, Counts { pieces: 1, holes: 0 }, pen)
     == "I asked for 1 hole, and this has no holes."
 }
+
+test list_in_words {
+  ["slices"]                       => "slices"
+  ["slices", "trials"]             => "slices and trials"
+  ["slices", "meetings", "trials"] => "slices, meetings and trials"
+}

@@ -5,6 +5,7 @@ import ../rules/keepsake { Press }
 import ../rules/verdict { Verdict }
 import ../saving
 import ./figures { Figure, StarRow }
+import ./warning { Warning }
 
 // Each slice is cut again when it's shown, so they come a shelf at a time.
 const shelf_size = 12
@@ -21,14 +22,19 @@ pub view Cabinet(on.close) {
           if saving.is_unavailable {
             "This browser wouldn't open its storage, so earlier slices may be missing."
           } else if progress.presses.is_empty() {
-            "Nothing yet. Each slice that you freeze will stay here, even the mistakes."
+            "Nothing yet."
+            if not warning.has_unsaved {
+              " Each slice that you freeze will stay here, even the mistakes."
+            }
           } else {
-            "You've frozen {progress.presses.size.with_noun("slice", "slices")}. The town throws nothing away."
+            "You've frozen {progress.presses.size.with_noun("slice", "slices")}."
+            if not warning.has_unsaved { " The town throws nothing away." }
           }
         </p>
       </hgroup>
       <button on.click={on.close()}>"Close"</button>
     </header>
+    if warning.has_unsaved { <Warning/> }
     <ul>
       for i in reverse @oldest_shown..progress.presses.size {
         <Exhibit press={progress.presses[i]}/>
