@@ -11,7 +11,9 @@ live unsaved = [
   ("meetings", meetings.is_refused),
   ("trials", trials.is_refused),
   ("settings", preferences.is_refused),
-].filter(((_, is_refused)) => is_refused).map(((kind, _)) => kind)
+]
+  .filter(((_, is_refused)) => is_refused)
+  .map(((kind, _)) => kind)
 
 pub live has_unsaved = not @unsaved.is_empty()
 
