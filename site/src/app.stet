@@ -66,6 +66,10 @@ claim never uses Storage except [
 // Nothing else opens the records, and package.stet keeps other files from going round them.
 claim never uses storage.records except [saving.records, meetings.records, trials.records]
 
+// The library's own notice can come up over Freeze, so the page draws each refusal itself.
+claim before storage.records(shows_notice: shows) { not shows }
+claim before storage.slot(shows_notice: shows) { not shows }
+
 with Judges = InWorker {}, Speaker = WebAudio {}
 
 view Page() {

@@ -1,6 +1,6 @@
 // Where the warning is, on screens of each size.
-import test_tabs { BoundingBox, BrowserTab, css, open_blank_tab, role, wait }
-import ../playing { answer, begin_trial, standing, wait_for_tick }
+import test_tabs { BoundingBox, BrowserTab, css, open_blank_tab, wait }
+import ../playing { answer, begin_trial, play_round, standing, wait_for_tick, wait_for_traveler }
 
 with test_tabs
 
@@ -16,17 +16,17 @@ fn phone(width: Int, height: Int) -> BrowserTab {
 }
 
 // Every warning on the page, whoever draws it.
-fn warnings(tab: BrowserTab) -> List<BoundingBox> {
-  target = css("[role=alert]", showing: "couldn't be saved")
+fn warnings(tab: BrowserTab, within: Str = "body") -> List<BoundingBox> {
+  target = css("{within} [role=alert]", showing: "couldn't be saved")
   if tab.count(target) == 0 { [] } else { tab.bounding_boxes(target) }
 }
 
-fn expect_clear_warning(tab: BrowserTab, width: Int, height: Int) {
-  expect not warnings(tab).is_empty()
-  for box in warnings(tab) {
+fn expect_clear_warning(tab: BrowserTab, width: Int, height: Int, within: Str = "body") {
+  expect not warnings(tab, within).is_empty()
+  for box in warnings(tab, within) {
     expect box.x >= 0.0 and box.x + box.width <= F64(width)
     expect box.y >= 0.0 and box.y + box.height <= F64(height)
-    expect not tab.bounding_boxes(role(:button)).any(button => button.overlaps(box))
+    expect not tab.bounding_boxes(css("{within} button")).any(button => button.overlaps(box))
   }
 }
 
@@ -48,4 +48,45 @@ test "on a phone whose storage is full, a tap on Freeze keeps the trial's slice"
   expect_clear_warning(tab, width, height)
   answer(tab, "a trefoil knot")
   expect standing(tab) == ["Round 1 of 5", "5 points"]
+}
+
+test "no warning covers a button on any screen, or the square in a pass, and Freeze stays put" {
+  set_time_limit(5m)
+  (width, height) = each((340, 600), (844, 390), (320, 256), (1280, 800))
+  tab = phone(width, height)
+
+  // A setting is refused here and in the pass, and so are the slices, the meetings and the trial.
+  tab.click("Sound")
+  expect_clear_warning(tab, width, height)
+  tab.click("Enter the town")
+  expect_clear_warning(tab, width, height)
+  tab.click("The trial by fog")
+  expect_clear_warning(tab, width, height)
+  _ = wait_for_traveler(tab)
+  expect_clear_warning(tab, width, height)
+  tab.click("Call the visitor")
+  place = tab.bounding_box("Freeze")
+  always(
+    () => tab.bounding_box("Freeze") == place and warnings(tab).is_empty(),
+    () => {
+      for _ in 0..2 { tab.click("Sound") }
+      wait_for_tick(60)
+    },
+  )
+
+  tab.press("space")
+  wait(1.2s)
+  for round in 1..=5 {
+    if round > 1 { play_round(tab, 60) }
+    expect_clear_warning(tab, width, height)
+    answer(tab, "a finger")
+    expect_clear_warning(tab, width, height)
+    tab.click(if round < 5 { "Next round" } else { "See the summary" })
+  }
+
+  wait(1.4s)
+  expect_clear_warning(tab, width, height)
+  tab.click("Kept slices")
+  wait(500ms)
+  expect_clear_warning(tab, width, height, within: "dialog")
 }
