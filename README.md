@@ -30,6 +30,7 @@ When waiting for the chalk is too easy, take the trial by fog, from the town's p
 - **There's no export, and the game doesn't ask the browser to keep its storage.** So everything goes if the site's data is cleared, whether by the player, by a browser that's short of room, or by Safari after a week away.
 - **A saved entry that can't be read costs no other.** It isn't shown, and is left as it is. Earlier versions saved every slice in one list, under the key "ledger", and may have set others aside under "ledger.unread". Those lists are still read, and never written. Nothing is shown from one that isn't JSON at all.
 - **Outside a pass, the page never lets you believe that something is saved when the browser has refused it.** While a tab holds a refused slice, meeting, trial or setting, a warning names those kinds, in the title's place and at the top of "Kept slices". It can't be dismissed, and goes once all of them have been saved.
+- **No warning covers a button.** There's none during a pass, so nothing covers the square or moves Freeze.
 - **A refused slice is saved with that tab's next slice,** a refused meeting when that tab next calls a traveler's visitor, and a refused trial with that tab's next trial. Until then, the browser asks before the tab is closed. A refused setting is saved with that tab's next setting or slice.
 - **A verdict is always the one that its slice earns.** Saved slices are judged again each time that the page opens, whatever score was saved with them. Each yard's is judged at once, and the rest in the background, between passes. While any traveler's slice is unjudged, the number served says that it's still being counted, and that traveler isn't listed as waiting. It climbs by about a dozen a second, or more slowly if the worker won't load.
 - **A traveler who's offered as new has never been met.** A traveler is met once their visitor has been called, press or no press, and a saved slice counts as a meeting too. Only reading a request doesn't. Meetings are saved, and hold in every tab. The next new traveler is the first unmet one after the traveler on show, or else from the start. One's only offered once the storage has been read.

@@ -37,7 +37,7 @@ body { background: var(--night); }
   padding: 0 1rem 0 1.5rem;
 }
 
-.game > header > .unsaved { flex: 1; margin-block: 0.1rem; font-size: 0.8rem; line-height: 1.2; }
+.game > header > .unsaved { flex: 1; font-size: 0.8rem; line-height: 1.1; }
 .game > header > button { color: var(--haze); background: none; }
 .game > header > button:hover:enabled { background: var(--dusk); }
 

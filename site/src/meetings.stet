@@ -3,7 +3,7 @@ import storage
 import ./rules/archive { Meeting }
 import ./rules/client { TravelerNumber }
 
-live records = storage.records<Meeting>("meetings")
+live records = storage.records<Meeting>("meetings", shows_notice: false)
 
 pub live called = @records.all.map((_, meeting) => meeting.traveler)
 pub live is_loading = @records.is_loading

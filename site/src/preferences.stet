@@ -5,7 +5,7 @@ import storage
 pub data Preferences { is_slow: Bool = false, shows_chalk: Bool = true, has_sound: Bool = true }
 Preferences is Json
 
-live saved = storage.slot("preferences", Preferences {})
+live saved = storage.slot("preferences", Preferences {}, shows_notice: false)
 pub live chosen = @saved.value
 pub live is_refused = @saved.has_failed
 

@@ -10,7 +10,6 @@ with test_tabs
 
 fn is_warned(tab: BrowserTab) -> Bool {
   wait(100ms)
-  if tab.is_visible("Dismiss") { tab.click("Dismiss") }
   tab.screen().contains("couldn't be saved")
 }
 

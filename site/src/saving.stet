@@ -4,8 +4,8 @@ import storage
 import ./rules/archive { Archive, Entry, oldest_first, read_archive }
 import ./rules/keepsake { Keepsake }
 
-live records = storage.records<Entry>("slices")
-live archive = storage.slot("ledger", Archive(), from_text: read_archive)
+live records = storage.records<Entry>("slices", shows_notice: false)
+live archive = storage.slot("ledger", Archive(), from_text: read_archive, shows_notice: false)
 
 // An earlier version that couldn't read its list moved it to one of these keys, and began another.
 var set_aside = Storage.keys(:local)

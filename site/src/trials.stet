@@ -3,7 +3,7 @@ import page
 import storage
 import ./rules/scorecard { Scorecard }
 
-live records = storage.records<Scorecard>("trials")
+live records = storage.records<Scorecard>("trials", shows_notice: false)
 
 pub live cards = @records.all.values()
 pub live is_loading = @records.is_loading

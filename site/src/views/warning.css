@@ -1,10 +1,9 @@
 /* The border is only seen with forced colors, which take the background away. */
 .unsaved {
   margin: 0;
-  padding: 0.2rem 0.5rem;
+  padding: 0.1rem 0.5rem;
   border: 1px solid transparent;
   border-radius: 0.4rem;
   color: #6e1d15;
   background: #f3d5c8;
-  font-weight: 600;
 }
