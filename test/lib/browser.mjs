@@ -82,6 +82,31 @@ function controlFrames() {
   }
 }
 
+// Runs in the page. While the tab's fault is "open" the storage won't open, and while it's a name
+// such as "meetings" those records can't be read.
+function breakStorage() {
+  const { open } = IDBFactory.prototype
+  IDBFactory.prototype.open = function (...args) {
+    if (sessionStorage.fault !== "open") return open.apply(this, args)
+    const request = open.call(this, "never made")
+    request.addEventListener("upgradeneeded", event => {
+      event.stopImmediatePropagation()
+      request.transaction.abort()
+    })
+
+    return request
+  }
+
+  for (const name of ["get", "getAll"]) {
+    const read = IDBObjectStore.prototype[name]
+    IDBObjectStore.prototype[name] = function (keys) {
+      const request = read.call(this, keys)
+      if (`${keys?.lower ?? keys}`.startsWith(`${sessionStorage.fault}/`)) this.transaction.abort()
+      return request
+    }
+  }
+}
+
 class Tab {
   static async open(send, address) {
     const { targetId } = await send("Target.createTarget", { url: "about:blank", newWindow: true })
@@ -89,7 +114,10 @@ class Tab {
     const tab = Object.assign(new Tab(), { address, send: (method, params) => send(method, params, sessionId) })
     await tab.send("Page.enable")
     await tab.resize(1280, 800)
-    await tab.beforeEachVisit(controlFrames)
+    for (const code of [controlFrames, breakStorage]) {
+      await tab.send("Page.addScriptToEvaluateOnNewDocument", { source: `(${code})()` })
+    }
+
     return tab
   }
 
@@ -97,8 +125,8 @@ class Tab {
     return this.send("Emulation.setDeviceMetricsOverride", { width, height, deviceScaleFactor: 1, mobile: false })
   }
 
-  beforeEachVisit(code) {
-    return this.send("Page.addScriptToEvaluateOnNewDocument", { source: `(${code})()` })
+  setStorageFault(fault) {
+    return this.run(fault => { sessionStorage.fault = fault }, fault)
   }
 
   // Calls a function in the page.
