@@ -46,3 +46,34 @@ await inNewBrowser(async openTab => {
   await tab.click("Meet a new traveler")
   await tab.expectTexts("figcaption", ["Traveler 2"])
 })
+
+// Any one kind of record may be all that shows that a traveler has been met.
+await inNewBrowser(async openTab => {
+  const tab = await openTab()
+  await serveRugAndTraveler(tab)
+  for (const kind of ["slices", "meetings", "trials"]) {
+    await tab.setStorageFault(kind)
+    await tab.enterTown()
+    await expectGatesShut(tab)
+  }
+})
+
+// A read can fail later too, when another tab has saved. Whoever was on offer is then withdrawn.
+for (const way of ["Meet a new traveler", "The trial by fog"]) {
+  await inNewBrowser(async openTab => {
+    const [tab, other] = [await openTab(), await openTab()]
+    for (const each of [tab, other]) await each.enterTown()
+    await tab.click(way)
+    await tab.expectTexts("figcaption", ["Traveler 1"])
+    await tab.setStorageFault("meetings")
+    await other.click("Meet a new traveler")
+    await other.click("Call the visitor")
+    if (way === "The trial by fog") {
+      await tab.expectTexts("figcaption, .seeking, .actions button", [])
+      assert.match((await tab.texts(".panel"))[0], /wouldn't open its storage/)
+      await tab.click("Leave the trial")
+    }
+
+    await expectGatesShut(tab)
+  })
+}

@@ -116,7 +116,7 @@ pub fn start() {
     any progress.meet(met) returned _ { met.client == started.commission.client }
   }
 
-  if not @round.start(progress.ledger.met) { return }
+  if not @round.start(progress.ledger) { return }
   progress.meet(@round.commission)
   @delivery = none
   @ticks_due = 0.0

@@ -7,6 +7,7 @@ live records = storage.records<Meeting>("meetings", shows_notice: false)
 
 pub live called = @records.all.map((_, meeting) => meeting.traveler)
 pub live is_loading = @records.is_loading
+pub live is_unavailable = @records.is_unavailable
 pub live is_refused = @records.has_failed
 
 // Two tabs that meet the same traveler write the same record.

@@ -18,12 +18,13 @@ import ./solids/solid { Solid }
 import ./trials
 
 pub live is_loading = saving.is_loading or meetings.is_loading or trials.is_loading
+pub live is_unavailable = saving.is_unavailable or meetings.is_unavailable or trials.is_unavailable
 pub live presses = saving.entries.map(entry => entry.press())
 pub var judgments = Judgments()
 
 // A trial's travelers have been met, even if their meetings were lost.
 live called = meetings.called + trials.cards.flat_map(card => card.turns.map(turn => turn.traveler))
-pub live ledger = Ledger(@presses, @judgments, @called)
+pub live ledger = Ledger(@presses, @judgments, @called, not @is_loading and not @is_unavailable)
 
 pub live full_speed_best = Best(trials.cards, @judgments, false)
 pub live half_speed_best = Best(trials.cards, @judgments, true)

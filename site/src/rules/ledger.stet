@@ -4,14 +4,23 @@ import ./errand { Errand }
 import ./keepsake { Judgments, Keepsake, Press }
 import ./verdict { Stars }
 
-// A press that's `unjudged` earns nothing yet.
+// A press that's `unjudged` earns nothing yet. A ledger `is_complete` once all of the storage has
+// been read, and until then anyone may have been met.
 pub type Ledger {
   pub readonly keepsakes: List<Keepsake> = [],
   pub readonly unjudged: List<Press> = [],
   pub readonly met: Set<TravelerNumber> = Set(),
+  pub readonly is_complete: Bool,
 }
 
-pub fn Ledger.new(presses: [Press], judgments: Judgments, called: [TravelerNumber]) -> Ledger {
+pub fn Ledger.new(
+  presses: [Press],
+  judgments: Judgments,
+  called: [TravelerNumber],
+  is_complete: Bool,
+) -> Ledger {
+  claim result.is_complete == is_complete
+
   // No press is left out, and none is made up.
   claim result.keepsakes.size + result.unjudged.size == presses.size
   claim every press in presses {
@@ -30,7 +39,11 @@ pub fn Ledger.new(presses: [Press], judgments: Judgments, called: [TravelerNumbe
       == (called.has(number) or any press in presses { press.client == :traveler(number) })
   }
 
-  var ledger = Ledger { met: Set.of(called + presses.filter_map(press => press.client.number())) }
+  var ledger = Ledger {
+    met: Set.of(called + presses.filter_map(press => press.client.number())),
+    is_complete,
+  }
+
   for press in presses {
     if judgments.find(press) is some(kept) { ledger.add(kept) } else { ledger.unjudged.push(press) }
   }
@@ -150,14 +163,14 @@ pub proof fn no_traveler_is_lost(ledger: Ledger, number: TravelerNumber) {
 
 // Who's offered on entering the town.
 pub fn Ledger.first_client(self) -> Client {
-  claim if result is :traveler(number) { not @met.has(number) }
+  claim if result is :traveler(number) { @is_complete and not @met.has(number) }
 
   if @waiting().first() is some(errand) { :citizen(errand) } else { @traveler_after(0) }
 }
 
 // Who comes after this client. The citizens go first, and then there are always travelers.
 pub fn Ledger.next_after(self, client: Client) -> Client {
-  claim if result is :traveler(number) { not @met.has(number) }
+  claim if result is :traveler(number) { @is_complete and not @met.has(number) }
 
   match client {
     :citizen(errand) => if @waiting_after(errand) is some(next) {
@@ -171,7 +184,8 @@ pub fn Ledger.next_after(self, client: Client) -> Client {
 
 // The first traveler after this one who hasn't been met. After the last comes the first again.
 pub fn Ledger.traveler_after(self, number: Int) -> Client {
-  claim result is :traveler(offered) and not @met.has(offered)
+  claim (result is :traveler(_)) == @is_complete
+  claim if result is :traveler(offered) { not @met.has(offered) }
 
   var next: TravelerNumber = TravelerNumber.of(number + 1) else 1
   while @met.has(next) { next = TravelerNumber.of(next + 1) else 1 }

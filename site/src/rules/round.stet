@@ -3,10 +3,10 @@
 import ../solids/solid { Solid }
 import ./attempt { Attempt }
 import ./candidate { Candidate }
-import ./client { TravelerNumber }
 import ./commission { Commission }
 import ./fog { Fog }
 import ./keepsake { Keepsake }
+import ./ledger { Ledger }
 import ./pass { Pass, last_tick }
 import ./slice { Counts }
 import ./trial { Mark, Trial }
@@ -211,7 +211,7 @@ pub fn Round.leave_trial(edit self) {
 }
 
 // Returns whether the visitor was called.
-pub fn Round.start(edit self, met: Set<TravelerNumber>) -> Bool {
+pub fn Round.start(edit self, ledger: Ledger) -> Bool {
   claim if old @trial is none { result == (old @screen != :watching) }
 
   // A trial has one try at each pass, and only at one that has never been seen.
@@ -219,13 +219,14 @@ pub fn Round.start(edit self, met: Set<TravelerNumber>) -> Bool {
     result
       == (old @screen == :briefing
         and @commission.client is :traveler(number)
-        and not met.has(number))
+        and ledger.is_complete
+        and not ledger.met.has(number))
   }
 
   claim identical(@commission, old @commission)
   claim if result { @screen == :watching and @attempt.tick == 0 } else { identical(self, old self) }
 
-  is_new = @commission.client is :traveler(number) and not met.has(number)
+  is_new = @commission.client is :traveler(number) and not ledger.met.has(number)
   may_call = if @trial is none { @screen != :watching } else { @screen == :briefing and is_new }
   if not may_call { return false }
   @attempt = Attempt(@commission.request)

@@ -1,6 +1,10 @@
 import ./candidate { suitable }
+import ./client { TravelerNumber }
 import ./errand { Errand }
+import ./keepsake { Judgments }
 import ./verdict { Verdict }
+
+fn having_met(numbers: [TravelerNumber]) -> Ledger { Ledger([], Judgments(), numbers, true) }
 
 fn pressed(edit round: Round) -> Keepsake? {
   fresh = try round.press()
@@ -13,7 +17,7 @@ test "a round goes from the town to the reveal, and only one press of many count
   round.choose(table_commission)
   round.advance(300)
   expect pressed(edit round) is none and round.screen == :town and not round.shows_solid()
-  expect round.start(Set())
+  expect round.start(having_met([]))
   expect pressed(edit round) is none and round.screen == :watching
   round.advance(300)
   expect not round.shows_solid()
@@ -23,10 +27,10 @@ test "a round goes from the town to the reveal, and only one press of many count
 
 test "a pass can't be left or begun again, and so always ends in the reveal" {
   var round = Round(Commission(:citizen(:table)))
-  expect round.start(Set())
+  expect round.start(having_met([]))
   round.advance(599)
   round.choose(Commission(:citizen(:rug)))
-  expect not round.start(Set())
+  expect not round.start(having_met([]))
   expect round.attempt.tick == 599 and round.commission.client == :citizen(:table)
   round.advance(1)
   expect round.screen == :reveal and pressed(edit round) is none
@@ -51,16 +55,16 @@ fn trial_with(candidate: Candidate) -> Round {
 test "a trial calls no traveler who's been met, and gives no second try" {
   var round = trial_with(suitable(1))
   round.choose(Commission(:citizen(:table)))
-  expect not round.start(Set.of([1])) and round.screen == :briefing
-  expect round.start(Set.of([2])) and round.commission.client == :traveler(1)
+  expect not round.start(having_met([1])) and round.screen == :briefing
+  expect round.start(having_met([2])) and round.commission.client == :traveler(1)
   round.leave_trial()
   round.advance(600)
-  expect round.trial is not none and not round.start(Set())
+  expect round.trial is not none and not round.start(having_met([]))
 }
 
 // Calls the visitor, and lets the whole pass go by a tick at a time.
 fn ticks_with_lit_chalk(take round: Round) -> List<Int> {
-  expect not round.lights_chalk() and round.start(Set())
+  expect not round.lights_chalk() and round.start(having_met([]))
   var lit = List<Int>()
   for tick in 0..=last_tick {
     if round.lights_chalk() { lit.push(tick) }
@@ -88,7 +92,7 @@ test "the chalk is lit at just the ticks that have the right pieces and holes" {
 
 test "a poor likeness lights the chalk too, and a press puts it out" {
   var round = Round(Commission(:citizen(:pen)))
-  expect round.start(Set())
+  expect round.start(having_met([]))
   round.advance(200)
   expect round.lights_chalk()
   expect pressed(edit round)?.verdict == Verdict.scored(40) and not round.lights_chalk()
