@@ -75,20 +75,19 @@ pub fn choose(client: Client) {
   if @screen != before { begin_screen() }
 }
 
-// Which travelers are new isn't known until the storage has been read.
-fn offer(next: fn() -> Client) {
-  if next() is :traveler(_) { await until not progress.is_loading }
-  choose(next())
-}
+pub fn enter_town() { choose(progress.ledger.first_client()) }
 
-pub fn enter_town() { await offer(() => progress.ledger.first_client()) }
-
-pub fn choose_next() { await offer(() => progress.ledger.next_after(@client)) }
+pub fn choose_next() { choose(progress.ledger.next_after(@client)) }
 
 pub fn choose_new_traveler() {
-  await offer(
-    () => progress.ledger.traveler_after(if @client is :traveler(last) { last } else { 0 })
-  )
+  choose(progress.ledger.traveler_after(@client.number() else 0))
+}
+
+// A later read of the storage can fail too, and then a traveler who was on offer may not be new.
+task withdraw_traveler {
+  run while @screen == :town and @client is :traveler(_) and not progress.ledger.is_complete
+
+  enter_town()
 }
 
 pub fn begin_trial() {
@@ -107,7 +106,7 @@ pub fn move_on() {
 pub fn leave_trial() {
   @round.leave_trial()
   begin_screen()
-  await enter_town()
+  enter_town()
 }
 
 pub fn start() {

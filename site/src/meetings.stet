@@ -5,7 +5,10 @@ import ./rules/client { TravelerNumber }
 
 live records = storage.records<Meeting>("meetings", shows_notice: false)
 
+// A meeting that can't be read still has its traveler's number for a key.
 pub live called = @records.all.map((_, meeting) => meeting.traveler)
+  + @records.unreadable.filter_map(key => TravelerNumber.of(try key.to_int()))
+
 pub live is_loading = @records.is_loading
 pub live is_unavailable = @records.is_unavailable
 pub live is_refused = @records.has_failed

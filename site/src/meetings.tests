@@ -3,8 +3,8 @@ import json
 import random
 import test_tabs { BrowserTab, becomes_true, css, role, wait }
 import ./playing {
-  choose, client_on_show, come_back, enter_town, freeze_at, grades_next_time, saved_text, tally,
-  wait_for_tick,
+  begin_trial, choose, client_on_show, come_back, enter_town, freeze_at, grades_next_time,
+  saved_text, tally, wait_for_tick,
 }
 import ./rules/traveler
 
@@ -85,6 +85,14 @@ test "a meeting that couldn't be saved holds in its tab, and is saved with the n
   tab.click("Call the visitor")
   come_back(tab)
   expect tab.is_visible("2 travelers are waiting") and meet_new(tab) == "Traveler 3"
+}
+
+test "a traveler whose meeting can't be read isn't new, or taken for a trial" {
+  tab = enter_town()
+  tab.store_file("meetings/1", `{"trave`.bytes)
+  come_back(tab)
+  expect meet_new(tab) == "Traveler 2" and begin_trial(tab) == "Traveler 2"
+  expect tab.stored_file("meetings/1")?.text() == `{"trave`
 }
 
 test "a traveler whose slice is unjudged is still being counted, and isn't waiting" {

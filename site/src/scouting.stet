@@ -9,7 +9,7 @@ var passed_over = Set<TravelerNumber>()
 var latest: Candidate? = none
 
 task find_traveler {
-  run while game.screen == :seeking and not progress.is_loading
+  run while game.screen == :seeking and progress.ledger.is_complete
 
   last = game.trial?.last_traveler() else panic("only a trial seeks a traveler")
 
@@ -45,11 +45,11 @@ fn audition_slowly(number: TravelerNumber) -> Finding {
   }
 }
 
-// A traveler may also be met while their request is being read.
+// While a request is being read, its traveler may be met too, or the storage may fail.
 task give_way {
   run while game.screen == :briefing
     and game.client is :traveler(number)
-    and progress.ledger.met.has(number)
+    and not progress.ledger.is_new(number)
 
   game.move_on()
 }

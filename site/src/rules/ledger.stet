@@ -161,6 +161,8 @@ pub proof fn no_traveler_is_lost(ledger: Ledger, number: TravelerNumber) {
   claim ledger.travelers_waiting().has(number) != ledger.travelers_served().has(number)
 }
 
+pub fn Ledger.is_new(self, number: TravelerNumber) -> Bool { @is_complete and not @met.has(number) }
+
 // Who's offered on entering the town.
 pub fn Ledger.first_client(self) -> Client {
   claim if result is :traveler(number) { @is_complete and not @met.has(number) }
@@ -168,7 +170,7 @@ pub fn Ledger.first_client(self) -> Client {
   if @waiting().first() is some(errand) { :citizen(errand) } else { @traveler_after(0) }
 }
 
-// Who comes after this client. The citizens go first, and then there are always travelers.
+// Who comes after this client. The citizens go first, and then the travelers.
 pub fn Ledger.next_after(self, client: Client) -> Client {
   claim if result is :traveler(number) { @is_complete and not @met.has(number) }
 
@@ -183,10 +185,12 @@ pub fn Ledger.next_after(self, client: Client) -> Client {
 }
 
 // The first traveler after this one who hasn't been met. After the last comes the first again.
+// While there's no telling who's been met, a citizen comes instead.
 pub fn Ledger.traveler_after(self, number: Int) -> Client {
   claim (result is :traveler(_)) == @is_complete
   claim if result is :traveler(offered) { not @met.has(offered) }
 
+  if not @is_complete { return :citizen(@waiting().first() else :rug) }
   var next: TravelerNumber = TravelerNumber.of(number + 1) else 1
   while @met.has(next) { next = TravelerNumber.of(next + 1) else 1 }
   :traveler(next)

@@ -49,6 +49,14 @@ test "a traveler who was only called is skipped too, even when the numbers start
   expect ledger.next_after(:traveler(999_999_999)) == :traveler(3)
 }
 
+test "until all of the storage has been read, a citizen comes in place of a new traveler" {
+  furnished = Ledger { ..ledger_of(Errand.all.map(errand => kept(errand, 0))), is_complete: false }
+  expect furnished.first_client() == :citizen(:rug)
+  expect furnished.next_after(:citizen(:statue)) == :citizen(:rug)
+  begun = Ledger { ..ledger_of([kept(:rug, 0)]), is_complete: false }
+  expect begun.next_after(:traveler(1)) == :citizen(:table)
+}
+
 test "those who wait are in order, and leave out the served and the unjudged" {
   refused = kept_for(:traveler(2), 400)
   accepted = kept_for(:traveler(1), 0)

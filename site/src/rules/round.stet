@@ -226,7 +226,7 @@ pub fn Round.start(edit self, ledger: Ledger) -> Bool {
   claim identical(@commission, old @commission)
   claim if result { @screen == :watching and @attempt.tick == 0 } else { identical(self, old self) }
 
-  is_new = @commission.client is :traveler(number) and not ledger.met.has(number)
+  is_new = @commission.client is :traveler(number) and ledger.is_new(number)
   may_call = if @trial is none { @screen != :watching } else { @screen == :briefing and is_new }
   if not may_call { return false }
   @attempt = Attempt(@commission.request)

@@ -56,6 +56,7 @@ test "a trial calls no traveler who's been met, and gives no second try" {
   var round = trial_with(suitable(1))
   round.choose(Commission(:citizen(:table)))
   expect not round.start(having_met([1])) and round.screen == :briefing
+  expect not round.start(Ledger([], Judgments(), [], false))
   expect round.start(having_met([2])) and round.commission.client == :traveler(1)
   round.leave_trial()
   round.advance(600)

@@ -1,10 +1,12 @@
 // The panel before and during a pass.
 import ../game
 import ../preferences
+import ../progress
 import ../words { counts_in_words }
 import ./errands { Errands }
 import ./figures { Figure, Portrait }
 import ./options { Options }
+import ./warning { Unopened }
 
 pub view Welcome() {
   <section class="welcome">
@@ -23,11 +25,12 @@ pub view Welcome() {
     </ol>
   </section>
   <div class="actions">
-    <button class="primary" autofocus on.click={await game.enter_town()}>"Enter the town"</button>
+    <button class="primary" autofocus on.click={game.enter_town()}>"Enter the town"</button>
   </div>
 }
 
 pub view Briefing() {
+  if progress.is_unavailable { <Unopened/> }
   <RequestCard/>
   <Call/>
   <Errands/>

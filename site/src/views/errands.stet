@@ -36,19 +36,22 @@ pub view Errands() {
     if @done == Errand.all.size {
       <p class="finished">"Every yard is furnished, and word of the town has spread."</p>
     }
-    <Travelers/>
-    <TrialGate/>
+    if not progress.is_unavailable {
+      <Travelers/>
+      <TrialGate/>
+    }
   </section>
 }
 
 view Travelers() {
-  live is_new = game.client is :traveler(number) and not progress.ledger.met.has(number)
+  live is_new = game.client is :traveler(number) and progress.ledger.is_new(number)
 
   <button
     class="plain travelers"
     class.chosen={@is_new}
     aria-label="Meet a new traveler"
-    on.click={await game.choose_new_traveler()}
+    disabled={not progress.ledger.is_complete}
+    on.click={game.choose_new_traveler()}
   >
     <Icon name={icons.signpost}/>
     <span>
@@ -89,7 +92,12 @@ view Waiting() {
 }
 
 view TrialGate() {
-  <button class="plain travelers" aria-label="The trial by fog" on.click={game.begin_trial()}>
+  <button
+    class="plain travelers"
+    aria-label="The trial by fog"
+    disabled={not progress.ledger.is_complete}
+    on.click={game.begin_trial()}
+  >
     <Icon name={icons.cloud_fog}/>
     <span>
       <strong>"The trial by fog"</strong><small>"Freeze five visitors unseen, and name them"</small>

@@ -43,7 +43,7 @@ view RetryOrMoveOn() {
   <button class.primary={not @is_accepted} autofocus={not @is_accepted} on.click={game.start()}>
     "Try again"
   </button>
-  <button class.primary={@is_accepted} autofocus={@is_accepted} on.click={await game.choose_next()}>
+  <button class.primary={@is_accepted} autofocus={@is_accepted} on.click={game.choose_next()}>
     if @is_accepted { "Next request" } else { "Skip for now" }
   </button>
 }

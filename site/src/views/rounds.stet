@@ -1,10 +1,12 @@
 // The panel's parts for a trial by fog.
 import ../game
+import ../progress
 import ../rules/fog { round_count }
 import ../rules/trial { Trial }
 import ../words { points_in_words }
 import ./briefing { Call, RequestCard }
 import ./options { Options }
+import ./warning { Unopened }
 
 pub view TrialBar(trial: Trial) {
   live round = if game.screen == :reveal { trial.marks.size } else { trial.next_round() }
@@ -13,14 +15,18 @@ pub view TrialBar(trial: Trial) {
     <strong>"Round {@round} of {round_count}"</strong>
     <span class="points">{points_in_words(trial.total())}</span>
     if game.screen is :seeking | :briefing or game.is_unveiled {
-      <button class="plain" on.click={await game.leave_trial()}>"Leave the trial"</button>
+      <button class="plain" on.click={game.leave_trial()}>"Leave the trial"</button>
     }
   </div>
 }
 
 pub view Seeking() {
-  <Explanation/>
-  <p class="seeking" role="status">"Finding a traveler…"</p>
+  if progress.is_unavailable {
+    <Unopened/>
+  } else {
+    <Explanation/>
+    <p class="seeking" role="status">"Finding a traveler…"</p>
+  }
 }
 
 pub view RoundBriefing() {

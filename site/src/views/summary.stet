@@ -23,14 +23,20 @@ pub view Summary(trial: Trial) {
 
   <hgroup>
     <h2 tabindex="-1" autofocus><em>"{trial.total()}"</em>" of {perfect_total}"</h2>
-    <p role="status">{record_in_words(trial, progress.best_before(trial))}</p>
+    <p role="status">
+      if progress.is_unavailable {
+        "Your earlier trials may be missing."
+      } else {
+        {record_in_words(trial, progress.best_before(trial))}
+      }
+    </p>
   </hgroup>
   <data_table.Table table={@table} label="The five rounds" class="rounds" cards={false}>
     view cell(row, field) { <Cell mark={trial.marks[row.index]} field={field}/> }
   </data_table.Table>
   if game.has_settled {
     <div class="actions">
-      <button class="primary" on.click={await game.leave_trial()}>"Back to the town"</button>
+      <button class="primary" on.click={game.leave_trial()}>"Back to the town"</button>
     </div>
   }
 }

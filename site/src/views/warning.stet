@@ -1,4 +1,4 @@
-// Says what the browser has refused to save, for as long as this tab holds any of it.
+// What the page says when the browser refuses to save, or to open its storage.
 import ../meetings
 import ../preferences
 import ../saving
@@ -20,5 +20,11 @@ pub live has_unsaved = not @unsaved.is_empty()
 pub view Warning() {
   <p class="unsaved" role="alert">
     "Your latest {list_in_words(@unsaved)} couldn't be saved, and will be lost if this tab closes."
+  </p>
+}
+
+pub view Unopened() {
+  <p class="unopened" role="alert">
+    "This browser wouldn't open its storage, so your earlier progress may be missing. There are no travelers or trials until it does, which may take a reload."
   </p>
 }
