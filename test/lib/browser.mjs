@@ -121,8 +121,8 @@ class Tab {
     return tab
   }
 
-  resize(width, height) {
-    return this.send("Emulation.setDeviceMetricsOverride", { width, height, deviceScaleFactor: 1, mobile: false })
+  resize(width, height, deviceScaleFactor = 1) {
+    return this.send("Emulation.setDeviceMetricsOverride", { width, height, deviceScaleFactor, mobile: false })
   }
 
   setStorageFault(fault) {
@@ -183,5 +183,16 @@ class Tab {
     await this.playFor(1500 + ((step ?? 600) + 0.5) * 1000 / 60)
     if (step !== null) await this.click("Freeze")
     await this.playFor(1300)
+  }
+
+  // Plays Travelers 1 to 5 from the town, as far as the last reveal.
+  async playTrialOf15() {
+    const plays = [[260, "a trefoil knot"], [400, "a cone"], [282, "a trefoil knot"], [null, "a teacup"], [330, "a teapot"]]
+    for (const [i, [step, name]] of plays.entries()) {
+      await this.click(i === 0 ? "The trial by fog" : "Next round")
+      await this.freezeAt(step)
+      await this.click(name)
+      await this.playFor(1300)
+    }
   }
 }
