@@ -90,6 +90,7 @@ await inNewBrowser(async openTab => {
   await expectStars(tab, ".errands", [3, ...Array(11).fill(0)])
 
   await tab.playTrialOf15()
+  for (const mark of [".needle", ".fogged"]) await expectInTimeline(tab, mark)
   await tab.click("See the summary")
   await tab.expectTexts("h2", ["15 of 25"])
   await expectStars(tab, ".rounds", [3, 2, 1, 3])
