@@ -25,6 +25,7 @@ When waiting for the chalk is too easy, take the trial by fog, from the town's p
 - **During a pass, the chalk in the square is lit while the slice on show has exactly the request's pieces and holes.** It's then an unbroken green line, a little bolder, and otherwise it's dashed blue. It changes on the very step, with no fade and no sound, and likeness plays no part. An empty plane never lights it, and nor does a slice in the trial's fog. It's unlit before the call and once the attempt has ended, and the yards' outlines and the request's sketch never light. While it's lit, the picture's description ends with ", and the chalk is lit". The hint under Freeze says what green means. With "Chalk outline" off there's no chalk in the square, and neither the description nor the hint speaks of it.
 - **The chalk is never lit for a slice that would be refused for its pieces or holes,** and it has no bearing on what a press keeps or earns.
 - **Likeness** is the area that both shapes cover, as a share of the area that either covers. Their centers are put together and the slice is turned to fit best, but it's never resized or mirrored. It's sampled along 180 rays, turns are tried every half degree, and it's rounded to a whole percent. One star, at 80%, is enough to be accepted, and the others come at 90% and 96%.
+- **The stars that you see are the stars that you earned.** Wherever they appear, and in every theme, those earned are solid and the others hollow. The graph's 80% line, its needle and its fog show in high contrast too.
 - **Every request is a slice of its own pass.** A pass is 600 steps in ten seconds, and is the same each time that it's tried.
 - **A press keeps the slice on show, forever.** Refused slices are kept too, under "Kept slices", and a yard has the best that was accepted. Each is saved by itself in this browser's storage, where it outlasts a crash. The page never removes or replaces one. A press counts as it begins, and one on an empty plane does nothing.
 - **There's no export, and the game doesn't ask the browser to keep its storage.** So everything goes if the site's data is cleared, whether by the player, by a browser that's short of room, or by Safari after a week away.

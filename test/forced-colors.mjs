@@ -14,7 +14,7 @@ async function inEachTheme(tab, check) {
   }
 }
 
-// For each match, how far each of its pixels is from its top left one in lightness, row by row.
+// For each match, how far each of its pixels is from its background in lightness, row by row.
 async function inksOf(tab, selector) {
   const { data } = await tab.send("Page.captureScreenshot", { optimizeForSpeed: true })
   return tab.run(async (data, selector) => {
@@ -26,8 +26,10 @@ async function inksOf(tab, selector) {
       const place = [box.x, box.y, box.width, box.height].map(it => Math.round(it * devicePixelRatio))
       const { data, width, height } = pen.getImageData(...place)
       const light = at => (data[4 * at] + data[4 * at + 1] + data[4 * at + 2]) / 3
+      const all = Array.from({ length: width * height }, (_, at) => light(at))
+      const background = all.toSorted((a, b) => a - b)[all.length >> 1]
       return Array.from({ length: height }, (_, y) =>
-        Array.from({ length: width }, (_, x) => Math.abs(light(y * width + x) - light(0))))
+        Array.from({ length: width }, (_, x) => Math.abs(all[y * width + x] - background)))
     })
   }, data, selector)
 }
@@ -53,7 +55,7 @@ function expectStars(tab, within, earned) {
   })
 }
 
-// Hiding the element has to make a clear difference to the timeline.
+// The timeline has to have clearly more ink with the element than without it.
 function expectInTimeline(tab, selector) {
   const setVisibility = value => tab.run(
     (selector, value) => { document.querySelector(selector).style.visibility = value },
@@ -66,8 +68,8 @@ function expectInTimeline(tab, selector) {
     await setVisibility("hidden")
     const hidden = (await inksOf(tab, ".timeline")).flat(2)
     await setVisibility("")
-    const changed = shown.filter((amount, i) => Math.abs(amount - hidden[i]) > 40).length
-    assert.ok(changed > 200, `${selector} changes ${changed} pixels, with ${theme}`)
+    const added = shown.filter((amount, i) => amount - hidden[i] > 40).length
+    assert.ok(added > 200, `${selector} adds ${added} pixels, with ${theme}`)
   })
 }
 

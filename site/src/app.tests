@@ -132,7 +132,7 @@ test "however it's pressed, and however often, one slice is saved" {
     tab.click(css("canvas"))
   }
 
-  expect grades_next_time() == ["★★★ 24%"]
+  expect grades_next_time() == ["☆☆☆ 24%"]
 }
 
 test "the solid isn't named until its attempt has ended, and a miss saves nothing" {

@@ -62,7 +62,7 @@ test "a damaged entry costs no other slice, on the screen or in the storage" {
   choose(tab, "A hexagonal table")
   freeze_at(tab, 120)
   expect tab.stored(:local, "ledger") == saved_text([perfect_table, damaged])
-  expect grades_next_time() == ["★★★ 24%", "★★★ 100%"]
+  expect grades_next_time() == ["☆☆☆ 24%", "★★★ 100%"]
 }
 
 test "nor does a damaged record, which is left as it is" {
@@ -73,7 +73,7 @@ test "nor does a damaged record, which is left as it is" {
   choose(tab, "A hexagonal table")
   freeze_at(tab, 120)
   expect tab.stored_file("slices/2")?.text() == torn
-  expect grades_next_time().sorted() == ["★★★ 100%", "★★★ 24%"]
+  expect grades_next_time().sorted() == ["★★★ 100%", "☆☆☆ 24%"]
 }
 
 test "a ledger that isn't even JSON is left as it is, and new slices are still saved" {
@@ -82,7 +82,7 @@ test "a ledger that isn't even JSON is left as it is, and new slices are still s
   tab.store(:local, "ledger", torn)
   choose(tab, "A hexagonal table")
   freeze_at(tab, 120)
-  expect tab.stored(:local, "ledger") == torn and grades_next_time() == ["★★★ 24%"]
+  expect tab.stored(:local, "ledger") == torn and grades_next_time() == ["☆☆☆ 24%"]
 }
 
 test "the slices in a list that an earlier version set aside come back" {
@@ -90,7 +90,7 @@ test "the slices in a list that an earlier version set aside come back" {
   tab = open_tab("/")
   tab.store(:local, "ledger.unread", saved_text([perfect_table, damaged]))
   tab.store(:local, "ledger", saved_text([early_table]))
-  expect grades_next_time() == ["★★★ 24%", "★★★ 100%"]
+  expect grades_next_time() == ["☆☆☆ 24%", "★★★ 100%"]
 }
 
 type Condition = missing | torn | sound | partly_damaged
@@ -122,7 +122,7 @@ test "a press doesn't overwrite what another tab saved a moment before" {
   choose(tab, "A hexagonal table")
   tab.store(:local, "ledger", saved_text([perfect_table]), is_heard: false)
   freeze_at(tab, 120)
-  expect grades_next_time() == ["★★★ 24%", "★★★ 100%"]
+  expect grades_next_time() == ["☆☆☆ 24%", "★★★ 100%"]
 }
 
 test "a slice that couldn't be saved is saved with the next one" {
@@ -133,7 +133,7 @@ test "a slice that couldn't be saved is saved with the next one" {
   expect grades_next_time().is_empty()
   tab.set_storage_full(false)
   freeze_at(tab, 120)
-  expect grades_next_time() == ["★★★ 24%", "★★★ 100%"]
+  expect grades_next_time() == ["☆☆☆ 24%", "★★★ 100%"]
 }
 
 test "it's still saved if another tab has saved meanwhile" {
@@ -144,7 +144,7 @@ test "it's still saved if another tab has saved meanwhile" {
   tab.set_storage_full(false)
   tab.store(:local, "ledger", saved_text([early_table]), is_heard: each(true, false))
   freeze_at(tab, 120)
-  expect grades_next_time() == ["★★★ 24%", "★★★ 100%", "★★★ 24%"]
+  expect grades_next_time() == ["☆☆☆ 24%", "★★★ 100%", "☆☆☆ 24%"]
 }
 
 test "a slice outlasts a browser that's killed" {
@@ -167,7 +167,7 @@ test "a tab saves again once its full storage has been cleared" {
   tab.set_storage_full(false)
   tab.store(:local, "ledger", each(none, some("torn")))
   freeze_at(tab, 120)
-  expect grades_next_time() == ["★★★ 24%", "★★★ 100%"]
+  expect grades_next_time() == ["☆☆☆ 24%", "★★★ 100%"]
 }
 
 test "a slice that couldn't be saved isn't mistaken for the same one from another tab" {
@@ -179,7 +179,7 @@ test "a slice that couldn't be saved isn't mistaken for the same one from anothe
   first.set_storage_full(false)
   freeze_at(second, 120)
   freeze_at(first, 300)
-  expect grades_next_time() == ["★★★ 100%", "★★★ 24%", "★★★ 24%"]
+  expect grades_next_time() == ["★★★ 100%", "☆☆☆ 24%", "☆☆☆ 24%"]
 }
 
 test "the browser asks before a tab leaves with a slice that it couldn't save" {
@@ -205,7 +205,7 @@ test "a press adds one record and changes no other, however many there are" {
   wait(200ms)
   tab.click("Kept slices")
   expect tab.has_text(css("dialog"), "You've frozen {(keys.size + 1).with_commas()} slices.")
-  expect grades(tab)[..2] == ["★★★ 24%", "★★★ 100%"]
+  expect grades(tab)[..2] == ["☆☆☆ 24%", "★★★ 100%"]
   for key in keys { expect tab.stored_file(key)?.text() == perfect_table }
 }
 
@@ -221,8 +221,8 @@ type Side = left | right
 
 // Two slices of the cube that the cabinet tells apart.
 table Corner | tick: Int | grade: Str {
-  small      | 60        | "★★★ 6%"
-  large      | 120       | "★★★ 24%"
+  small      | 60        | "☆☆☆ 6%"
+  large      | 120       | "☆☆☆ 24%"
 }
 
 type Step = press(Side, Corner) | reload(Side) | fill_storage | make_room | lose_local_storage
@@ -312,7 +312,7 @@ test "a slice gets the stars that it earns, whatever was saved with it" {
   wait(100ms)
   expect tab.is_visible("A hexagonal table, 2 stars") and tab.texts(css(".served")) == ["1 served"]
   tab.click("Kept slices")
-  expect grades(tab) == ["★★★ 100%", "★★★ 24%", "★★★ 91%"]
+  expect grades(tab) == ["★★★ 100%", "☆☆☆ 24%", "★★☆ 91%"]
 }
 
 test "the yards are right as soon as the page opens, and the rest are judged soon after" {
@@ -324,5 +324,5 @@ test "the yards are right as soon as the page opens, and the rest are judged soo
   expect tab.is_visible("An oval rug, 3 stars") and tab.texts(css("h2")) == ["A hexagonal table"]
   tab.click("Kept slices")
   wait(100ms)
-  expect grades(tab) == ["★★★ 100%", "★★★ 79%", "★★★ 100%"]
+  expect grades(tab) == ["★★★ 100%", "☆☆☆ 79%", "★★★ 100%"]
 }

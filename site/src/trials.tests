@@ -53,7 +53,7 @@ test "a trial's best, slices and travelers are all there after a reload, and in 
   expect counted_bests(tab) == ["15 of 25", "none yet"]
   expect lamps(tab) == three_lamps
   expect picture(tab) == "The town from above, with 3 of the lighthouse's 5 lamps lit"
-  expect grades_next_time() == ["★★★ 100%", "★★★ 86%", "★★★ 94%", "★★★ 100%"]
+  expect grades_next_time() == ["★★★ 100%", "★☆☆ 86%", "★★☆ 94%", "★★★ 100%"]
   expect tab.texts(css(".served")) == ["4 served"] and tab.is_visible("1 traveler is waiting")
   tab.click("Meet a new traveler")
   expect client_on_show(tab) == "Traveler 6"
@@ -130,7 +130,7 @@ test "false totals and verdicts change no best, and a damaged trial costs nothin
   tab.store_file("slices/1", `{"client":{"traveler":3},"tick":282,"verdict":{"scored":100}}`.bytes)
   come_back(tab)
   expect counted_bests(tab) == ["15 of 25", "none yet"]
-  expect grades_next_time() == ["★★★ 86%"] and tab.stored_file("trials/second")?.text() == second
+  expect grades_next_time() == ["★☆☆ 86%"] and tab.stored_file("trials/second")?.text() == second
 }
 
 test "among many trials the best is worked out first, and says that it's still counting" {

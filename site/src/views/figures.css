@@ -15,5 +15,5 @@
 .portrait path { fill: #e9c46a; stroke: var(--ink); stroke-width: 0.1; stroke-linejoin: round; }
 .pupil { fill: var(--ink); }
 
-.stars { color: #8884a866; white-space: nowrap; }
+.stars { color: #8884a8; white-space: nowrap; }
 .earned { color: var(--gold); }

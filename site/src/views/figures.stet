@@ -34,9 +34,12 @@ pub view Portrait(sides: Size) {
   </svg>
 }
 
+// They differ in shape, since a high contrast theme gives them all one color.
 pub view StarRow(stars: Stars) {
   <span class="stars" role="img" aria-label={stars.with_noun("star", "stars")}>
-    for i in 0..3 { <span class.earned={i < stars}>"★"</span> }
+    for i in 0..3 {
+      if i < stars { <span class="earned">"★"</span> } else { <span>"☆"</span> }
+    }
   </span>
 }
 

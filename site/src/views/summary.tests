@@ -17,8 +17,8 @@ test "the summary has each round's request, slice, solid, answer and points" {
   expect tab.texts(css("h2")) == ["15 of 25"] and tab.is_visible("A new best at full speed!")
   expect tab.texts(css(".rounds td")).chunks(5).map(row => row.join(" | ")) == [
     "A set of 4 cushions | ★★★ 100% | a trefoil knot | a trefoil knot | 5",
-    "A saddle blanket | ★★★ 94% | a cube | a cone | 2",
-    "A set of 4 cushions | ★★★ 86% | a trefoil knot | a trefoil knot | 3",
+    "A saddle blanket | ★★☆ 94% | a cube | a cone | 2",
+    "A set of 4 cushions | ★☆☆ 86% | a trefoil knot | a trefoil knot | 3",
     "A saddle blanket | It got away | a teacup | a teacup | 2",
     "A lock and its key | ★★★ 100% | a teacup | a teapot | 3",
   ]

@@ -36,6 +36,13 @@ input:focus-visible + .needle { outline: 2px solid var(--slice); outline-offset:
 .reading { display: grid; margin: 0; color: var(--haze); font-size: 0.85rem; }
 .reading :last-child { color: var(--paper); font-size: 1.1rem; font-weight: 600; }
 
+/* These would be lost in the theme's background. */
+@media (forced-colors: active) {
+  .threshold { stroke: CanvasText; }
+  .needle { background: CanvasText; }
+  .fogged { border: 2px dotted GrayText; }
+}
+
 @media (max-width: 60rem) {
   .timeline { inset: auto 0 0; grid-template-columns: auto minmax(0, 1fr) 5.25rem; gap: 0 0.75rem; padding: 0 0.6rem; border-radius: 0; }
   .track { height: 1.25rem; margin-block: 1.3rem; }
