@@ -1,0 +1,35 @@
+#!/usr/bin/env node
+// The page carries on when the request for the worker's script is left unanswered.
+import assert from "node:assert/strict"
+import { setTimeout as sleep } from "node:timers/promises"
+import { inNewBrowser } from "./lib/browser.mjs"
+
+const figures = ".served, .waiting, .bests dd"
+const afterTrial = ["4 served", "1 traveler is waiting", "15 of 25", "none yet"]
+
+await inNewBrowser(async (openTab, site) => {
+  const tab = await openTab()
+  await tab.enterTown()
+  await tab.playTrialOf15()
+
+  // Another tab has the trial once it's on the disk.
+  const other = await openTab()
+  await other.enterTown()
+  await other.expectTexts(figures, afterTrial)
+  await other.send("Page.close")
+
+  const { promise: arrival, resolve: letArrive } = Promise.withResolvers()
+  let requests = 0
+  site.before = path => { if (path.includes("worker")) { requests++; return arrival } }
+  await tab.enterTown()
+  await tab.expectTexts(figures, afterTrial, 15)
+  await tab.click("The trial by fog")
+  await tab.expectTexts("figcaption", ["Traveler 6"], 5)
+  assert.ok(requests > 0)
+
+  letArrive()
+  await sleep(2000)
+  assert.deepEqual(await tab.texts("figcaption"), ["Traveler 6"])
+  await tab.click("Leave the trial")
+  assert.deepEqual(await tab.texts(figures), afterTrial)
+})
