@@ -34,6 +34,7 @@ When waiting for the chalk is too easy, take the trial by fog, from the town's p
 - **No warning covers a button.** There's none during a pass, so nothing covers the square or moves Freeze.
 - **A refused slice is saved with that tab's next slice,** a refused meeting when that tab next calls a traveler's visitor, and a refused trial with that tab's next trial. Until then, the browser asks before the tab is closed. A refused setting is saved with that tab's next setting or slice.
 - **A verdict is always the one that its slice earns.** Saved slices are judged again each time that the page opens, whatever score was saved with them. Each yard's is judged at once, and the rest in the background, between passes. While any traveler's slice is unjudged, the number served says that it's still being counted, and that traveler isn't listed as waiting. It climbs by about a dozen a second, or more slowly if the worker won't load.
+- **The page waits four seconds at most for its worker.** Then it does the counting and finds a trial's travelers itself, as it does when the worker won't load, and doesn't wait again. A worker that answers late is used once more, and changes no result.
 - **A traveler who's offered as new has never been met.** A traveler is met once their visitor has been called, press or no press, and a saved slice counts as a meeting too. Only reading a request doesn't. Meetings are saved, and hold in every tab. The next new traveler is the first unmet one after the traveler on show, or else from the start. A damaged meeting still counts, since its key says who it was.
 - **Nobody is offered as new, or for a trial, on the strength of storage that couldn't be read.** Until it has all been read, no route leads to a new traveler or a trial, and "Next request" keeps to the town's twelve.
 - **So while the storage won't open, only the town's twelve requests can be played.** The town's panel says so, and that earlier progress may be missing. It gives no number served or waiting, and no best. Reloading tries the storage again. If a later read fails, a traveler who's on offer is withdrawn, a trial stops before its next call, and a summary doesn't say whether it's a new best.

@@ -1,6 +1,6 @@
 // What the player has kept, which lasts from one visit to the next.
 import ./game
-import ./judges { Judges }
+import ./judges
 import ./meetings
 import ./rules/archive { favorite }
 import ./rules/client { Client }
@@ -70,7 +70,7 @@ task judge_saved {
     client = @unjudged.last()?.client else first_without_thing() else return
     ticks =
       Set.of(@unjudged.filter(press => press.client == client).map(press => press.tick)).keys()
-    if await Judges.judge(client, ticks) is :judged { continue }
+    if await judges.judge(client, ticks) { continue }
 
     // With no worker the page does the work itself, and rests in between so that it can be used.
     await sleep(200ms)

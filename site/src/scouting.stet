@@ -1,6 +1,6 @@
 // Finds the traveler for each round of a trial.
 import ./game
-import ./judges { Judges }
+import ./judges
 import ./progress
 import ./rules/candidate { Audition, Candidate, Finding, next_in_line }
 import ./rules/client { TravelerNumber }
@@ -21,7 +21,7 @@ task find_traveler {
       return
     }
 
-    if await Judges.audition(number) is :heard { continue }
+    if await judges.audition(number) { continue }
     add_finding(number, await audition_slowly(number))
   }
 }
