@@ -65,6 +65,16 @@ test "a damaged entry costs no other slice, on the screen or in the storage" {
   expect grades_next_time() == ["☆☆☆ 24%", "★★★ 100%"]
 }
 
+test "nor does a damaged field beside the list" {
+  saved = "\{\"keepsakes\":[{perfect_table}],\"unreadable\":{each("5", "null", `"torn"`, `{}`)}\}"
+  tab = enter_town()
+  tab.store(:local, "ledger", saved)
+  tab.reload()
+  tab.click("Enter the town")
+  expect score(tab) == ["1 of 12 delivered", "3 of 36 stars"]
+  expect grades_next_time() == ["★★★ 100%"] and tab.stored(:local, "ledger") == saved
+}
+
 test "nor does a damaged record, which is left as it is" {
   torn = perfect_table.first_bytes(20)
   tab = enter_town()
