@@ -24,3 +24,34 @@ test "an entry that another version set aside comes back if it can be read" {
   saved = `{"unreadable":[{"client":{"traveler":3},"tick":9,"verdict":"miscounted"}]}`
   expect read_archive(saved)?.keepsakes.size == 1
 }
+
+type Name = keepsakes | unreadable | other
+
+// Every kind of value, and some that a reader may choke on.
+const junk: List<Text> = [
+  "5",
+  "1e999",
+  "null",
+  "true",
+  `"torn"`,
+  `"\ud800"`,
+  `{}`,
+  `{"a":1,"a":2}`,
+  "[]",
+  "[5,[]]",
+  "[".repeat(200) + "]".repeat(200),
+]
+
+fn junk_members(choices: [(Name, u8)]) -> List<Text> {
+  choices.map(((name, i)) => "\"{name.name}\":{junk[Int(i) % junk.size]}")
+}
+
+test "every good entry in a list is read, whatever stands beside the list" (
+  entries: List<Entry>,
+  before: List<(Name, u8)>,
+  after: List<(Name, u8)>,
+) {
+  list = "\"{each("keepsakes", "unreadable")}\":{json.encode(entries)}"
+  members = junk_members(before) + [list] + junk_members(after)
+  expect read_archive("\{{members.join(",")}\}")?.keepsakes == entries
+}
