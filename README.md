@@ -29,7 +29,7 @@ When waiting for the chalk is too easy, take the trial by fog, from the town's p
 - **Every request is a slice of its own pass.** A pass is 600 steps in ten seconds, and is the same each time that it's tried.
 - **A press keeps the slice on show, forever.** Refused slices are kept too, under "Kept slices", and a yard has the best that was accepted. Each is saved by itself in this browser's storage, where it outlasts a crash. The page never removes or replaces one. A press counts as it begins, and one on an empty plane does nothing.
 - **There's no export, and the game doesn't ask the browser to keep its storage.** So everything goes if the site's data is cleared, whether by the player, by a browser that's short of room, or by Safari after a week away.
-- **A saved entry that can't be read costs no other.** It isn't shown, and is left as it is. Earlier versions saved every slice in one list, under the key "ledger", and may have set others aside under "ledger.unread". Those lists are still read, and never written. Nothing is shown from one that isn't JSON at all.
+- **A saved entry that can't be read costs no other.** It isn't shown, and is left as it is. Earlier versions saved every slice in one list, under the key "ledger", and may have set others aside under "ledger.unread". Those lists are still read, and never written. Every good entry in one is read, whatever stands beside the list. Nothing is shown from one that isn't JSON at all.
 - **Outside a pass, the page never lets you believe that something is saved when the browser has refused it.** While a tab holds a refused slice, meeting, trial or setting, a warning names those kinds, in the title's place and at the top of "Kept slices". It can't be dismissed, and goes once all of them have been saved.
 - **No warning covers a button.** There's none during a pass, so nothing covers the square or moves Freeze.
 - **A refused slice is saved with that tab's next slice,** a refused meeting when that tab next calls a traveler's visitor, and a refused trial with that tab's next trial. Until then, the browser asks before the tab is closed. A refused setting is saved with that tab's next setting or slice.

@@ -46,19 +46,25 @@ pub fn favorite(entries: [Entry], errand: Errand) -> Tick? {
 pub type Archive { pub readonly keepsakes: List<Entry> = [], unreadable: List<RawJson> = [] }
 pub Archive is Json { is_saved = true }
 
-// The same text, before its entries have been looked at.
-data Unsorted { keepsakes: List<RawJson> = [], unreadable: List<RawJson> = [] }
-Unsorted is Json
-
 pub fn Archive.new() -> Archive { Archive {} }
 
-// This is none only if the text has no list of entries at all.
+// This is none only if the text isn't a JSON object.
 pub fn read_archive(text: Str) -> Archive? {
   if json.try_decode<Archive>(text) is some(whole) and whole.unreadable.is_empty() { return whole }
-  found = try json.try_decode<Unsorted>(text)
+  lenient = json.Options { allow_duplicates: true, keep_deeper_raw: true }
+  document = json.parse_with(text, lenient) catch _ { return none }
+  members = (try document.root().as_object()).list()
 
   // What another version set aside may make sense to this one.
-  sort_out(found.unreadable + found.keepsakes)
+  sort_out(entries_under("unreadable", members) + entries_under("keepsakes", members))
+}
+
+// Each member is read by itself, so one that isn't a list hides none that is.
+fn entries_under(name: Str, members: [json.Member]) -> List<RawJson> {
+  members
+    .filter(member => member.name == name)
+    .filter_map(member => json.try_decode<List<RawJson>>(member.value.json()))
+    .flatten()
 }
 
 fn sort_out(entries: [RawJson]) -> Archive {
