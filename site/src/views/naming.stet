@@ -1,5 +1,6 @@
 // The trial's question, between the end of the attempt and the reveal.
 import ../game
+import ../saving
 import ../solids/solid { Solid }
 
 // The names may appear under a finger that's still pressing Freeze, so they sleep until they've
@@ -17,7 +18,11 @@ pub view Naming() {
   <hgroup>
     <h2 id="question" tabindex="-1" autofocus>"What was it?"</h2>
     <p>
-      if game.attempt.outcome == :missed { "It got away. " } else { "Your slice is kept. " }
+      if game.attempt.outcome == :missed {
+        "It got away. "
+      } else if not saving.is_refused {
+        "Your slice is kept. "
+      }
       "You get one answer."
     </p>
   </hgroup>

@@ -71,6 +71,7 @@ test "a key that's pressed again and held doesn't answer, and a reload keeps onl
 
   tab.key_up(key)
   tab.press(key)
+  expect tab.is_visible("Your slice is kept. You get one answer.")
   expect is_open(tab) and picture(tab) == "The square, where your slice has 4 pieces and no holes"
   come_back(tab)
   expect tab.texts(css(".served")) == ["1 served"]

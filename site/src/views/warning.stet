@@ -19,7 +19,7 @@ pub live has_unsaved = not @unsaved.is_empty()
 
 pub view Warning() {
   <p class="unsaved" role="alert">
-    "Your latest {list_in_words(@unsaved)} couldn't be saved, and will be lost if this tab closes."
+    "Your latest {list_in_words(@unsaved)} couldn't be saved, and will be lost if you leave or reload."
   </p>
 }
 

@@ -44,7 +44,7 @@ test "on a phone whose storage is full, a tap on Freeze keeps the trial's slice"
   tab.finger_down("Freeze", place.width / 2.0, place.height / 2.0)
   tab.finger_up()
   wait(1.2s)
-  expect tab.is_visible("What was it?")
+  expect tab.texts(css(".panel hgroup > *")) == ["What was it?", "You get one answer."]
   expect_clear_warning(tab, width, height)
   answer(tab, "a trefoil knot")
   expect standing(tab) == ["Round 1 of 5", "5 points"]
