@@ -11,12 +11,7 @@ await inNewBrowser(async (openTab, site) => {
   const tab = await openTab()
   await tab.enterTown()
   await tab.playTrialOf15()
-
-  // Another tab has the trial once it's on the disk.
-  const other = await openTab()
-  await other.enterTown()
-  await other.expectTexts(figures, afterTrial)
-  await other.send("Page.close")
+  await tab.expectOnDisk(figures, afterTrial)
 
   const { promise: arrival, resolve: letArrive } = Promise.withResolvers()
   let requests = 0

@@ -13,7 +13,7 @@ async function serveRugAndTraveler(tab) {
   await tab.click("Meet a new traveler")
   await tab.freezeAt(260)
   await tab.click("Next request")
-  await tab.expectTexts(".served", ["1 served"])
+  await tab.expectOnDisk(".served", ["1 served"])
 }
 
 // The panel says what's wrong, has no figure that depends on it, and has no way to a traveler.

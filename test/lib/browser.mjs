@@ -111,9 +111,15 @@ class Tab {
   static async open(send, address) {
     const { targetId } = await send("Target.createTarget", { url: "about:blank", newWindow: true })
     const { sessionId } = await send("Target.attachToTarget", { targetId, flatten: true })
-    const tab = Object.assign(new Tab(), { address, send: (method, params) => send(method, params, sessionId) })
+    const tab = Object.assign(new Tab(), {
+      address,
+      send: (method, params) => send(method, params, sessionId),
+      openAnother: () => Tab.open(send, address),
+    })
     await tab.send("Page.enable")
-    await tab.resize(1280, 800)
+
+    // A small picture keeps the frames quick on a busy machine.
+    await tab.resize(400, 300)
     for (const code of [controlFrames, breakStorage]) {
       await tab.send("Page.addScriptToEvaluateOnNewDocument", { source: `(${code})()` })
     }
@@ -183,6 +189,14 @@ class Tab {
     await this.playFor(1500 + ((step ?? 600) + 0.5) * 1000 / 60)
     if (step !== null) await this.click("Freeze")
     await this.playFor(1300)
+  }
+
+  // A save takes a moment, and is on the disk once a new tab shows it.
+  async expectOnDisk(selector, expected) {
+    const other = await this.openAnother()
+    await other.enterTown()
+    await other.expectTexts(selector, expected)
+    await other.send("Page.close")
   }
 
   // Plays Travelers 1 to 5 from the town, as far as the last reveal.
