@@ -7,6 +7,7 @@ It's written in Stet, whose pages are experimental. It has only been tried in Ch
     stet run --watch    # serves it at http://127.0.0.1:8080
     stet prove          # proves the claims
     stet test           # runs the tests, some of them in Chromium
+    stet test --scripts # and the scripts in test/, which drive the built site there
 
 ## How to play
 
@@ -34,7 +35,7 @@ When waiting for the chalk is too easy, take the trial by fog, from the town's p
 - **No warning covers a button.** There's none during a pass, so nothing covers the square or moves Freeze.
 - **A refused slice is saved with that tab's next slice,** a refused meeting when that tab next calls a traveler's visitor, and a refused trial with that tab's next trial. Until then, the browser asks before the tab is closed. A refused setting is saved with that tab's next setting or slice.
 - **A verdict is always the one that its slice earns.** Saved slices are judged again each time that the page opens, whatever score was saved with them. Each yard's is judged at once, and the rest in the background, between passes. While any traveler's slice is unjudged, the number served says that it's still being counted, and that traveler isn't listed as waiting. It climbs by about a dozen a second, or more slowly if the worker won't load.
-- **The page waits four seconds at most for its worker.** Then it does the counting and finds a trial's travelers itself, as it does when the worker won't load, and doesn't wait again. A worker that answers late is used once more, and changes no result.
+- **The page waits four seconds at most for its worker.** Then it does the counting and finds a trial's travelers itself, as it does when the worker won't load, and doesn't wait again for each traveler. A worker that answers late is put back to work, and changes no result.
 - **A traveler who's offered as new has never been met.** A traveler is met once their visitor has been called, press or no press, and a saved slice counts as a meeting too. Only reading a request doesn't. Meetings are saved, and hold in every tab. The next new traveler is the first unmet one after the traveler on show, or else from the start. A damaged meeting still counts, since its key says who it was.
 - **Nobody is offered as new, or for a trial, on the strength of storage that couldn't be read.** Until it has all been read, no route leads to a new traveler or a trial, and "Next request" keeps to the town's twelve.
 - **So while the storage won't open, only the town's twelve requests can be played.** The town's panel says so, and that earlier progress may be missing. It gives no number served or waiting, and no best. Reloading tries the storage again. If a later read fails, a traveler who's on offer is withdrawn, a trial stops before its next call, and a summary doesn't say whether it's a new best.
@@ -71,7 +72,7 @@ These hold for every input, whenever the code gives an answer. Three jobs lie ou
 
 - **The controls:** that the keys and buttons use the proved rules, and hand them the current round.
 - **The display:** the panel's words and figures, and the pixels. Where a rule below says what's painted, it's about which shapes go to be painted.
-- **The storage:** that what's saved reaches it and other tabs, and is all read back and judged. So "met", "served", "waiting" and "best" below go by what this tab has read or played. If the storage won't open, that leaves out every earlier visit.
+- **The storage:** that what's saved reaches it and other tabs, and is all read back and judged. So "met", "served", "waiting" and "best" below go by what this tab has read or played. That the page notices when a read or a save is refused, and says so, is only tested too.
 
 **The slice**
 
@@ -107,13 +108,14 @@ These hold for every input, whenever the code gives an answer. Three jobs lie ou
 **The travelers**
 
 - Calling a traveler's visitor always sends the meeting to be saved.
-- A traveler is met if and only if they have a meeting or a slice, and the one who's picked as new hasn't been met. That it's the first such one, and that a saved trial's rounds count as meetings, are only tested.
+- A traveler is met if and only if they have a meeting or a slice, and the one who's picked as new hasn't been met. That it's the first such one, and that a saved trial's rounds and a damaged meeting count as meetings, are only tested.
+- Nobody is picked as new until the storage has all been read. That the trial can't be begun before then, and that a traveler on offer is withdrawn if a later read fails, are only tested.
 - Those who wait are just those who've been met and have no accepted or unjudged slice, lowest first, each once. Once every slice has been judged, everyone who's been met is either served or waiting.
 
 **The trial**
 
 - A round's traveler would accept no slice before step 160. Nobody is passed over unless they'd accept one before then, or none at all. The next to be considered is the lowest after the last round's who's neither met nor passed over. That the page's search follows these steps is only tested.
-- A round's visitor can be called if and only if its request is on show and its traveler hasn't been met. No traveler comes twice in a trial, and no answer can be taken back.
+- A round's visitor can be called if and only if its request is on show, the storage has all been read, and its traveler hasn't been met. No traveler comes twice in a trial, and no answer can be taken back.
 - A trial keeps the speed that it began at. That its passes run at that speed is only tested.
 - Every round of a trial has fog, and no other pass has any. In round n it falls 10n to 20n steps before the first step that would be accepted. That it varies by traveler, and how it gathers, are only tested.
 - In the fog, the slice and its echoes aren't painted, the crowd has nothing to watch, the counts are withheld and the slice's bells don't ring. That nothing else gives the slice away is only tested.
@@ -126,6 +128,7 @@ These hold for every input, whenever the code gives an answer. Three jobs lie ou
 - A slice's record has whose it was and its step, and putting the records in order loses none.
 - That saving a slice adds one record, and leaves the others as they were, is checked on every save. The prover can't follow the library's call that does it.
 - Only saving.stet, meetings.stet and trials.stet can write records, and other files can change the slices' only by adding one. That those three files never remove one is only tested, with 150 and 1,100 slices.
+- No store is opened with the storage library's own notice, which could cover a button. Where the page's warning goes is only tested.
 - Earlier versions saved all the slices in one list. When a damaged list is sorted out, every sound entry is read, the others are set aside, and none is made up. Only the preferences are written where that list is kept. That they leave it alone, and finding its entries in the saved text, are only tested.
 
 The claims about which code may paint, move or save rely on Stet's experimental model of a page.
@@ -140,7 +143,10 @@ Each cut panics if an outline doesn't close, or if two triangles lie on the same
 - Likeness agrees with hand-worked cases and with counting the squares of a grid.
 - Each of the town's requests has the pieces and holes that its words describe, can score 100%, and is accepted for at least half a second. The first 200 travelers' can score 100%, and are accepted for at least 0.4 s.
 - The town's twelve passes and nine travelers' haven't changed at any step, even by a turn or a mirroring, and nor have their requested steps or a sample of their scores. For the first sixty travelers, the requested step is pinned.
-- Saving: damaged entries, false scores, a worker that won't load, and random runs of presses and reloads in two tabs, with storage that fills up. Killing a real browser, one that refuses to open its storage, asking for a traveler before the storage has been read, and that a panic keeps a bad save off the disk, were only tried by hand.
+- Saving: damaged entries, false scores, a worker that won't load, and random runs of presses and reloads in two tabs, with storage that fills up. Old lists with any members drawn beside them. Killing a real browser, and that a panic keeps a bad save off the disk, were only tried by hand.
+- Storage that fails: the warning on each screen, through random runs of refused slices, meetings, trials and settings, and its place at six sizes. Storage that won't open, each kind of record failing to be read alone, and a later read that fails.
+- The worker's script never coming, failing slowly and coming late, while another tab saves.
+- The stars' pixels in the town, the result, "Kept slices" and the summary, and the timeline's marks, in dark and light, with and without Chromium's emulation of forced colors.
 - Travelers: random runs of calls, misses, presses and reloads in two tabs, and a hundred waiting. That the page keeps its frame rate with 100 and 1,000 was measured by hand.
 - The trial: the ticket's eight cases, a tie, damaged and false records, a worker that won't load, and repeated and held presses by key, mouse and finger. In the fog, two different passes give the same sampled pixels, and one pass the same text and no notes. That the page keeps its frame rate while a traveler is found, with up to 100 saved trials, was measured by hand.
 - The chalk: the description at every step of four passes, one of them at half speed too, and the line's pixels at 390 by 800 as it lights, goes out, meets the fog and is turned off. The yards' outlines are sampled before the call, and the sheep pen's during a pass, since the table's is then out of the picture.
@@ -148,16 +154,16 @@ Each cut panics if an outline doesn't close, or if two triangles lie on the same
 
 ## The code
 
-It's all in site/src.
+It's all in site/src. The scripts in test/ are for what a page test can't arrange: forced colors, storage that won't open, and a stalled request.
 
 | Where | What |
 |-|-|
 | solids/ | The twelve meshes, and the tools that model them |
 | rules/ | Cutting, likeness, passes, requests, the welcome screen's pass, the round, the trial with its fog and its scores, the ledger and the saved archive, with most of the claims |
 | paint/ | The camera, and what's painted on the canvas |
-| views/ | The panel, the trial's question and summary, the timeline and the cabinet of kept slices |
+| views/ | The panel, the trial's question and summary, the timeline, the cabinet of kept slices and the storage's warnings |
 | The top | The page, its state, its saving, its search for a trial's travelers and its frame loop, with the claims about what they may call |
 
 A kept slice is saved as whose it was and its step, and is cut and judged again from those. So changing a solid, a pass, a request or the likeness changes what players have kept, and their bests, and rules/client.tests fails to say so.
 
-The page uses Stet's look, dialog, menus, tooltips, icons and gestures, and extra/data_table for the trial's summary. It leaves widgets/combobox, since the waiting travelers and the twelve names are each one short choice with nothing to search, widgets/shortcuts, since Freeze is the only command and needs no palette or help sheet, and extra/zoomable, which moves a flat picture where this needs a camera.
+The page uses Stet's look, dialog, menus, tooltips, icons and gestures, and extra/data_table for the trial's summary. It leaves widgets/toasts, since a toast floats over the page and can be dismissed, and the storage's warning may do neither, widgets/combobox, since the waiting travelers and the twelve names are each one short choice with nothing to search, widgets/shortcuts, since Freeze is the only command and needs no palette or help sheet, and extra/zoomable, which moves a flat picture where this needs a camera.

@@ -51,7 +51,7 @@ pub fn audition(number: TravelerNumber) -> Bool {
 }
 
 // A job outlives its caller, so a new caller doesn't start the wait again, and a worker that was
-// only late is used once more. Its findings are the same as the page's own.
+// only late goes back to work. Its findings are the same as the page's own.
 action send_slices(client: Client, ticks: List<Tick>) {
   skip if running
 
