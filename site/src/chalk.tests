@@ -1,6 +1,9 @@
 // When the chalk is lit, as it's read out and as it's painted.
 import test_tabs { BrowserTab, TestColor, css, wait }
-import ./playing { begin_trial, choose, client_on_show, enter_town, picture, tally, wait_for_tick }
+import ./playing {
+  begin_trial, call_with_a_frame_a_tick, choose, client_on_show, enter_town, picture, tally,
+  wait_for_tick,
+}
 import ./paint/yard { center_of }
 import ./points { Point2 }
 import ./rules/candidate { suitable }
@@ -12,21 +15,11 @@ with test_tabs
 
 fn is_said_to_be_lit(tab: BrowserTab) -> Bool { picture(tab).ends_with(", and the chalk is lit") }
 
-// Calls the visitor with a frame for each tick, and waits until the pass is at this one.
-fn watch_until(tab: BrowserTab, tick: Int, ticks_a_second: Int = 60) {
-  tab.set_frame_rate(ticks_a_second)
-  tab.click("Call the visitor")
-  wait(Duration.from_ms(1510 + tick * 1000 / ticks_a_second))
-}
-
-fn wait_between(from: Int, to: Int, ticks_a_second: Int = 60) {
-  wait(Duration.from_ms(to * 1000 / ticks_a_second - from * 1000 / ticks_a_second))
-}
-
 // Watches a whole pass, and lists the ticks at which the chalk is said to light or to go out.
-fn changes_of_chalk(tab: BrowserTab, ticks_a_second: Int = 60) -> List<Int> {
+fn changes_of_chalk(tab: BrowserTab, is_slow: Bool = false) -> List<Int> {
   expect not is_said_to_be_lit(tab)
-  watch_until(tab, 0, ticks_a_second: ticks_a_second)
+  call_with_a_frame_a_tick(tab, is_slow: is_slow)
+  wait_for_tick(0, is_slow: is_slow)
   var changes = List<Int>(), was_lit = false
   for tick in 0..=600 {
     if is_said_to_be_lit(tab) != was_lit {
@@ -34,7 +27,7 @@ fn changes_of_chalk(tab: BrowserTab, ticks_a_second: Int = 60) -> List<Int> {
       was_lit = not was_lit
     }
 
-    wait_between(tick, tick + 1, ticks_a_second: ticks_a_second)
+    wait_for_tick(tick + 1, from: tick, is_slow: is_slow)
   }
 
   changes
@@ -42,16 +35,16 @@ fn changes_of_chalk(tab: BrowserTab, ticks_a_second: Int = 60) -> List<Int> {
 
 test "a citizen's chalk is said to be lit at just the right steps, at either speed" {
   set_time_limit(2m)
-  (thing, ticks_a_second, changes) = each(
-    ("A sheep pen", 60, [128, 314]),
-    ("A hexagonal table", 60, [5, 596]),
-    ("A stable of four stalls", 60, [275, 326]),
-    ("A stable of four stalls", 30, [275, 326]),
+  (thing, is_slow, changes) = each(
+    ("A sheep pen", false, [128, 314]),
+    ("A hexagonal table", false, [5, 596]),
+    ("A stable of four stalls", false, [275, 326]),
+    ("A stable of four stalls", true, [275, 326]),
   )
   tab = enter_town()
-  if ticks_a_second == 30 { tab.click("Half speed") }
+  if is_slow { tab.click("Half speed") }
   choose(tab, thing)
-  expect changes_of_chalk(tab, ticks_a_second: ticks_a_second) == changes
+  expect changes_of_chalk(tab, is_slow: is_slow) == changes
 }
 
 fn meet_traveler_five() -> BrowserTab {
@@ -69,7 +62,8 @@ test "so is a traveler's" {
 test "the description says why a traveler's chalk has gone out" {
   set_time_limit(2m)
   tab = meet_traveler_five()
-  watch_until(tab, 343)
+  call_with_a_frame_a_tick(tab)
+  wait_for_tick(343)
   expect picture(tab) == "The square, where the slice has 1 piece and 1 hole"
 }
 
@@ -119,13 +113,14 @@ test "on a phone, the pen's chalk turns green and back on the very step" {
   pen = Errand.pen.request().wanted
   tab = on_a_phone()
   choose(tab, "A sheep pen")
-  watch_until(tab, 127)
+  call_with_a_frame_a_tick(tab)
+  wait_for_tick(127)
   expect look_along(tab, pen) == :dashed_blue
-  wait_between(127, 128)
+  wait_for_tick(128, from: 127)
   expect look_along(tab, pen) == :unbroken_green
-  wait_between(128, 313)
+  wait_for_tick(313, from: 128)
   expect look_along(tab, pen) == :unbroken_green
-  wait_between(313, 314)
+  wait_for_tick(314, from: 313)
   expect look_along(tab, pen) == :dashed_blue
 }
 
@@ -198,15 +193,16 @@ test "in a trial the chalk goes out as the fog falls, though the hidden counts a
   tab = on_a_phone()
   tab.store_file("meetings/1", `{"traveler":1}`.bytes)
   expect begin_trial(tab) == "Traveler 2"
-  watch_until(tab, fall - 1)
+  call_with_a_frame_a_tick(tab)
+  wait_for_tick(fall - 1)
   expect look_along(tab, request.wanted) == :unbroken_green and is_said_to_be_lit(tab)
-  wait_between(fall - 1, fall)
+  wait_for_tick(fall, from: fall - 1)
   expect request.verdict_at(fall) != :miscounted
   expect look_along(tab, request.wanted) == :dashed_blue
   expect picture(tab) == "The square, hidden by fog"
 
   // Nor does it light for the question, when the fog lifts on a slice that's accepted.
-  wait_between(fall, cube.first_accepted)
+  wait_for_tick(cube.first_accepted, from: fall)
   expect look_along(tab, request.wanted) == :dashed_blue
   tab.press("space")
   tab.set_frame_rate(10)

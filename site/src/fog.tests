@@ -1,6 +1,9 @@
 // What's seen, heard and read out as the fog falls.
 import test_tabs { BrowserTab, TestColor, css, wait }
-import ./playing { begin_trial, enter_town, picture, tally, wait_for_traveler, wait_for_tick }
+import ./playing {
+  begin_trial, call_with_a_frame_a_tick, enter_town, picture, tally, wait_for_traveler,
+  wait_for_tick,
+}
 import ./points { Point2, heading, polygon }
 import ./rules/candidate { suitable }
 import ./rules/fog { Fog }
@@ -26,7 +29,7 @@ test "the bells and the counts follow the knot, but only until the fog falls" {
   tab.click("Call the visitor")
   wait_for_tick(225)
   expect Speaker.play.calls.size > 1 and tally(tab).size == 2
-  wait(250ms)
+  wait_for_tick(240, from: 225)
   notes = Speaker.play.calls.size
   var screens = Set<Text>()
   for _ in 0..119 {
@@ -45,12 +48,11 @@ test "the bells and the counts follow the knot, but only until the fog falls" {
 
 // The tick at which the fog is first reported, with a frame for each one from `earliest` on.
 fn fall_of_fog(tab: BrowserTab, earliest: Int) -> Int {
-  tab.set_frame_rate(60)
-  tab.click("Call the visitor")
+  call_with_a_frame_a_tick(tab)
   wait_for_tick(earliest)
   var tick = earliest
   while picture(tab) != in_fog and tick < 600 {
-    wait(Duration.from_ms((tick + 1) * 1000 / 60 - tick * 1000 / 60))
+    wait_for_tick(tick + 1, from: tick)
     tick += 1
   }
 

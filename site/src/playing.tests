@@ -11,9 +11,27 @@ pub fn enter_town(browser: Str = "tab") -> BrowserTab {
   tab
 }
 
-// Waits through the lead-in, and then until the pass is at this tick. At 20 frames a second, it
-// stops at every third one.
-pub fn wait_for_tick(tick: Int) { wait(Duration.from_ms(1510 + tick * 1000 / 60)) }
+fn ticks_a_second(is_slow: Bool) -> Int {
+  if is_slow { 30 } else { 60 }
+}
+
+// Waits until the pass is at this tick, from the call or else from an earlier tick. It only moves
+// with a frame, so at 20 frames a second it stops at every third tick.
+pub fn wait_for_tick(tick: Int, from: Int? = none, is_slow: Bool = false) {
+  start = if from is some(earlier) { time_after_call(earlier, is_slow) } else { 0s }
+  wait(time_after_call(tick, is_slow) - start)
+}
+
+// The lead-in takes a second and a half, and the rest makes sure that the tick's frame has come.
+fn time_after_call(tick: Int, is_slow: Bool) -> Duration {
+  1510ms + Duration.from_ms(tick * 1000 / ticks_a_second(is_slow))
+}
+
+// For a test that has to see every tick.
+pub fn call_with_a_frame_a_tick(tab: BrowserTab, is_slow: Bool = false) {
+  tab.set_frame_rate(ticks_a_second(is_slow))
+  tab.click("Call the visitor")
+}
 
 pub fn picture(tab: BrowserTab) -> Text { tab.attribute(css("canvas"), "aria-label") else "" }
 
@@ -91,13 +109,12 @@ pub fn play_round(tab: BrowserTab, tick: Int?, is_slow: Bool = false) {
 
   // The frame rate is one at which a frame falls on the tick. With fewer than ten
   // frames a second, the game would slow down.
-  ticks_a_second = if is_slow { 30 } else { 60 }
   goal = tick else 606
   tab.set_frame_rate(
-    [10, 15, 20, 30].first_where(rate => goal * rate % ticks_a_second == 0) else 60
+    [10, 15, 20, 30].first_where(rate => goal * rate % ticks_a_second(is_slow) == 0) else 60
   )
   tab.click("Call the visitor")
-  wait(Duration.from_ms(1510 + goal * 1000 / ticks_a_second))
+  wait_for_tick(goal, is_slow: is_slow)
   if tick is not none { tab.press("space") }
   tab.set_frame_rate(10)
   wait(1.2s)

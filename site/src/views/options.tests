@@ -1,5 +1,5 @@
-import test_tabs { wait }
-import ../playing { choose, enter_town }
+import test_tabs
+import ../playing { choose, enter_town, wait_for_tick }
 
 test "at half speed the cube's middle comes after ten seconds, and the choice is remembered"
     with test_tabs {
@@ -10,7 +10,7 @@ test "at half speed the cube's middle comes after ten seconds, and the choice is
   expect tab.is_checked("Half speed")
   choose(tab, "A hexagonal table")
   tab.click("Call the visitor")
-  wait(11.51s)
+  wait_for_tick(300, is_slow: true)
   tab.press("space")
   expect tab.is_visible("On the instant")
 }
@@ -21,9 +21,9 @@ test "at half speed, a press that's a second late says so, even if another tab c
   tab.click("Half speed")
   choose(tab, "A hexagonal table")
   tab.click("Call the visitor")
-  wait(5s)
+  wait_for_tick(105, is_slow: true)
   tab.store(:local, "preferences", `{"is_slow":false,"has_sound":false}`)
-  wait(7.51s)
+  wait_for_tick(330, from: 105, is_slow: true)
   tab.press("space")
   expect tab.is_visible("1.00 s late")
 }

@@ -1,4 +1,4 @@
-import test_tabs { BrowserTab, css, role, wait }
+import test_tabs { BrowserTab, css, role }
 import ../playing { choose, drawn_area, enter_town, freeze_at, tally, wait_for_tick }
 
 with test_tabs
@@ -43,9 +43,9 @@ test "the tally follows the teacup as it opens into a pen, and sheds its handle"
   tab.click("Call the visitor")
   wait_for_tick(60)
   expect tally(tab) == ["1 need 1", "0 need 1"] and tab.count(css(".matched")) == 1
-  wait(3s)
+  wait_for_tick(240, from: 60)
   expect tally(tab) == ["1 need 1", "1 need 1"] and tab.count(css(".matched")) == 2
-  wait(3.5s)
+  wait_for_tick(450, from: 240)
   expect tally(tab) == ["2 need 1", "0 need 1"] and tab.count(css(".matched")) == 0
 }
 

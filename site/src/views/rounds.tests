@@ -1,5 +1,5 @@
 import test_tabs { css, wait }
-import ../playing { answer, begin_trial, client_on_show, enter_town }
+import ../playing { answer, begin_trial, client_on_show, enter_town, wait_for_tick }
 
 with test_tabs
 
@@ -12,7 +12,7 @@ test "a trial keeps its speed, even if another tab changes it, but the chalk is 
   tab.click("Chalk outline")
   expect not tab.is_checked("Chalk outline")
   tab.click("Call the visitor")
-  wait(3.51s)
+  wait_for_tick(60, is_slow: true)
   tab.press("space")
   wait(1.2s)
   answer(tab, "a cone")
