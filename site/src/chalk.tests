@@ -1,5 +1,7 @@
 // When the chalk is lit, as it's read out and as it's painted.
 import test_tabs { BrowserTab, TestColor, css, wait }
+import vectors { vec2 }
+import ./pixels { color_at, pixel_of, square_span, town_span }
 import ./playing {
   begin_trial, call_with_a_frame_a_tick, choose, client_on_show, enter_town, picture, tally,
   wait_for_tick,
@@ -67,10 +69,6 @@ test "the description says why a traveler's chalk has gone out" {
   expect picture(tab) == "The square, where the slice has 1 piece and 1 hole"
 }
 
-// How far the picture reaches from its middle, in the town's units.
-const town_span = 8.32
-const square_span = 2.295
-
 type Look = absent | dashed_blue | unbroken_green | muddled
 
 fn is_green(color: TestColor) -> Bool { color.g > color.r + 60 and color.g > color.b + 40 }
@@ -80,12 +78,11 @@ fn is_blue(color: TestColor) -> Bool { color.b > color.r + 60 and color.b > colo
 // What's painted along a slice's outlines, going by forty places on each.
 fn look_along(tab: BrowserTab, slice: Slice, span: F64 = square_span) -> Look {
   box = tab.bounding_box(css("canvas"))
-  scale = min(box.width, box.height) / 2.0 / span
   colors = slice.outlines.flat_map(outline => places_along(outline.points, 40)).map(place => {
-    (x, y) = (box.width / 2.0 + place.x * scale, box.height / 2.0 - place.y * scale)
+    pixel = pixel_of(place, span, canvas: vec2(box.width, box.height))
 
     // Asking at a pixel's very edge can give its neighbor's color.
-    tab.color_at(css("canvas"), x.floor() + 0.5, y.floor() + 0.5)
+    color_at(tab, vec2(pixel.x.floor() + 0.5, pixel.y.floor() + 0.5))
   })
 
   (green, blue) = (colors.count(is_green), colors.count(is_blue))

@@ -1,10 +1,11 @@
 // What's seen, heard and read out as the fog falls.
-import test_tabs { BrowserTab, TestColor, css, wait }
+import test_tabs { BrowserTab, css, wait }
+import ./pixels { color_in_square, is_slice }
 import ./playing {
   begin_trial, call_with_a_frame_a_tick, enter_town, picture, tally, wait_for_traveler,
   wait_for_tick,
 }
-import ./points { Point2, heading, polygon }
+import ./points { heading, polygon }
 import ./rules/candidate { suitable }
 import ./rules/fog { Fog }
 import ./rules/shapes { winding }
@@ -74,13 +75,6 @@ test "the fog falls on the first round's traveler, or on the one who takes their
   expect low <= fall <= high and fall == Fog(suitable(number), 1).fall
 }
 
-// The canvas is 400 pixels each way, and reaches 2.295 of the town's units from its middle.
-fn color_at(tab: BrowserTab, place: Point2) -> TestColor {
-  tab.color_at(css("canvas"), 200.0 + 200.0 * place.x / 2.295, 200.0 - 200.0 * place.y / 2.295)
-}
-
-fn is_slice(color: TestColor) -> Bool { color.r > 200 and color.g < 120 and color.b < 90 }
-
 // These spiral out over the square, as far as the crowd.
 const samples = List.filled_by(120, i => heading(F64(i) * 2.4) * 2.05 * (F64(i) / 119.0).sqrt())
 
@@ -106,7 +100,7 @@ fn expect_true_slice(tab: BrowserTab, tick: Int) {
   var inside = 0
   for place in samples.filter(place => place.length() < 1.6) {
     near = Set.of(polygon(place, 0.04, 8).map(corner => winding(slice, corner)))
-    if near.size == 1 { expect is_slice(color_at(tab, place)) == near.has(1) }
+    if near.size == 1 { expect is_slice(color_in_square(tab, place)) == near.has(1) }
     if not near.has(0) { inside += 1 }
   }
 
@@ -126,7 +120,7 @@ test "in the fog, a knot's pass and a cube's look just the same, and the fog dri
     tab = watch(number, "browser {number}")
     wait_for_tick(240)
     pictures = [2.7s, 1.5s, 0s].map(pause => {
-      colors = samples.map(place => color_at(tab, place))
+      colors = samples.map(place => color_in_square(tab, place))
       wait(pause)
       colors
     })

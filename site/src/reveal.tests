@@ -1,6 +1,7 @@
 // The solid and its slice as they're seen from outside, checked against lines of sight.
-import test_tabs { BrowserTab, TestColor, css, open_blank_tab, wait }
+import test_tabs { BrowserTab, TestColor, open_blank_tab, wait }
 import ./paint/camera { Camera, Lens }
+import ./pixels { color_at }
 import ./playing { choose, freeze_at }
 import ./points { Point2, Point3, polygon }
 import ./rules/client { Client }
@@ -66,10 +67,6 @@ fn Sight.heights_at(self, pixel: Point2) -> List<F64> {
 fn Sight.covers(self, pixel: Point2) -> Bool? {
   hits = polygon(pixel, 2.5, 6).count(near => not @heights_at(near).is_empty())
   if hits == 6 { true } else if hits == 0 { false } else { none }
-}
-
-fn color_at(tab: BrowserTab, pixel: Point2) -> TestColor {
-  tab.color_at(css("canvas"), pixel.x, pixel.y)
 }
 
 // Only the solid and the crowd round the square are opaque, give or take the seams between facets.

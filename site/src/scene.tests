@@ -1,5 +1,6 @@
 import test_tabs { BrowserTab, TestColor, css, open_tab, wait }
 import vectors { vec2 }
+import ./pixels { color_in_square, color_in_town, is_slice, press_in_town }
 import ./playing { choose, enter_town, freeze_at, wait_for_tick }
 import ./points { Point2, polygon }
 import ./rules/errand { Errand }
@@ -7,11 +8,8 @@ import ./rules/shapes { winding }
 
 with test_tabs
 
-// How far the picture reaches from its middle, in the town's units, with the camera straight above.
-const town_span = 8.32
-const square_span = 2.295
-
 const paving = TestColor { r: 253, g: 249, b: 239, a: 255 }
+const wood = TestColor { r: 201, g: 139, b: 78, a: 255 }
 
 // The window makes the canvas 400 pixels each way.
 fn small_town() -> BrowserTab {
@@ -20,13 +18,6 @@ fn small_town() -> BrowserTab {
   tab.set_frame_rate(10)
   tab
 }
-
-fn color_at(tab: BrowserTab, span: F64, x: F64, y: F64) -> TestColor {
-  tab.color_at(css("canvas"), 200.0 + 200.0 * x / span, 200.0 - 200.0 * y / span)
-}
-
-// The chalk outline tints the ground inside it a little.
-fn is_slice(color: TestColor) -> Bool { color.r > 200 and color.g < 120 and color.b < 90 }
 
 fn is_gold(color: TestColor) -> Bool { color.a > 200 and color.r > color.g > color.b + 40 }
 
@@ -38,9 +29,9 @@ test "the ring is seen only as two wheels, until the camera swings out" {
   wait_for_tick(282)
 
   // The ring stands over the whole line between its two discs, whose centers are 1.1 from its own.
-  expect is_slice(color_at(tab, square_span, 0.0, 1.1))
-  expect is_slice(color_at(tab, square_span, 0.0, -1.1))
-  for y in [-0.5, 0.0, 0.5] { expect color_at(tab, square_span, 0.0, y) == paving }
+  expect is_slice(color_in_square(tab, vec2(0.0, 1.1)))
+  expect is_slice(color_in_square(tab, vec2(0.0, -1.1)))
+  for y in [-0.5, 0.0, 0.5] { expect color_in_square(tab, vec2(0.0, y)) == paving }
 
   // The top of the ring is then 1.1 above the plane, and is gold.
   tab.press("space")
@@ -70,13 +61,12 @@ test "a slice that's accepted goes to its yard, and one that's refused doesn't" 
   wait(2.5s)
 
   // The table's yard is at one o'clock.
-  wood = TestColor { r: 201, g: 139, b: 78, a: 255 }
-  expect color_at(tab, town_span, 3.075, 5.326) != wood
+  expect color_in_town(tab, vec2(3.075, 5.326)) != wood
   choose(tab, "A hexagonal table")
   freeze_at(tab, 300)
   tab.click("Next request")
   wait(2.5s)
-  expect color_at(tab, town_span, 3.075, 5.326) == wood
+  expect color_in_town(tab, vec2(3.075, 5.326)) == wood
 }
 
 // A place that's well inside one of the table's slices and well outside another, in its yard.
@@ -101,23 +91,20 @@ test "a yard has the slice that was kept, and not the one that was wanted" {
   set_time_limit(2m)
   request = Errand.table.request()
   place = place_only_in(request.wanted, request.pass.slice_at(258))
-  wood = TestColor { r: 201, g: 139, b: 78, a: 255 }
   tab = small_town()
   for (tick, is_wood) in [(258, false), (300, true)] {
     choose(tab, "A hexagonal table")
     freeze_at(tab, tick)
     tab.click("Next request")
     wait(2.5s)
-    expect (color_at(tab, town_span, place.x, place.y) == wood) == is_wood
+    expect (color_in_town(tab, place) == wood) == is_wood
   }
 }
 
 test "pressing a yard chooses its request" {
   tab = small_town()
   wait(1.5s)
-  tab.point_at(css("canvas"), 200.0 + 200.0 * 6.15 / town_span, 200.0)
-  tab.pointer_down()
-  tab.pointer_up()
+  press_in_town(tab, vec2(6.15, 0.0))
   expect tab.texts(css("h2")) == ["A sheep pen"]
 }
 
@@ -156,11 +143,11 @@ test "the chalk outline marks the request in the square, unless it's turned off"
   tab = small_town()
   choose(tab, "A pair of wheels")
   wait(1.5s)
-  expect color_at(tab, town_span, 0.0, 1.1) != paving
-    and color_at(tab, town_span, 0.0, 0.0) == paving
+  expect color_in_town(tab, vec2(0.0, 1.1)) != paving
+    and color_in_town(tab, vec2(0.0, 0.0)) == paving
   tab.click("Chalk outline")
   wait(200ms)
-  expect color_at(tab, town_span, 0.0, 1.1) == paving
+  expect color_in_town(tab, vec2(0.0, 1.1)) == paving
 }
 
 test "with reduced motion, the camera cuts instead of swinging" {

@@ -1,6 +1,7 @@
 // Finished trials, and the bests that come of them.
 import test_tabs { BrowserTab, becomes_true, css, role, wait }
 import ./paint/lighthouse { lamp_place }
+import ./pixels { color_in_town }
 import ./playing {
   Play, answer, begin_trial, bests, client_on_show, come_back, enter_town, fifteen,
   grades_next_time, picture, play_round, play_trial, tally, wait_for_tick,
@@ -24,8 +25,7 @@ fn lamps(tab: BrowserTab) -> List<Bool> {
   tab.resize(400, 900)
   wait(1.5s)
   List.filled_by(5, story => {
-    place = lamp_place(story) * (200.0 / 8.32)
-    color = tab.color_at(css("canvas"), 200.0 + place.x, 200.0 - place.y)
+    color = color_in_town(tab, lamp_place(story))
     color.r > 240 and color.g > 200 and color.b < 100
   })
 }

@@ -1,4 +1,6 @@
-import test_tabs { css, wait }
+import test_tabs { wait }
+import vectors { vec2 }
+import ../pixels { press_in_town }
 import ../playing { answer, begin_trial, client_on_show, enter_town, wait_for_tick }
 
 with test_tabs
@@ -24,8 +26,6 @@ test "pressing a yard doesn't end the trial" {
   tab.resize(400, 900)
   _ = begin_trial(tab)
   wait(1.5s)
-  tab.point_at(css("canvas"), 348.0, 200.0)
-  tab.pointer_down()
-  tab.pointer_up()
+  press_in_town(tab, vec2(6.15, 0.0))
   expect client_on_show(tab) == "Traveler 1"
 }
