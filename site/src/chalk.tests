@@ -3,8 +3,8 @@ import test_tabs { BrowserTab, TestColor, css, wait }
 import vectors { vec2 }
 import ./pixels { color_at, pixel_of, square_span, town_span }
 import ./playing {
-  begin_trial, call_with_a_frame_a_tick, choose, client_on_show, enter_town, picture, tally,
-  wait_for_tick,
+  begin_trial, call_with_a_frame_a_tick, choose, client_on_show, enter_town, picture, save_meeting,
+  tally, wait_for_tick,
 }
 import ./paint/yard { center_of }
 import ./points { Point2 }
@@ -188,7 +188,7 @@ test "in a trial the chalk goes out as the fog falls, though the hidden counts a
   cube = suitable(2)
   (request, fall) = (cube.commission.request, Fog(cube, 1).fall)
   tab = on_a_phone()
-  tab.store_file("meetings/1", `{"traveler":1}`.bytes)
+  save_meeting(tab, 1)
   expect begin_trial(tab) == "Traveler 2"
   call_with_a_frame_a_tick(tab)
   wait_for_tick(fall - 1)

@@ -2,8 +2,8 @@
 import test_tabs { BrowserTab, css, wait }
 import ./pixels { color_in_square, is_slice }
 import ./playing {
-  begin_trial, call_with_a_frame_a_tick, enter_town, picture, tally, wait_for_traveler,
-  wait_for_tick,
+  begin_trial, call_with_a_frame_a_tick, enter_town, picture, save_meeting, tally, wait_for_tick,
+  wait_for_traveler,
 }
 import ./points { heading, polygon }
 import ./rules/candidate { suitable }
@@ -66,7 +66,7 @@ test "the fog falls on the first round's traveler, or on the one who takes their
   _ = begin_trial(tab)
   (number, low, high) = each((1, 228, 238), (2, 166, 176))
   if number == 2 {
-    tab.store_file("meetings/1", `{"traveler":1}`.bytes)
+    save_meeting(tab, 1)
     wait(200ms)
   }
 
@@ -84,10 +84,7 @@ fn watch(number: Int, browser: Str) -> BrowserTab {
   tab.resize(400, 900)
   tab.set_frame_rate(10)
   tab.click("Chalk outline")
-  for met in 1..number {
-    tab.store_file("meetings/{met}", "\{\"traveler\":{met}\}".bytes)
-  }
-
+  for met in 1..number { save_meeting(tab, met) }
   tab.click("The trial by fog")
   wait(3s)
   expect wait_for_traveler(tab) == "Traveler {number}"

@@ -1,5 +1,5 @@
-import test_tabs { BrowserTab, becomes_true, css, wait }
-import ./playing { enter_town, saved_text, wait_for_tick }
+import test_tabs { BrowserTab, becomes_true, wait }
+import ./playing { enter_town, saved_text, served, wait_for_tick }
 
 data NoWorker {}
 
@@ -18,8 +18,6 @@ fn serve_three(tab: BrowserTab) {
     `{"client":{"traveler":3},"tick":290,"verdict":"miscounted"}`,
   ]))
 }
-
-fn served(tab: BrowserTab) -> Text { tab.texts(css(".served")).join("") }
 
 test "with no worker, the page has frames between one traveler and the next" {
   tab = enter_town()

@@ -1,10 +1,9 @@
 // Travelers who have been met are remembered.
-import json
 import random
 import test_tabs { BrowserTab, becomes_true, css, role, wait }
 import ./playing {
-  begin_trial, choose, client_on_show, come_back, enter_town, freeze_at, grades_next_time,
-  saved_text, tally, wait_for_tick,
+  begin_trial, choose, client_on_show, come_back, come_back_at_once, enter_town, freeze_at,
+  grades_next_time, save_meeting, saved_text, served, tally, wait_for_tick,
 }
 import ./rules/traveler
 
@@ -41,7 +40,7 @@ test "a traveler whose visitor was called isn't new, in this tab or another" {
   come_back(tab)
   expect tab.is_visible("1 traveler is waiting")
   expect waiting(tab) == ["Traveler 1 A set of 4 cushions"]
-  expect tab.texts(css(".served")) == ["0 served"] and meet_new(tab) == "Traveler 2"
+  expect served(tab) == "0 served" and meet_new(tab) == "Traveler 2"
   tab.click("Kept slices")
   expect tab.has_text(css("dialog"), "Nothing yet.")
   second.show()
@@ -70,7 +69,7 @@ test "a traveler who refused a slice can be found again, until they're served" {
   freeze_at(tab, 260)
   expect tab.is_visible("On the instant") and tally(tab).last() == "100%"
   tab.click("Next request")
-  expect tab.texts(css(".served")) == ["1 served"] and tab.is_visible("No traveler is waiting")
+  expect served(tab) == "1 served" and tab.is_visible("No traveler is waiting")
   expect grades_next_time().size == 2
 }
 
@@ -101,8 +100,7 @@ test "a traveler whose slice is unjudged is still being counted, and isn't waiti
     `{"client":{"traveler":1},"tick":60,"verdict":{"scored":100}}`,
     `{"client":{"traveler":2},"tick":410,"verdict":"miscounted"}`,
   ]))
-  tab.reload()
-  tab.click("Enter the town")
+  come_back_at_once(tab)
   var seen = Set<Text>()
   for _ in 0..20 {
     seen.add(tab.texts(css(".served, .waiting")).join(" / "))
@@ -123,10 +121,7 @@ test "a hundred who wait take no more room than one, and each can be chosen" {
   tab.set_frame_rate(2)
   tab.resize(390, 800)
   height = tab.bounding_box(css(".waiting")).height
-  for number in reverse 1..=100 {
-    tab.store_file("meetings/{number}", json.fill(`{"traveler":?}`, number).bytes)
-  }
-
+  for number in reverse 1..=100 { save_meeting(tab, number) }
   come_back(tab)
   expect tab.is_visible("100 travelers are waiting")
   expect tab.bounding_box(css(".waiting")).height == height
@@ -178,15 +173,15 @@ test "whatever two tabs do, a traveler is new until called, and then waits until
     tab.hide()
   }
 
-  var met = Set<Int>(), served = Set<Int>(), on_show = [1, 1]
+  var met = Set<Int>(), satisfied = Set<Int>(), on_show = [1, 1]
   for _ in 0..8 {
     side = rng.below(2)
     tab = tabs[side]
     tab.show()
     wait(200ms)
-    unserved = met.keys().filter(number => not served.has(number)).sorted()
+    unserved = met.keys().filter(number => not satisfied.has(number)).sorted()
     expect waiting(tab).filter_map(row => row.words().list()[1].to_int()) == unserved
-    expect tab.texts(css(".served")) == ["{served.size} served"]
+    expect served(tab) == "{satisfied.size} served"
     if not unserved.is_empty() and rng.below(3) == 0 {
       on_show[side] = unserved[rng.below(unserved.size)]
       choose_waiting(tab, on_show[side])
@@ -205,7 +200,7 @@ test "whatever two tabs do, a traveler is new until called, and then waits until
         ending = Ending.all[rng.below(Ending.all.size)]
         play(tab, on_show[side], ending)
         met.add(on_show[side])
-        if ending == :good_press { served.add(on_show[side]) }
+        if ending == :good_press { satisfied.add(on_show[side]) }
         if ending == :reload { next = 1 }
       }
     }

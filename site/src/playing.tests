@@ -65,6 +65,13 @@ pub fn drawn_area(tab: BrowserTab, selector: Str) -> F64 {
 
 pub fn score(tab: BrowserTab) -> List<Text> { tab.texts(css(".score span")) }
 
+pub fn served(tab: BrowserTab) -> Text { tab.texts(css(".served")).join("") }
+
+// Saves a meeting, as another tab would.
+pub fn save_meeting(tab: BrowserTab, number: Int) {
+  tab.store_file("meetings/{number}", json.fill(`{"traveler":?}`, number).bytes)
+}
+
 // The text that the storage has for these entries.
 pub fn saved_text(entries: [Text], unreadable: [Text] = []) -> Text {
   json.object().raw_list("keepsakes", entries).raw_list("unreadable", unreadable).finish()
@@ -85,9 +92,14 @@ pub fn grades_next_time() -> List<Text> {
 
 pub fn client_on_show(tab: BrowserTab) -> Text { tab.texts(css("figcaption")).join("") }
 
-pub fn come_back(tab: BrowserTab) {
+// For a test of what's shown before the background work has had any time.
+pub fn come_back_at_once(tab: BrowserTab) {
   tab.reload()
   tab.click("Enter the town")
+}
+
+pub fn come_back(tab: BrowserTab) {
+  come_back_at_once(tab)
   wait(200ms)
 }
 

@@ -1,21 +1,31 @@
 import random
 import test_tabs { BrowserTab, css, open_blank_tab, open_tab, wait }
-import ./playing { choose, enter_town, freeze_at, grades, grades_next_time, saved_text, score }
+import ./playing {
+  choose, come_back_at_once, enter_town, freeze_at, grades, grades_next_time, saved_text, score,
+  served,
+}
 
 with test_tabs
 
 const perfect_table = `{"client":{"citizen":"table"},"tick":300,"verdict":{"scored":100}}`
 const early_table = `{"client":{"citizen":"table"},"tick":120,"verdict":{"scored":24}}`
+const damaged = `{"client":{"citizen":"rug"},"tick":9000,"verdict":"miscounted"}`
+
+fn town_with(entries: [Text]) -> BrowserTab {
+  tab = enter_town()
+  tab.store(:local, "ledger", saved_text(entries))
+  come_back_at_once(tab)
+  tab
+}
 
 test "the best stars are kept, through a worse try and a reload" {
   tab = enter_town()
-  expect tab.texts(css(".score span")) == ["0 of 12 delivered", "0 of 36 stars"]
+  expect score(tab) == ["0 of 12 delivered", "0 of 36 stars"]
   choose(tab, "A hexagonal table")
   freeze_at(tab, 300)
   freeze_at(tab, 60)
-  tab.reload()
-  tab.click("Enter the town")
-  expect tab.texts(css(".score span")) == ["1 of 12 delivered", "3 of 36 stars"]
+  come_back_at_once(tab)
+  expect score(tab) == ["1 of 12 delivered", "3 of 36 stars"]
   expect tab.is_visible("A hexagonal table, 3 stars") and tab.is_visible("An oval rug, 0 stars")
 }
 
@@ -27,7 +37,7 @@ test "two tabs add to the same town" {
   freeze_at(first, 300)
   freeze_at(second, 285)
   first.click("Next request")
-  expect first.texts(css(".score span")) == ["2 of 12 delivered", "6 of 36 stars"]
+  expect score(first) == ["2 of 12 delivered", "6 of 36 stars"]
   expect first.texts(css("h2")) == ["A sheep pen"]
 }
 
@@ -38,9 +48,8 @@ test "a saved ledger that can't be read gives an empty town" {
     "ledger",
     `{"keepsakes":[{"client":{"citizen":"rug"},"verdict":"miscounted","tick":9000}]}`,
   )
-  tab.reload()
-  tab.click("Enter the town")
-  expect tab.texts(css(".score span")) == ["0 of 12 delivered", "0 of 36 stars"]
+  come_back_at_once(tab)
+  expect score(tab) == ["0 of 12 delivered", "0 of 36 stars"]
 }
 
 test "the game goes on if the browser won't save" {
@@ -49,15 +58,11 @@ test "the game goes on if the browser won't save" {
   choose(tab, "A hexagonal table")
   freeze_at(tab, 300)
   tab.click("Next request")
-  expect tab.texts(css(".score span")) == ["1 of 12 delivered", "3 of 36 stars"]
+  expect score(tab) == ["1 of 12 delivered", "3 of 36 stars"]
 }
 
 test "a damaged entry costs no other slice, on the screen or in the storage" {
-  damaged = `{"client":{"citizen":"rug"},"tick":9000,"verdict":"miscounted"}`
-  tab = enter_town()
-  tab.store(:local, "ledger", saved_text([perfect_table, damaged]))
-  tab.reload()
-  tab.click("Enter the town")
+  tab = town_with([perfect_table, damaged])
   expect score(tab) == ["1 of 12 delivered", "3 of 36 stars"]
   choose(tab, "A hexagonal table")
   freeze_at(tab, 120)
@@ -69,8 +74,7 @@ test "nor does a damaged field beside the list" {
   saved = "\{\"keepsakes\":[{perfect_table}],\"unreadable\":{each("5", "null", `"torn"`, `{}`)}\}"
   tab = enter_town()
   tab.store(:local, "ledger", saved)
-  tab.reload()
-  tab.click("Enter the town")
+  come_back_at_once(tab)
   expect score(tab) == ["1 of 12 delivered", "3 of 36 stars"]
   expect grades_next_time() == ["★★★ 100%"] and tab.stored(:local, "ledger") == saved
 }
@@ -96,7 +100,6 @@ test "a ledger that isn't even JSON is left as it is, and new slices are still s
 }
 
 test "the slices in a list that an earlier version set aside come back" {
-  damaged = `{"client":{"citizen":"rug"},"tick":9000,"verdict":"miscounted"}`
   tab = open_tab("/")
   tab.store(:local, "ledger.unread", saved_text([perfect_table, damaged]))
   tab.store(:local, "ledger", saved_text([early_table]))
@@ -293,24 +296,16 @@ fn entry(client: Str, tick: Int, likeness: Int) -> Text {
   "\{\"client\":{client},\"tick\":{tick},\"verdict\":\{\"scored\":{likeness}\}\}"
 }
 
-fn town_with(entries: [Text]) -> BrowserTab {
-  tab = enter_town()
-  tab.store(:local, "ledger", saved_text(entries))
-  tab.reload()
-  tab.click("Enter the town")
-  tab
-}
-
 test "a saved score that its slice doesn't earn is never shown" {
   tab = town_with([entry(`{"citizen":"pen"}`, 0, 100), entry(`{"traveler":1}`, 0, 100)])
   expect tab.is_visible("A sheep pen, 0 stars")
-  expect tab.texts(css(".served")) == ["0 served, still counting"]
+  expect served(tab) == "0 served, still counting"
   tab.click("Kept slices")
   expect grades(tab) == ["being judged…", "not scored"]
   wait(100ms)
   expect grades(tab) == ["not scored", "not scored"]
   expect score(tab) == ["0 of 12 delivered", "0 of 36 stars"]
-  expect tab.texts(css(".served")) == ["0 served"]
+  expect served(tab) == "0 served"
 }
 
 test "a slice gets the stars that it earns, whatever was saved with it" {
@@ -320,7 +315,7 @@ test "a slice gets the stars that it earns, whatever was saved with it" {
     entry(`{"traveler":1}`, 260, 0),
   ])
   wait(100ms)
-  expect tab.is_visible("A hexagonal table, 2 stars") and tab.texts(css(".served")) == ["1 served"]
+  expect tab.is_visible("A hexagonal table, 2 stars") and served(tab) == "1 served"
   tab.click("Kept slices")
   expect grades(tab) == ["★★★ 100%", "☆☆☆ 24%", "★★☆ 91%"]
 }

@@ -1,16 +1,14 @@
-import json
 import test_tabs { css, wait }
-import ./playing { begin_trial, choose, client_on_show, come_back, enter_town, wait_for_traveler }
+import ./playing {
+  begin_trial, choose, client_on_show, come_back, enter_town, save_meeting, wait_for_traveler,
+}
 
 with test_tabs
 
 test "those who are passed over stay new, and so does one whose visitor isn't called" {
   set_time_limit(2m)
   tab = enter_town()
-  for number in 1..=20 {
-    tab.store_file("meetings/{number}", json.fill(`{"traveler":?}`, number).bytes)
-  }
-
+  for number in 1..=20 { save_meeting(tab, number) }
   come_back(tab)
   expect begin_trial(tab) == "Traveler 23"
   tab.click("Leave the trial")

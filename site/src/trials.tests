@@ -3,8 +3,8 @@ import test_tabs { BrowserTab, becomes_true, css, role, wait }
 import ./paint/lighthouse { lamp_place }
 import ./pixels { color_in_town }
 import ./playing {
-  Play, answer, begin_trial, bests, client_on_show, come_back, enter_town, fifteen,
-  grades_next_time, picture, play_round, play_trial, tally, wait_for_tick,
+  Play, answer, begin_trial, bests, client_on_show, come_back, come_back_at_once, enter_town,
+  fifteen, grades_next_time, picture, play_round, play_trial, score, served, tally, wait_for_tick,
 }
 import ./rules/candidate { suitable }
 import ./rules/fog { Fog }
@@ -54,7 +54,7 @@ test "a trial's best, slices and travelers are all there after a reload, and in 
   expect lamps(tab) == three_lamps
   expect picture(tab) == "The town from above, with 3 of the lighthouse's 5 lamps lit"
   expect grades_next_time() == ["★★★ 100%", "★☆☆ 86%", "★★☆ 94%", "★★★ 100%"]
-  expect tab.texts(css(".served")) == ["4 served"] and tab.is_visible("1 traveler is waiting")
+  expect served(tab) == "4 served" and tab.is_visible("1 traveler is waiting")
   tab.click("Meet a new traveler")
   expect client_on_show(tab) == "Traveler 6"
 
@@ -142,8 +142,7 @@ test "among many trials the best is worked out first, and says that it's still c
     save(tab, "{i}", card_text(turns, 0))
   }
 
-  tab.reload()
-  tab.click("Enter the town")
+  come_back_at_once(tab)
   var seen = Set<Text>()
   for _ in 0..30 {
     seen.add(bests(tab)[0])

@@ -1,6 +1,6 @@
 import json
 import test_tabs { css, open_tab, wait }
-import ../playing { choose, drawn_area, enter_town, freeze_at, saved_text }
+import ../playing { choose, drawn_area, enter_town, freeze_at, grades, saved_text }
 
 with test_tabs
 
@@ -17,7 +17,7 @@ test "every press is in the cabinet, newest first, just as it was frozen" {
   tab.reload()
   tab.click("Kept slices")
   expect tab.texts(css("dialog li strong")) == ["From a ring", "From a cube"]
-  expect tab.texts(css("dialog li small:last-child")) == ["not scored", "★★★ 100%"]
+  expect grades(tab) == ["not scored", "★★★ 100%"]
   expect hexagon is not none and tab.attribute(css("dialog li:last-child path"), "d") == hexagon
 }
 

@@ -1,5 +1,5 @@
 import test_tabs { css }
-import ../playing { choose, enter_town, freeze_at, tally }
+import ../playing { choose, enter_town, freeze_at, score, served, tally }
 import ../rules/errand { Errand }
 import ../rules/traveler
 
@@ -12,8 +12,8 @@ test "a traveler is served, and then another comes" {
   freeze_at(tab, traveler.request_of(1).tick)
   expect tally(tab)[..2] == ["4 need 4", "0 need 0"] and tab.is_visible("It was a trefoil knot.")
   tab.click("Next request")
-  expect tab.is_visible("Traveler 2") and tab.texts(css(".served")) == ["1 served"]
-  expect tab.texts(css(".score span")) == ["0 of 12 delivered", "0 of 36 stars"]
+  expect tab.is_visible("Traveler 2") and served(tab) == "1 served"
+  expect score(tab) == ["0 of 12 delivered", "0 of 36 stars"]
   choose(tab, "An oval rug")
   tab.click("Meet a new traveler")
   expect tab.is_visible("Traveler 2")
@@ -30,6 +30,6 @@ test "the whole town can be furnished, and the travelers come next" {
     tab.click("Next request")
   }
 
-  expect tab.texts(css(".score span")) == ["12 of 12 delivered", "36 of 36 stars"]
+  expect score(tab) == ["12 of 12 delivered", "36 of 36 stars"]
   expect tab.count(css(".finished")) == 1 and tab.is_visible("Traveler 1")
 }

@@ -1,7 +1,7 @@
 import test_tabs { BrowserTab, css, wait }
 import ../playing {
-  answer, begin_trial, client_on_show, come_back, enter_town, grades, picture, play_round, standing,
-  wait_for_tick, wait_for_traveler,
+  answer, begin_trial, client_on_show, come_back, enter_town, grades, picture, play_round, served,
+  standing, wait_for_tick, wait_for_traveler,
 }
 import ../rules/candidate { suitable }
 import ../rules/fog { Fog }
@@ -74,7 +74,7 @@ test "a key that's pressed again and held doesn't answer, and a reload keeps onl
   expect tab.is_visible("Your slice is kept. You get one answer.")
   expect is_open(tab) and picture(tab) == "The square, where your slice has 4 pieces and no holes"
   come_back(tab)
-  expect tab.texts(css(".served")) == ["1 served"]
+  expect served(tab) == "1 served"
   tab.click("Kept slices")
   expect grades(tab) == ["★★★ 100%"]
   tab.click("Close")

@@ -1,12 +1,11 @@
 import test_tabs
-import ../playing { choose, enter_town, wait_for_tick }
+import ../playing { choose, come_back_at_once, enter_town, wait_for_tick }
 
 test "at half speed the cube's middle comes after ten seconds, and the choice is remembered"
     with test_tabs {
   tab = enter_town()
   tab.click("Half speed")
-  tab.reload()
-  tab.click("Enter the town")
+  come_back_at_once(tab)
   expect tab.is_checked("Half speed")
   choose(tab, "A hexagonal table")
   tab.click("Call the visitor")
