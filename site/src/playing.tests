@@ -143,7 +143,7 @@ pub fn standing(tab: BrowserTab) -> List<Text> { tab.texts(css(".trial-bar :is(s
 // A round's press, if there is one, and its answer.
 pub type Play = (Int?, Text)
 
-// The ticket's trial of Travelers 1 to 5, which earns 15.
+// A trial of Travelers 1 to 5 that earns 15 points.
 pub const fifteen: List<Play> = [
   (260, "a trefoil knot"), (400, "a cone"), (282, "a trefoil knot"), (none, "a teacup"),
   (330, "a teapot"),

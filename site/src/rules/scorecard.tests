@@ -1,6 +1,6 @@
 import ./keepsake { judge_all }
 
-// The ticket's trial of Travelers 1 to 5, which earns 15.
+// A trial of Travelers 1 to 5 that earns 15 points.
 pub const fifteen_turns: List<Turn> = [
   Turn { traveler: 1, tick: 260, answer: :knot },
   Turn { traveler: 2, tick: 400, answer: :cone },

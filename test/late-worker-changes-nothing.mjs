@@ -1,5 +1,5 @@
 #!/usr/bin/env node
-// The page carries on when the request for the worker's script is left unanswered.
+// The page carries on without the worker's script, and shows the same once that has come at last.
 import assert from "node:assert/strict"
 import { setTimeout as sleep } from "node:timers/promises"
 import { inNewBrowser } from "./lib/browser.mjs"
