@@ -4,6 +4,7 @@ import assert from "node:assert/strict"
 import { inNewBrowser } from "./lib/browser.mjs"
 
 const requestedSteps = [400, 300, 284, 284, 247, 227, 316, 300, 261, 341, 300, 327]
+const slicesMissing = "This browser wouldn't open its storage, so earlier slices may be missing."
 
 async function serveRugAndTraveler(tab) {
   await tab.enterTown()
@@ -47,6 +48,21 @@ await inNewBrowser(async openTab => {
   await tab.expectTexts("figcaption", ["Traveler 2"])
 })
 
+// "Kept slices" has what this tab has frozen, and says both what's missing and what's unsaved.
+await inNewBrowser(async openTab => {
+  const tab = await openTab()
+  await tab.enterTown()
+  await tab.setStorageFault("open")
+  await tab.enterTown()
+  await tab.freezeAt(400)
+  await tab.click("Kept slices")
+  await tab.expectTexts("dialog p", [
+    slicesMissing,
+    "Your latest slices couldn't be saved, and will be lost if you leave or reload.",
+  ])
+  await tab.expectTexts("dialog li > :is(strong, small:last-child)", ["From a finger", "★★★ 100%"])
+})
+
 // Any one kind of record may be all that shows that a traveler has been met.
 await inNewBrowser(async openTab => {
   const tab = await openTab()
@@ -55,6 +71,10 @@ await inNewBrowser(async openTab => {
     await tab.setStorageFault(kind)
     await tab.enterTown()
     await expectGatesShut(tab)
+    await tab.click("Kept slices")
+    await tab.expectTexts("dialog p", [
+      kind === "slices" ? slicesMissing : "You've frozen 2 slices. The town throws nothing away.",
+    ])
   }
 })
 

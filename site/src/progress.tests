@@ -1,8 +1,8 @@
 import random
 import test_tabs { BrowserTab, css, open_blank_tab, open_tab, wait }
 import ./playing {
-  choose, come_back_at_once, enter_town, freeze_at, grades, grades_next_time, saved_text, score,
-  served,
+  choose, client_on_show, come_back, come_back_at_once, enter_town, freeze_at, grades,
+  grades_next_time, save_meeting, saved_text, score, served,
 }
 
 with test_tabs
@@ -330,4 +330,23 @@ test "the yards are right as soon as the page opens, and the rest are judged soo
   tab.click("Kept slices")
   wait(100ms)
   expect grades(tab) == ["★★★ 100%", "☆☆☆ 79%", "★★★ 100%"]
+}
+
+test "both old lists, a slice's record and a meeting's all count together" {
+  tab = enter_town()
+  rug = `{"client":{"citizen":"rug"},"tick":400,"verdict":"miscounted"}`
+  knot = `{"client":{"traveler":1},"tick":260,"verdict":"miscounted"}`
+  tab.store(:local, "ledger.unread", saved_text([rug]))
+  tab.store(:local, "ledger", saved_text([knot]))
+  tab.store_file("slices/1", entry(`{"citizen":"table"}`, 120, 100).bytes)
+  save_meeting(tab, 2)
+  come_back(tab)
+  expect score(tab) == ["1 of 12 delivered", "3 of 36 stars"]
+  expect served(tab) == "1 served" and tab.is_visible("1 traveler is waiting")
+  tab.click("Meet a new traveler")
+  expect client_on_show(tab) == "Traveler 3"
+  tab.click("Kept slices")
+  expect tab.texts(css("dialog li strong"))
+    == ["From a cube", "From a trefoil knot", "From a finger"]
+  expect grades(tab) == ["☆☆☆ 24%", "★★★ 100%", "★★★ 100%"]
 }

@@ -3,7 +3,7 @@ import random
 import test_tabs { BrowserTab, becomes_true, css, wait }
 import ./playing {
   Play, answer, begin_trial, bests, choose, enter_town, fifteen, freeze_at, play_round, play_trial,
-  score, wait_for_tick,
+  score, tally, wait_for_tick,
 }
 
 with test_tabs
@@ -69,6 +69,24 @@ test "a refused trial keeps the warning up until it's saved with the next trial"
   expect is_warned(tab)
   _ = play_trial(tab, List<Play>.filled(5, (none, "a cube")))
   expect not is_warned(tab) and bests(next_visit())[0] == "15 of 25"
+}
+
+test "a refused setting is named in the warning, and is saved with the next slice" {
+  tab = enter_town()
+  tab.set_storage_full(true)
+  tab.click("Half speed")
+  expect tab.texts(css("[role=alert]"))
+    == ["Your latest settings couldn't be saved, and will be lost if you leave or reload."]
+  tab.set_storage_full(false)
+  expect not next_visit().is_checked("Half speed")
+
+  choose(tab, "A hexagonal table")
+  tab.click("Call the visitor")
+  wait_for_tick(300, is_slow: true)
+  tab.press("space")
+  expect tally(tab).last() == "100%" and not is_warned(tab)
+  next = next_visit()
+  expect next.is_checked("Half speed") and score(next)[0] == "1 of 12 delivered"
 }
 
 type Kind = slices | meetings | trials | settings

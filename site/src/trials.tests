@@ -84,6 +84,25 @@ test "half speed has the same fog, and a best of its own" {
   expect counted_bests(tab) == ["none yet", "15 of 25"] and lamps(tab) == three_lamps
 }
 
+test "a perfect trial beats the same tab's first, and lights every lamp" {
+  set_time_limit(5m)
+  tab = enter_town()
+  _ = begin_trial(tab)
+  _ = play_trial(tab, fifteen)
+  expect summary(tab) == ["15 of 25", "A new best at full speed!"]
+  tab.click("Back to the town")
+  expect begin_trial(tab) == "Traveler 6"
+  _ = play_trial(tab, [
+    (350, "two links of a chain"), (260, "a trefoil knot"), (190, "two links of a chain"),
+    (240, "a finger"), (390, "a teapot"),
+  ])
+  expect summary(tab) == ["25 of 25", "A new best at full speed!"]
+  come_back(tab)
+  expect counted_bests(tab) == ["25 of 25", "none yet"]
+  expect served(tab) == "9 served" and tab.is_visible("1 traveler is waiting")
+  expect picture(tab) == "The town from above, with 5 of the lighthouse's 5 lamps lit"
+}
+
 test "a worse trial leaves the best alone" {
   set_time_limit(4m)
   tab = enter_town()

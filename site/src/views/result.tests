@@ -1,5 +1,7 @@
-import test_tabs { BrowserTab, css, role }
-import ../playing { choose, drawn_area, enter_town, freeze_at, tally, wait_for_tick }
+import test_tabs { BrowserTab, css, role, wait }
+import ../playing {
+  choose, client_on_show, drawn_area, enter_town, freeze_at, tally, wait_for_tick,
+}
 
 with test_tabs
 
@@ -35,6 +37,34 @@ test "wheels that are still joined aren't scored, and can be tried again" {
   expect tab.is_visible("“I asked for 2 pieces, and this has 1 piece.”")
   freeze_at(tab, 285)
   expect tally(tab)[..2] == ["2 need 2", "0 need 0"] and tab.is_visible("Accepted")
+}
+
+test "the citizen's reply goes by the stars" {
+  (tick, likeness, reply) = each(
+    (300, "72%", "The pieces and holes are right, but it isn't the shape I drew."),
+    (350, "80%", "A little odd, but it will do. Thank you."),
+    (392, "94%", "Handsome work! The neighbors will be envious."),
+    (400, "100%", "The very thing! Wherever do they come from?"),
+  )
+  tab = enter_town()
+  tab.set_frame_rate(30)
+  freeze_at(tab, tick)
+  expect tally(tab).last() == likeness
+  expect tab.texts(css("blockquote")) == ["“{reply}”"] and client_on_show(tab) == "Widow Isosceles"
+}
+
+test "when the visitor gets away, nothing is kept, and the needle starts at what was wanted" {
+  tab = enter_town()
+  choose(tab, "A hexagonal table")
+  tab.click("Call the visitor")
+  wait_for_tick(600)
+  wait(1.5s)
+  expect tab.texts(css(".note hgroup > *")) == ["It got away", "Nothing was kept."]
+  expect tab.texts(css("blockquote"))
+    == ["“It was right there, for a moment. Shall we call it back?”"]
+  expect client_on_show(tab) == "Doctor Hex" and tab.value("Moment in the pass") == "300"
+  expect tab.texts(css(".reading span")) == ["1 piece and no holes", "100% alike"]
+  expect tab.texts(css(".marker")) == ["wanted"]
 }
 
 test "the tally follows the teacup as it opens into a pen, and sheds its handle" {
