@@ -46,3 +46,16 @@ await inNewBrowser(async (openTab, site) => {
   await tab.click("The trial by fog")
   await tab.expectTexts("figcaption", ["Traveler 1"], 10)
 })
+
+console.log("the counting and a trial both need it")
+await inNewBrowser(async (openTab, site) => {
+  site.before = path => path.includes("worker") ? endings["comes after 5 s"]() : undefined
+  const tab = await openTab()
+  await tab.enterTown()
+  await tab.run(text => { localStorage.ledger = text }, JSON.stringify({ keepsakes: travelers }))
+  await tab.enterTown()
+  await tab.click("The trial by fog")
+  await tab.expectTexts("figcaption", ["Traveler 9"])
+  await tab.click("Leave the trial")
+  await tab.expectTexts(".served, .waiting", ["0 served", "8 travelers are waiting"])
+})

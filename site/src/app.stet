@@ -1,8 +1,9 @@
 import icons { Icon }
 import storage
 import widgets/tooltips
+import ./background { WebWorker, Worker }
 import ./game
-import ./judges { InWorker, Judges }
+import ./judging
 import ./meetings
 import ./paint/glaze
 import ./paint/visitor
@@ -70,7 +71,7 @@ claim never uses storage.records except [saving.records, meetings.records, trial
 claim before storage.records(shows_notice: shows) { not shows }
 claim before storage.slot(shows_notice: shows) { not shows }
 
-with Judges = InWorker {}, Speaker = WebAudio {}
+with Worker = WebWorker {}, Speaker = WebAudio {}
 
 view Page() {
   <main class="game dark on-{game.screen.name}" on.keydown={press(event)}>

@@ -1,4 +1,5 @@
 // The state of play. It goes round from the town, to watching the square, to the reveal.
+import ./known
 import ./preferences
 import ./progress
 import ./review
@@ -18,7 +19,7 @@ const lead_in = 1.5
 // A second press that comes on the heels of the first mustn't skip the reveal, or the summary.
 const unveiling = 1.2
 
-pub var round = Round(progress.commission_from(:citizen(:rug)))
+pub var round = Round(known.commission_from(:citizen(:rug)))
 pub live screen = @round.screen
 pub live client = @round.commission.client
 pub live attempt = @round.attempt
@@ -71,7 +72,7 @@ fn begin_screen() {
 
 pub fn choose(client: Client) {
   before = copy @screen
-  @round.choose(progress.commission_from(client))
+  @round.choose(known.commission_from(client))
   if @screen != before { begin_screen() }
 }
 

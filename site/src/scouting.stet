@@ -1,12 +1,9 @@
 // Finds the traveler for each round of a trial.
+import ./background
 import ./game
-import ./judges
+import ./known
 import ./progress
-import ./rules/candidate { Audition, Candidate, Finding, next_in_line }
-import ./rules/client { TravelerNumber }
-
-var passed_over = Set<TravelerNumber>()
-var latest: Candidate? = none
+import ./rules/candidate { next_in_line }
 
 task find_traveler {
   run while game.screen == :seeking and progress.ledger.is_complete
@@ -15,33 +12,13 @@ task find_traveler {
 
   // Another tab may meet a traveler during their audition, so the line is looked at again after it.
   loop {
-    number = next_in_line(last, progress.ledger.met, @passed_over)
-    if @latest is some(candidate) and candidate.number == number {
+    number = next_in_line(last, progress.ledger.met, known.passed_over)
+    if known.candidate is some(candidate) and candidate.number == number {
       game.brief(candidate)
       return
     }
 
-    if await judges.audition(number) { continue }
-    add_finding(number, await audition_slowly(number))
-  }
-}
-
-pub fn add_finding(number: TravelerNumber, finding: Finding) {
-  match finding {
-    :passed_over => @passed_over.add(number)
-    :suits(candidate) => @latest = candidate
-  }
-}
-
-// With no worker the page does the work itself, a little in each frame.
-fn audition_slowly(number: TravelerNumber) -> Finding {
-  await sleep(200ms)
-  var audition = Audition(number)
-  loop {
-    _ = await Window.next_frame()
-    for _ in 0..3 {
-      if audition.step() is some(finding) { return finding }
-    }
+    await background.finish(:audition(number))
   }
 }
 

@@ -26,7 +26,7 @@ pub type Candidate {
     tick >= @first_accepted or not accepts(@commission.request, tick)
   }
 
-pub type Finding = suits(Candidate) | passed_over
+pub type Suitability = suits(Candidate) | passed_over
 
 // A look through a traveler's pass, which can be put down between one tick and the next.
 pub type Audition { number: TravelerNumber, commission: Commission, tick: Tick }
@@ -39,8 +39,8 @@ pub fn Audition.new(number: TravelerNumber) -> Audition {
   Audition { number, commission: Commission(:traveler(number)), tick: 0 }
 }
 
-// Judges one more tick, and gives the finding once there is one.
-pub fn Audition.step(edit self) -> Finding? {
+// Judges one more tick, and says whether the traveler suits once that's known.
+pub fn Audition.step(edit self) -> Suitability? {
   claim @number == old @number and identical(@commission, old @commission)
   claim if result is some(:suits(candidate)) { candidate.number == @number }
   claim if result is some(:passed_over) { is_unsuitable(@commission.request) }
@@ -60,13 +60,13 @@ pub fn Audition.step(edit self) -> Finding? {
   none
 }
 
-pub fn audition(number: TravelerNumber) -> Finding {
+pub fn audition(number: TravelerNumber) -> Suitability {
   claim if result is :suits(candidate) { candidate.number == number }
   claim if result is :passed_over { is_unsuitable(Commission(:traveler(number)).request) }
 
   var looking = Audition(number)
   loop {
-    if looking.step() is some(finding) { return finding }
+    if looking.step() is some(suitability) { return suitability }
   }
 }
 

@@ -32,15 +32,15 @@ pub proof fn stars_are_earned(kept: Keepsake) {
 }
 
 // What comes of working out a client's request: the thing that they want, and their verdicts.
-pub data Findings { client: Client, thing: Text, keepsakes: List<Keepsake> }
+pub data Appraisal { client: Client, thing: Text, keepsakes: List<Keepsake> }
 
-pub fn judge_all(client: Client, ticks: [Tick]) -> Findings {
+pub fn judge_all(client: Client, ticks: [Tick]) -> Appraisal {
   claim result.client == client and result.keepsakes.size == ticks.size
   claim every i, kept in result.keepsakes { kept.client == client and kept.tick == ticks[i] }
 
   commission = Commission(client)
   keepsakes = ticks.map(tick => Keepsake(commission, tick))
-  Findings { client, thing: commission.thing(), keepsakes }
+  Appraisal { client, thing: commission.thing(), keepsakes }
 }
 
 // The presses that have been judged so far.

@@ -1,5 +1,6 @@
 // Every slice that a press has kept, whether or not it was accepted.
 import widgets/dialog
+import ../known
 import ../progress
 import ../rules/keepsake { Press }
 import ../rules/verdict { Verdict }
@@ -48,7 +49,7 @@ pub view Cabinet(on.close) {
 
 view Exhibit(press: Press) {
   live cut = progress.cut_again(press)
-  live verdict = progress.judgments.find(press)?.verdict
+  live verdict = known.judgments.find(press)?.verdict
 
   <li class.refused={not (@verdict?.is_accepted() else false)}>
     <Figure slice={@cut.1}/>

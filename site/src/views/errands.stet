@@ -2,6 +2,7 @@
 import icons { Icon }
 import widgets/menus
 import ../game
+import ../known
 import ../progress
 import ../rules/client { Client }
 import ../rules/errand { Errand }
@@ -28,7 +29,7 @@ pub view Errands() {
           aria-pressed={game.client == :citizen(errand)}
           on.click={game.choose(:citizen(errand))}
         >
-          <Figure slice={progress.commission_from(:citizen(errand)).request.wanted}/>
+          <Figure slice={known.commission_from(:citizen(errand)).request.wanted}/>
           <StarRow stars={earned}/>
         </button>
       }
@@ -85,7 +86,7 @@ view Waiting() {
       client = Client.traveler(number)
       <menus.RadioItem checked={game.client == client} on.click={game.choose(client)}>
         <strong>{client.title()}</strong>
-        <span>{progress.things.get(client) else "…"}</span>
+        <span>{known.things.get(client) else "…"}</span>
       </menus.RadioItem>
     }
   </menus.Menu>

@@ -3,12 +3,11 @@ import ./playing { enter_town, saved_text, served, wait_for_tick }
 
 data NoWorker {}
 
-NoWorker is Judges {
-  fn judge(self, _client: Client, _ticks: [Tick]) -> Judges.judge { :no_worker }
-  fn audition(self, _number: TravelerNumber) -> Judges.audition { :no_worker }
+NoWorker is Worker {
+  fn run(self, _job: Job) -> Worker.run { :no_worker }
 }
 
-with test_tabs, Judges = NoWorker {}
+with test_tabs, Worker = NoWorker {}
 
 // Another tab saves a perfect slice for each of the first three travelers.
 fn serve_three(tab: BrowserTab) {
@@ -38,12 +37,12 @@ test "whenever slices come, they're all judged, but never during a pass" {
   arrival = each("before the call", "in the lead-in", "in the pass")
   if arrival == "before the call" { serve_three(tab) }
   tab.click("Call the visitor")
-  judged_before = Judges.judge.calls.size
+  judged_before = Worker.run.calls.size
   if arrival == "in the lead-in" { serve_three(tab) }
   wait_for_tick(30)
   if arrival == "in the pass" { serve_three(tab) }
   wait(1s)
-  expect judged_before <= 1 and Judges.judge.calls.size == judged_before
+  expect judged_before <= 1 and Worker.run.calls.size == judged_before
 
   tab.press("space")
   wait(2s)
