@@ -9,7 +9,7 @@ limits site
   only site/src/saving, site/src/meetings, site/src/trials, site/src/preferences may use Storage
 
   // Other files may add a slice and read them, and can't call anything that's later put beside those.
-  only site/src/saving may use site/src/saving.stet except site/src/saving.add, site/src/saving.entries, site/src/saving.is_loading, site/src/saving.is_unavailable, site/src/saving.is_refused
-  only site/src/trials may use site/src/trials.stet except site/src/trials.add, site/src/trials.cards, site/src/trials.is_loading, site/src/trials.is_unavailable, site/src/trials.is_refused
+  only site/src/saving may use site/src/saving.stet except site/src/saving.add, site/src/saving.entries, site/src/saving.reading, site/src/saving.is_refused
+  only site/src/trials may use site/src/trials.stet except site/src/trials.add, site/src/trials.cards, site/src/trials.reading, site/src/trials.is_refused
 
 ui site/

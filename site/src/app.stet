@@ -16,6 +16,7 @@ import ./scene
 import ./scouting
 import ./sound { Speaker, WebAudio }
 import ./stage { Stage }
+import ./stores
 import ./trials
 import ./views/briefing { Briefing, Watching, Welcome }
 import ./views/cabinet { Cabinet }
@@ -104,7 +105,7 @@ view Page() {
 view Header() {
   var is_cabinet_open = false
   live has_sound = preferences.chosen.has_sound
-  live is_warning = warning.has_unsaved and game.screen != :watching
+  live is_warning = stores.has_unsaved and game.screen != :watching
 
   // Space and Enter belong to this button while it has the focus, so it hands that back in a pass.
   fn switch_sound() {

@@ -11,6 +11,7 @@ import ./rules/round { Round }
 import ./rules/slice { Counts }
 import ./solids/solid { Solid }
 import ./sound
+import ./stores
 import ./viewpoint
 
 // The camera takes this long to settle on the square, and the pass waits for it.
@@ -86,7 +87,7 @@ pub fn choose_new_traveler() {
 
 // A later read of the storage can fail too, and then a traveler who was on offer may not be new.
 task withdraw_traveler {
-  run while @screen == :town and @client is :traveler(_) and not progress.ledger.is_complete
+  run while @screen == :town and @client is :traveler(_) and stores.reading != :complete
 
   enter_town()
 }

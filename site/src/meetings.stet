@@ -2,6 +2,7 @@
 import storage
 import ./rules/archive { Meeting }
 import ./rules/client { TravelerNumber }
+import ./rules/reading { Reading }
 
 live records = storage.records<Meeting>("meetings", shows_notice: false)
 
@@ -9,8 +10,7 @@ live records = storage.records<Meeting>("meetings", shows_notice: false)
 pub live called = @records.all.map((_, meeting) => meeting.traveler)
   + @records.unreadable.filter_map(key => TravelerNumber.of(try key.to_int()))
 
-pub live is_loading = @records.is_loading
-pub live is_unavailable = @records.is_unavailable
+pub live reading = Reading(@records.is_loading, @records.is_unavailable)
 pub live is_refused = @records.has_failed
 
 // Two tabs that meet the same traveler write the same record.

@@ -12,17 +12,16 @@ import ./rules/traveler
 import ./rules/trial { Trial }
 import ./saving
 import ./solids/solid { Solid }
+import ./stores
 import ./trials
 
-pub live is_loading = saving.is_loading or meetings.is_loading or trials.is_loading
-pub live is_unavailable = saving.is_unavailable or meetings.is_unavailable or trials.is_unavailable
 pub live presses = saving.entries.map(entry => entry.press())
 
 // A trial's travelers have been met, even if their meetings were lost.
 live called = meetings.called + trials.cards.flat_map(card => card.turns.map(turn => turn.traveler))
 
 pub live ledger =
-  Ledger(@presses, known.judgments, @called, not @is_loading and not @is_unavailable)
+  Ledger(@presses, known.judgments, @called, stores.reading)
 
 pub live full_speed_best = Best(trials.cards, known.judgments, false)
 pub live half_speed_best = Best(trials.cards, known.judgments, true)
@@ -32,8 +31,8 @@ pub live lamps = lamps_lit(@full_speed_best, @half_speed_best)
 var earlier_cards = List<Scorecard>()
 
 // Until the storage has been read, a traveler who seems to be waiting may have been served.
-pub live is_counting = @is_loading or @ledger.is_counting()
-pub live travelers_waiting = if @is_loading { [] } else { @ledger.travelers_waiting() }
+pub live is_counting = stores.reading == :loading or @ledger.is_counting()
+pub live travelers_waiting = if stores.reading == :loading { [] } else { @ledger.travelers_waiting() }
 
 // What stands in each errand's yard: the best slice that was delivered, or else the request.
 pub data Yard { errand: Errand, slice: Slice, is_delivered: Bool }

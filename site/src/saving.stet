@@ -3,6 +3,7 @@ import page
 import storage
 import ./rules/archive { Archive, Entry, oldest_first, read_archive }
 import ./rules/keepsake { Keepsake }
+import ./rules/reading { Reading }
 
 live records = storage.records<Entry>("slices", shows_notice: false)
 live archive = storage.slot("ledger", Archive(), from_text: read_archive, shows_notice: false)
@@ -14,8 +15,7 @@ var set_aside = Storage.keys(:local)
   .flat_map(archive => archive.keepsakes)
 
 pub live entries = @set_aside + @archive.value.keepsakes + oldest_first(@records.all)
-pub live is_loading = @records.is_loading
-pub live is_unavailable = @records.is_unavailable
+pub live reading = Reading(@records.is_loading, @records.is_unavailable)
 pub live is_refused = @records.has_failed
 
 pub fn add(kept: Keepsake) {

@@ -4,9 +4,10 @@ import ./game
 import ./known
 import ./progress
 import ./rules/candidate { next_in_line }
+import ./stores
 
 task find_traveler {
-  run while game.screen == :seeking and progress.ledger.is_complete
+  run while game.screen == :seeking and stores.reading == :complete
 
   last = game.trial?.last_traveler() else panic("only a trial seeks a traveler")
 

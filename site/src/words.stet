@@ -1,4 +1,5 @@
 // The sentences that are put together from figures.
+import ./rules/reading { Reading }
 import ./rules/scorecard { Best }
 import ./rules/slice { Counts }
 import ./rules/trial { Mark, Trial, name_points, perfect_total }
@@ -61,8 +62,8 @@ pub fn answer_in_words(mark: Mark) -> Text {
   }
 }
 
-pub fn best_in_words(best: Best, is_loading: Bool) -> Text {
-  is_counting = best.is_counting or is_loading
+pub fn best_in_words(best: Best, reading: Reading) -> Text {
+  is_counting = best.is_counting or reading == :loading
   points = best.points else return if is_counting { "still counting" } else { "none yet" }
   if is_counting { "{points}, still counting" } else { "{points} of {perfect_total}" }
 }

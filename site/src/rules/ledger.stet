@@ -2,24 +2,25 @@
 import ./client { Client, TravelerNumber }
 import ./errand { Errand }
 import ./keepsake { Judgments, Keepsake, Press }
+import ./reading { Reading }
 import ./verdict { Stars }
 
-// A press that's `unjudged` earns nothing yet. A ledger `is_complete` once all of the storage has
-// been read, and until then anyone may have been met.
+// A press that's `unjudged` earns nothing yet. Until the `reading` of the storage is complete,
+// anyone may have been met.
 pub type Ledger {
   pub readonly keepsakes: List<Keepsake> = [],
   pub readonly unjudged: List<Press> = [],
   pub readonly met: Set<TravelerNumber> = Set(),
-  pub readonly is_complete: Bool,
+  pub readonly reading: Reading,
 }
 
 pub fn Ledger.new(
   presses: [Press],
   judgments: Judgments,
   called: [TravelerNumber],
-  is_complete: Bool,
+  reading: Reading,
 ) -> Ledger {
-  claim result.is_complete == is_complete
+  claim result.reading == reading
 
   // No press is left out, and none is made up.
   claim result.keepsakes.size + result.unjudged.size == presses.size
@@ -41,7 +42,7 @@ pub fn Ledger.new(
 
   var ledger = Ledger {
     met: Set.of(called + presses.filter_map(press => press.client.number())),
-    is_complete,
+    reading,
   }
 
   for press in presses {
@@ -161,18 +162,20 @@ pub proof fn no_traveler_is_lost(ledger: Ledger, number: TravelerNumber) {
   claim ledger.travelers_waiting().has(number) != ledger.travelers_served().has(number)
 }
 
-pub fn Ledger.is_new(self, number: TravelerNumber) -> Bool { @is_complete and not @met.has(number) }
+pub fn Ledger.is_new(self, number: TravelerNumber) -> Bool {
+  @reading == :complete and not @met.has(number)
+}
 
 // Who's offered on entering the town.
 pub fn Ledger.first_client(self) -> Client {
-  claim if result is :traveler(number) { @is_complete and not @met.has(number) }
+  claim if result is :traveler(number) { @reading == :complete and not @met.has(number) }
 
   if @waiting().first() is some(errand) { :citizen(errand) } else { @traveler_after(0) }
 }
 
 // Who comes after this client. The citizens go first, and then the travelers.
 pub fn Ledger.next_after(self, client: Client) -> Client {
-  claim if result is :traveler(number) { @is_complete and not @met.has(number) }
+  claim if result is :traveler(number) { @reading == :complete and not @met.has(number) }
 
   match client {
     :citizen(errand) => if @waiting_after(errand) is some(next) {
@@ -187,10 +190,10 @@ pub fn Ledger.next_after(self, client: Client) -> Client {
 // The first traveler after this one who hasn't been met. After the last comes the first again.
 // While there's no telling who's been met, a citizen comes instead.
 pub fn Ledger.traveler_after(self, number: Int) -> Client {
-  claim (result is :traveler(_)) == @is_complete
+  claim (result is :traveler(_)) == (@reading == :complete)
   claim if result is :traveler(offered) { not @met.has(offered) }
 
-  if not @is_complete { return :citizen(@waiting().first() else :rug) }
+  if @reading != :complete { return :citizen(@waiting().first() else :rug) }
   var next: TravelerNumber = TravelerNumber.of(number + 1) else 1
   while @met.has(next) { next = TravelerNumber.of(next + 1) else 1 }
   :traveler(next)

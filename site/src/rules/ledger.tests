@@ -3,7 +3,7 @@ import ./commission { Commission }
 fn ledger_of(keepsakes: [Keepsake]) -> Ledger {
   var judgments = Judgments()
   for keepsake in keepsakes { judgments.add(keepsake) }
-  Ledger(keepsakes.map(keepsake => keepsake.press()), judgments, [], true)
+  Ledger(keepsakes.map(keepsake => keepsake.press()), judgments, [], :complete)
 }
 
 fn kept_for(client: Client, ticks_early: Int) -> Keepsake {
@@ -39,21 +39,22 @@ test "the next traveler is a new one, and only those who accept count as served"
 }
 
 test "a traveler whose slice hasn't been judged has been met, but not yet served" {
-  ledger = Ledger([kept_for(:traveler(1), 0).press()], Judgments(), [], true)
+  ledger = Ledger([kept_for(:traveler(1), 0).press()], Judgments(), [], :complete)
   expect ledger.traveler_after(0) == :traveler(2) and ledger.travelers_served().size == 0
 }
 
 test "a traveler who was only called is skipped too, even when the numbers start again" {
-  ledger = Ledger([], Judgments(), [4, 1, 1_000_000_000, 2], true)
+  ledger = Ledger([], Judgments(), [4, 1, 1_000_000_000, 2], :complete)
   expect ledger.traveler_after(0) == :traveler(3) and ledger.traveler_after(3) == :traveler(5)
   expect ledger.next_after(:traveler(999_999_999)) == :traveler(3)
 }
 
 test "until all of the storage has been read, a citizen comes in place of a new traveler" {
-  furnished = Ledger { ..ledger_of(Errand.all.map(errand => kept(errand, 0))), is_complete: false }
+  reading = each(Reading.loading, Reading.unavailable)
+  furnished = Ledger { ..ledger_of(Errand.all.map(errand => kept(errand, 0))), reading }
   expect furnished.first_client() == :citizen(:rug)
   expect furnished.next_after(:citizen(:statue)) == :citizen(:rug)
-  begun = Ledger { ..ledger_of([kept(:rug, 0)]), is_complete: false }
+  begun = Ledger { ..ledger_of([kept(:rug, 0)]), reading }
   expect begun.next_after(:traveler(1)) == :citizen(:table)
 }
 
@@ -63,7 +64,8 @@ test "those who wait are in order, and leave out the served and the unjudged" {
   var judgments = Judgments()
   for keepsake in [refused, accepted] { judgments.add(keepsake) }
   unjudged = Press { client: :traveler(3), tick: 0 }
-  ledger = Ledger([unjudged, refused.press(), accepted.press()], judgments, [10, 9, 3, 1, 9], true)
+  ledger =
+    Ledger([unjudged, refused.press(), accepted.press()], judgments, [10, 9, 3, 1, 9], :complete)
   expect ledger.travelers_waiting() == [2, 9, 10] and ledger.is_counting()
-  expect not Ledger([kept(:rug, 0).press()], Judgments(), [], true).is_counting()
+  expect not Ledger([kept(:rug, 0).press()], Judgments(), [], :complete).is_counting()
 }

@@ -219,7 +219,7 @@ pub fn Round.start(edit self, ledger: Ledger) -> Bool {
     result
       == (old @screen == :briefing
         and @commission.client is :traveler(number)
-        and ledger.is_complete
+        and ledger.reading == :complete
         and not ledger.met.has(number))
   }
 

@@ -4,7 +4,7 @@ import ./errand { Errand }
 import ./keepsake { Judgments }
 import ./verdict { Verdict }
 
-fn having_met(numbers: [TravelerNumber]) -> Ledger { Ledger([], Judgments(), numbers, true) }
+fn having_met(numbers: [TravelerNumber]) -> Ledger { Ledger([], Judgments(), numbers, :complete) }
 
 fn pressed(edit round: Round) -> Keepsake? {
   fresh = try round.press()
@@ -56,7 +56,8 @@ test "a trial calls no traveler who's been met, and gives no second try" {
   var round = trial_with(suitable(1))
   round.choose(Commission(:citizen(:table)))
   expect not round.start(having_met([1])) and round.screen == :briefing
-  expect not round.start(Ledger([], Judgments(), [], false))
+  expect not round.start(Ledger([], Judgments(), [], :loading))
+  expect not round.start(Ledger([], Judgments(), [], :unavailable))
   expect round.start(having_met([2])) and round.commission.client == :traveler(1)
   round.leave_trial()
   round.advance(600)

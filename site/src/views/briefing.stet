@@ -1,7 +1,7 @@
 // The panel before and during a pass.
 import ../game
 import ../preferences
-import ../progress
+import ../stores
 import ../words { counts_in_words }
 import ./errands { Errands }
 import ./figures { Figure, Portrait }
@@ -30,7 +30,7 @@ pub view Welcome() {
 }
 
 pub view Briefing() {
-  if progress.is_unavailable { <Unopened/> }
+  if stores.reading == :unavailable { <Unopened/> }
   <RequestCard/>
   <Call/>
   <Errands/>

@@ -4,7 +4,7 @@ import ../known
 import ../progress
 import ../rules/keepsake { Press }
 import ../rules/verdict { Verdict }
-import ../saving
+import ../stores
 import ./figures { Figure, StarRow }
 import ./warning { Warning }
 
@@ -20,22 +20,22 @@ pub view Cabinet(on.close) {
       <hgroup>
         <h2>"Kept slices"</h2>
         <p>
-          if saving.is_unavailable {
+          if stores.reading_of(:slices) == :unavailable {
             "This browser wouldn't open its storage, so earlier slices may be missing."
           } else if progress.presses.is_empty() {
             "Nothing yet."
-            if not warning.has_unsaved {
+            if not stores.has_unsaved {
               " Each slice that you freeze will stay here, even the mistakes."
             }
           } else {
             "You've frozen {progress.presses.size.with_noun("slice", "slices")}."
-            if not warning.has_unsaved { " The town throws nothing away." }
+            if not stores.has_unsaved { " The town throws nothing away." }
           }
         </p>
       </hgroup>
       <button on.click={on.close()}>"Close"</button>
     </header>
-    if warning.has_unsaved { <Warning/> }
+    if stores.has_unsaved { <Warning/> }
     <ul>
       for i in reverse @oldest_shown..progress.presses.size {
         <Exhibit press={progress.presses[i]}/>

@@ -6,6 +6,7 @@ import ../known
 import ../progress
 import ../rules/client { Client }
 import ../rules/errand { Errand }
+import ../stores
 import ../words { best_in_words, waiting_in_words }
 import ./figures { Figure, StarRow }
 
@@ -37,7 +38,7 @@ pub view Errands() {
     if @done == Errand.all.size {
       <p class="finished">"Every yard is furnished, and word of the town has spread."</p>
     }
-    if not progress.is_unavailable {
+    if stores.reading != :unavailable {
       <Travelers/>
       <TrialGate/>
     }
@@ -51,7 +52,7 @@ view Travelers() {
     class="plain travelers"
     class.chosen={@is_new}
     aria-label="Meet a new traveler"
-    disabled={not progress.ledger.is_complete}
+    disabled={stores.reading != :complete}
     on.click={game.choose_new_traveler()}
   >
     <Icon name={icons.signpost}/>
@@ -96,7 +97,7 @@ view TrialGate() {
   <button
     class="plain travelers"
     aria-label="The trial by fog"
-    disabled={not progress.ledger.is_complete}
+    disabled={stores.reading != :complete}
     on.click={game.begin_trial()}
   >
     <Icon name={icons.cloud_fog}/>
@@ -107,11 +108,11 @@ view TrialGate() {
   <dl class="bests">
     <div>
       <dt>"Best at full speed"</dt>
-      <dd>{best_in_words(progress.full_speed_best, progress.is_loading)}</dd>
+      <dd>{best_in_words(progress.full_speed_best, stores.reading)}</dd>
     </div>
     <div>
       <dt>"Best at half speed"</dt>
-      <dd>{best_in_words(progress.half_speed_best, progress.is_loading)}</dd>
+      <dd>{best_in_words(progress.half_speed_best, stores.reading)}</dd>
     </div>
   </dl>
 }

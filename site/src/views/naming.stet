@@ -1,7 +1,7 @@
 // The trial's question, between the end of the attempt and the reveal.
 import ../game
-import ../saving
 import ../solids/solid { Solid }
+import ../stores
 
 // The names may appear under a finger that's still pressing Freeze, so they sleep until they've
 // been left alone for this many seconds.
@@ -20,7 +20,7 @@ pub view Naming() {
     <p>
       if game.attempt.outcome == :missed {
         "It got away. "
-      } else if not saving.is_refused {
+      } else if not stores.unsaved.has(:slices) {
         "Your slice is kept. "
       }
       "You get one answer."

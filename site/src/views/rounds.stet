@@ -1,8 +1,8 @@
 // The panel's parts for a trial by fog.
 import ../game
-import ../progress
 import ../rules/fog { round_count }
 import ../rules/trial { Trial }
+import ../stores
 import ../words { points_in_words }
 import ./briefing { Call, RequestCard }
 import ./options { Options }
@@ -21,7 +21,7 @@ pub view TrialBar(trial: Trial) {
 }
 
 pub view Seeking() {
-  if progress.is_unavailable {
+  if stores.reading == :unavailable {
     <Unopened/>
   } else {
     <Explanation/>

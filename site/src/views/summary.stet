@@ -5,6 +5,7 @@ import ../game
 import ../progress
 import ../rules/client { Client }
 import ../rules/trial { Mark, Trial, perfect_total }
+import ../stores
 import ../words { record_in_words }
 import ./cabinet { Grade }
 import ./figures { Figure }
@@ -24,7 +25,7 @@ pub view Summary(trial: Trial) {
   <hgroup>
     <h2 tabindex="-1" autofocus><em>"{trial.total()}"</em>" of {perfect_total}"</h2>
     <p role="status">
-      if progress.is_unavailable {
+      if stores.reading == :unavailable {
         "Your earlier trials may be missing."
       } else {
         {record_in_words(trial, progress.best_before(trial))}
