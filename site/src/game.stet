@@ -1,4 +1,5 @@
 // The state of play. It goes round from the town, to watching the square, to the reveal.
+import ./bests
 import ./known
 import ./preferences
 import ./progress
@@ -137,7 +138,7 @@ pub fn freeze() {
 
 pub fn answer(solid: Solid) {
   if not @round.answer(solid) { return }
-  if @round.trial is some(trial) and trial.is_finished() { progress.record_trial(trial) }
+  if @round.trial is some(trial) and trial.is_finished() { bests.record_trial(trial) }
   begin_screen()
 }
 

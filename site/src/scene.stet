@@ -1,4 +1,5 @@
 // Paints one frame of the game, from the back to the front.
+import ./bests
 import ./game
 import ./paint/brush { Brush }
 import ./paint/citizen { paint_crowd }
@@ -12,13 +13,13 @@ import ./paint/visitor {
   paint_chalk, paint_echo, paint_kept, paint_lit_chalk, paint_slice, paint_slice_through_solid,
   paint_waterline,
 }
-import ./paint/yard { center_of, paint_choice, paint_owner, paint_thing }
+import ./paint/yard { paint_choice, paint_owner, paint_thing }
 import ./preferences
-import ./progress { Yard }
 import ./rules/pass { Tick }
 import ./rules/round { Round }
 import ./rules/slice { Slice }
 import ./viewpoint
+import ./yards { on_its_way }
 
 const echo_count = 5
 const ticks_between_echoes = 20
@@ -102,7 +103,7 @@ pub fn paint_scene(brush: Brush, round: Round, tick: Tick) {
   paint_headland(brush, depth)
   brush.faded(1.0 - 0.35 * depth, () => {
     paint_buildings(brush, game.seconds)
-    paint_lighthouse(brush, progress.lamps)
+    paint_lighthouse(brush, bests.lamps)
   })
 
   if round.is_fogged() { paint_fogged_square(brush) } else { paint_square(brush, round, slice) }
@@ -160,7 +161,7 @@ fn paint_echoes(brush: Brush) {
 
 fn paint_yards(brush: Brush) {
   if game.screen == :town and game.client is :citizen(errand) { paint_choice(brush, errand) }
-  for yard in progress.yards {
+  for yard in yards.all {
     paint_owner(brush, yard.errand, yard.is_delivered, game.seconds)
     if not yard.is_delivered {
       if not game.round.shows_solid() { paint_chalk(brush, on_its_way(yard, 1.0)) }
@@ -171,10 +172,4 @@ fn paint_yards(brush: Brush) {
       paint_thing(brush, yard.errand, on_its_way(yard, carried), game.seconds)
     }
   }
-}
-
-// A yard's slice, when it has been carried this share of the way there from the square.
-fn on_its_way(yard: Yard, share: F64) -> Slice {
-  (low, high) = yard.slice.bounds()
-  yard.slice.placed(yard.slice.center() + (center_of(yard.errand) - (low + high) / 2.0) * share)
 }

@@ -1,10 +1,12 @@
 import test_tabs { BrowserTab, TestColor, css, open_tab, wait }
 import vectors { vec2 }
+import ./paint/yard { center_of }
 import ./pixels { color_in_square, color_in_town, is_slice, press_in_town }
 import ./playing { choose, enter_town, freeze_at, wait_for_tick }
 import ./points { Point2, polygon }
 import ./rules/errand { Errand }
 import ./rules/shapes { winding }
+import ./yards { Yard }
 
 with test_tabs
 

@@ -2,11 +2,11 @@
 import browser
 import vectors { vec2 }
 import extra/gestures
+import ./bests
 import ./game
 import ./paint/brush { Brush }
 import ./paint/yard { errand_at }
 import ./preferences
-import ./progress
 import ./rules/scorecard { lamp_count }
 import ./scene { paint_scene }
 import ./viewpoint
@@ -23,7 +23,7 @@ var pointers = gestures.Pointers()
 live description = match game.screen {
   :welcome => "A teacup passes through a flat town"
   :town | :seeking | :briefing | :summary =>
-    "The town from above, with {progress.lamps} of the lighthouse's {lamp_count} lamps lit"
+    "The town from above, with {bests.lamps} of the lighthouse's {lamp_count} lamps lit"
   :watching => if game.counts_in_sight is some(counts) {
     is_lit = preferences.chosen.shows_chalk and game.round.lights_chalk()
     ending = if is_lit { ", and the chalk is lit" } else { "" }

@@ -47,7 +47,7 @@ test "the welcome screen shows no citizen's pass, and the town shows the chosen 
 fn trial_with(candidate: Candidate) -> Round {
   var round = Round(Commission(:citizen(:rug)))
   round.choose(Commission(:citizen(:rug)))
-  round.begin_trial(false)
+  round.begin_trial(is_slow: false)
   round.offer(candidate)
   round
 }

@@ -34,12 +34,12 @@ test "each speed's best comes from the presses and answers, and not from the sav
     Scorecard { is_slow: false, turns: fifteen_turns, total: 0 },
     Scorecard { is_slow: true, turns: missed_turns(31), total: 25 },
   ]
-  expect Best(cards, Judgments(), false) == Best { points: 0, is_counting: true }
-  expect Best(cards, judged(cards), false) == Best { points: 15, is_counting: false }
+  expect Best(cards, Judgments(), is_slow: false) == Best { points: 0, is_counting: true }
+  expect Best(cards, judged(cards), is_slow: false) == Best { points: 15, is_counting: false }
 
   // Traveler 33 brings a cone.
-  expect Best(cards, judged(cards), true) == Best { points: 2, is_counting: false }
-  expect Best(cards[..2], judged(cards), true) == Best { points: none, is_counting: false }
+  expect Best(cards, judged(cards), is_slow: true) == Best { points: 2, is_counting: false }
+  expect Best(cards[..2], judged(cards), is_slow: true) == Best { points: none, is_counting: false }
 }
 
 test "a tie isn't a new best, and a first trial is" {

@@ -3,7 +3,10 @@ import widgets/dialog
 import ../known
 import ../progress
 import ../rules/keepsake { Press }
+import ../rules/slice { Slice }
+import ../rules/traveler
 import ../rules/verdict { Verdict }
+import ../solids/solid { Solid }
 import ../stores
 import ./figures { Figure, StarRow }
 import ./warning { Warning }
@@ -48,7 +51,7 @@ pub view Cabinet(on.close) {
 }
 
 view Exhibit(press: Press) {
-  live cut = progress.cut_again(press)
+  live cut = cut_again(press)
   live verdict = known.judgments.find(press)?.verdict
 
   <li class.refused={not (@verdict?.is_accepted() else false)}>
@@ -61,6 +64,18 @@ view Exhibit(press: Press) {
       <small>"being judged…"</small>
     }
   </li>
+}
+
+// A kept slice, and the solid that it came from.
+fn cut_again(press: Press) -> (Solid, Slice) {
+  match press.client {
+    :citizen(errand) =>
+      (errand.solid, known.commission_from(press.client).request.pass.slice_at(press.tick))
+    :traveler(number) => {
+      pass = traveler.pass_of(number)
+      (pass.solid, pass.slice_at(press.tick))
+    }
+  }
 }
 
 pub view Grade(verdict: Verdict) {

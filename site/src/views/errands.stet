@@ -1,6 +1,7 @@
 // The list of the town's requests, with the stars that each has earned, and the travelers.
 import icons { Icon }
 import widgets/menus
+import ../bests
 import ../game
 import ../known
 import ../progress
@@ -108,11 +109,11 @@ view TrialGate() {
   <dl class="bests">
     <div>
       <dt>"Best at full speed"</dt>
-      <dd>{best_in_words(progress.full_speed_best, stores.reading)}</dd>
+      <dd>{best_in_words(bests.at_full_speed, stores.reading)}</dd>
     </div>
     <div>
       <dt>"Best at half speed"</dt>
-      <dd>{best_in_words(progress.half_speed_best, stores.reading)}</dd>
+      <dd>{best_in_words(bests.at_half_speed, stores.reading)}</dd>
     </div>
   </dl>
 }

@@ -1,8 +1,8 @@
 // The panel once a trial's five rounds have been played.
 import fields { Fields }
 import extra/data_table
+import ../bests
 import ../game
-import ../progress
 import ../rules/client { Client }
 import ../rules/trial { Mark, Trial, perfect_total }
 import ../stores
@@ -28,7 +28,7 @@ pub view Summary(trial: Trial) {
       if stores.reading == :unavailable {
         "Your earlier trials may be missing."
       } else {
-        {record_in_words(trial, progress.best_before(trial))}
+        {record_in_words(trial, bests.best_before(trial))}
       }
     </p>
   </hgroup>
