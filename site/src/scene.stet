@@ -1,5 +1,7 @@
-// Paints one frame of the game, from the back to the front.
+// Paints one frame of the game, from the back to the front. All that it knows of the round is
+// passed in, for the claims to speak of. From game.stet it takes only the time and the delivery.
 import ./bests
+import ./echoes { Echo }
 import ./game
 import ./paint/brush { Brush }
 import ./paint/citizen { paint_crowd }
@@ -21,18 +23,20 @@ import ./rules/slice { Slice }
 import ./viewpoint
 import ./yards { on_its_way }
 
-const echo_count = 5
-const ticks_between_echoes = 20
 const lifting_seconds = 0.7
 
-live newest_echo = game.attempt.tick / ticks_between_echoes
+pub type Chalk = absent | unlit | lit
 
-live echoes = List.filled_by(min(echo_count, @newest_echo), i => {
-  tick = (@newest_echo - i) * ticks_between_echoes
-  (tick, game.request.pass.slice_at(tick))
-})
+// The chalk in the square, as the player sees it. The picture's description goes by this too.
+pub fn chalk_in(round: Round) -> Chalk {
+  if round.screen is :welcome | :seeking | :summary or not preferences.chosen.shows_chalk {
+    return :absent
+  }
 
-pub fn paint_scene(brush: Brush, round: Round, tick: Tick) {
+  if round.lights_chalk() { :lit } else { :unlit }
+}
+
+pub fn paint_scene(brush: Brush, round: Round, tick: Tick, echoes: [Echo]) {
   spec shown = round.pass_on_show()
 
   // Nothing of the solid is painted until the attempt has ended, and in a trial been answered.
@@ -106,16 +110,20 @@ pub fn paint_scene(brush: Brush, round: Round, tick: Tick) {
     paint_lighthouse(brush, bests.lamps)
   })
 
-  if round.is_fogged() { paint_fogged_square(brush) } else { paint_square(brush, round, slice) }
-  if game.screen is not :welcome | :seeking | :summary and preferences.chosen.shows_chalk {
-    if round.lights_chalk() {
-      paint_lit_chalk(brush, round.commission.request.wanted)
-    } else {
-      brush.faded(1.0 - depth, () => paint_chalk(brush, game.request.wanted))
-    }
+  if round.is_fogged() {
+    paint_fogged_square(brush)
+  } else {
+    paint_square(brush, round, slice, echoes)
   }
 
-  brush.faded(1.0 - 0.35 * depth, () => paint_yards(brush))
+  wanted = round.commission.request.wanted
+  match chalk_in(round) {
+    :absent => {}
+    :unlit => brush.faded(1.0 - depth, () => paint_chalk(brush, wanted))
+    :lit => paint_lit_chalk(brush, wanted)
+  }
+
+  brush.faded(1.0 - 0.35 * depth, () => paint_yards(brush, round))
   if solid is some(parts) {
     paint_waterline(brush, slice, depth)
     brush.faded(depth, () => paint_facets(brush, parts.above, kind))
@@ -134,12 +142,17 @@ fn paint_fogged_square(brush: Brush) {
   paint_crowd(brush, none, game.seconds, 0.0)
 }
 
-fn paint_square(brush: Brush, round: Round, slice: Slice) {
-  is_pleased = game.attempt.outcome is :kept(verdict) and verdict.is_accepted()
+fn paint_square(brush: Brush, round: Round, slice: Slice, echoes: [Echo]) {
+  is_pleased = round.attempt.outcome is :kept(verdict) and verdict.is_accepted()
   joy = if is_pleased { viewpoint.eased(game.seconds_on_screen / 2.4) } else { 0.0 }
-  if game.attempt.outcome is :kept(_) { paint_kept(brush, game.attempt.slice) }
+  if round.attempt.outcome is :kept(_) { paint_kept(brush, round.attempt.slice) }
   paint_slice(brush, slice)
-  if game.screen == :watching { paint_echoes(brush) }
+  if round.screen == :watching {
+    for echo in echoes {
+      paint_echo(brush, echo.slice, echo.age_at(round.attempt.tick))
+    }
+  }
+
   paint_mist(brush, mist_over(round), game.seconds)
   paint_crowd(brush, slice.center(), game.seconds, joy)
 }
@@ -153,21 +166,18 @@ fn mist_over(round: Round) -> F64 {
   }
 }
 
-fn paint_echoes(brush: Brush) {
-  for (tick, slice) in @echoes {
-    paint_echo(brush, slice, F64(game.attempt.tick - tick) / F64(echo_count * ticks_between_echoes))
+fn paint_yards(brush: Brush, round: Round) {
+  if round.screen == :town and round.commission.client is :citizen(errand) {
+    paint_choice(brush, errand)
   }
-}
 
-fn paint_yards(brush: Brush) {
-  if game.screen == :town and game.client is :citizen(errand) { paint_choice(brush, errand) }
   for yard in yards.all {
     paint_owner(brush, yard.errand, yard.is_delivered, game.seconds)
     if not yard.is_delivered {
-      if not game.round.shows_solid() { paint_chalk(brush, on_its_way(yard, 1.0)) }
+      if not round.shows_solid() { paint_chalk(brush, on_its_way(yard, 1.0)) }
     } else if game.delivery != yard.errand {
       paint_thing(brush, yard.errand, on_its_way(yard, 1.0), game.seconds)
-    } else if game.screen == :town {
+    } else if round.screen == :town {
       carried = viewpoint.eased((game.seconds_on_screen - 0.7) / 1.4)
       paint_thing(brush, yard.errand, on_its_way(yard, carried), game.seconds)
     }

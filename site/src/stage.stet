@@ -3,12 +3,12 @@ import browser
 import vectors { vec2 }
 import extra/gestures
 import ./bests
+import ./echoes
 import ./game
 import ./paint/brush { Brush }
 import ./paint/yard { errand_at }
-import ./preferences
 import ./rules/scorecard { lamp_count }
-import ./scene { paint_scene }
+import ./scene { chalk_in, paint_scene }
 import ./viewpoint
 import ./words { counts_in_words }
 
@@ -25,8 +25,7 @@ live description = match game.screen {
   :town | :seeking | :briefing | :summary =>
     "The town from above, with {bests.lamps} of the lighthouse's {lamp_count} lamps lit"
   :watching => if game.counts_in_sight is some(counts) {
-    is_lit = preferences.chosen.shows_chalk and game.round.lights_chalk()
-    ending = if is_lit { ", and the chalk is lit" } else { "" }
+    ending = if chalk_in(game.round) == :lit { ", and the chalk is lit" } else { "" }
     "The square, where the slice has {counts_in_words(counts)}{ending}"
   } else {
     "The square, hidden by fog"
@@ -87,7 +86,7 @@ fn animate(canvas: HTMLCanvasElement) {
   pen = canvas.get_context("2d") else return
   var last_frame = await Window.next_frame()
   loop {
-    paint_scene(fitted_brush(canvas, pen), game.round, game.tick_on_show)
+    paint_scene(fitted_brush(canvas, pen), game.round, game.tick_on_show, echoes.recent)
     now = await Window.next_frame()
     game.advance(min((now - last_frame) / 1000.0, longest_frame))
     last_frame = now
