@@ -5,11 +5,11 @@ limits site
   may connect to self
 
   // Kept slices are among the storage's files, where no other code may remove or replace one.
-  only site/src/saving, site/src/meetings, site/src/trials may use Storage.set_file
-  only site/src/saving, site/src/meetings, site/src/trials, site/src/preferences may use Storage
+  only site/src/slices, site/src/meetings, site/src/trials may use Storage.set_file
+  only site/src/slices, site/src/meetings, site/src/trials, site/src/preferences may use Storage
 
   // Other files may add a slice and read them, and can't call anything that's later put beside those.
-  only site/src/saving may use site/src/saving.stet except site/src/saving.add, site/src/saving.entries, site/src/saving.reading, site/src/saving.is_refused
+  only site/src/slices may use site/src/slices.stet except site/src/slices.add, site/src/slices.entries, site/src/slices.reading, site/src/slices.is_refused
   only site/src/trials may use site/src/trials.stet except site/src/trials.add, site/src/trials.cards, site/src/trials.reading, site/src/trials.is_refused
 
 ui site/

@@ -11,9 +11,9 @@ import ./preferences { Preferences }
 import ./progress
 import ./rules/round { FreshSlice, Round }
 import ./rules/trial { Trial }
-import ./saving
 import ./scene
 import ./scouting
+import ./slices
 import ./sound { Speaker, WebAudio }
 import ./stage { Stage }
 import ./stores
@@ -46,7 +46,7 @@ claim never uses Round.advance except [stage.animate]
 
 // What a press keeps can go nowhere but into the record, and nothing else gets there.
 claim never uses FreshSlice.hand_in except [progress.record]
-claim never uses saving.add except [progress.record]
+claim never uses slices.add except [progress.record]
 
 // No visitor is called but by the function that saves the meeting.
 claim never uses Round.start except [game.start]
@@ -66,7 +66,7 @@ claim never uses Storage except [
 ]
 
 // Nothing else opens the records, and package.stet keeps other files from going round them.
-claim never uses storage.records except [saving.records, meetings.records, trials.records]
+claim never uses storage.records except [slices.records, meetings.records, trials.records]
 
 // The library's own notice can come up over Freeze, so the page draws each refusal itself.
 claim before storage.records(shows_notice: shows) { not shows }

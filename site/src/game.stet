@@ -3,7 +3,6 @@ import ./bests
 import ./known
 import ./preferences
 import ./progress
-import ./review
 import ./rules/candidate { Candidate }
 import ./rules/client { Client }
 import ./rules/errand { Errand }
@@ -13,6 +12,7 @@ import ./rules/slice { Counts }
 import ./solids/solid { Solid }
 import ./sound
 import ./stores
+import ./timeline
 import ./viewpoint
 
 // The camera takes this long to settle on the square, and the pass waits for it.
@@ -49,7 +49,7 @@ pub live is_unveiled = @screen == :reveal and @has_settled
 // The moment of the pass that's on show.
 pub live tick_on_show = match @screen {
   :welcome => to_tick(270.0 + 230.0 * (@seconds * 0.4).sin())
-  :reveal => review.tick
+  :reveal => timeline.tick
   else => @attempt.tick
 }
 
@@ -67,7 +67,7 @@ fn begin_screen() {
     :naming => {}
     :reveal => {
       viewpoint.swing_to(viewpoint.outside(@client), 1.7, delay: 0.45)
-      review.begin(if @attempt.outcome == :missed { @request.tick } else { @attempt.tick })
+      timeline.begin(if @attempt.outcome == :missed { @request.tick } else { @attempt.tick })
     }
   }
 }
@@ -83,7 +83,7 @@ pub fn enter_town() { choose(progress.ledger.first_client()) }
 pub fn choose_next() { choose(progress.ledger.next_after(@client)) }
 
 pub fn choose_new_traveler() {
-  choose(progress.ledger.traveler_after(@client.number() else 0))
+  choose(progress.ledger.new_traveler_or_citizen(after: @client.number() else 0))
 }
 
 // A later read of the storage can fail too, and then a traveler who was on offer may not be new.
@@ -146,7 +146,7 @@ pub fn advance(seconds: F64) {
   @seconds += seconds
   viewpoint.advance(seconds)
   if @screen == :watching { run_pass(seconds) }
-  if @screen == :reveal { review.advance(@request, seconds) }
+  if @screen == :reveal { timeline.advance(@request, seconds) }
   if @round.shows_solid() {
     viewpoint.follow(@round.pass_on_show().height_at(@tick_on_show))
   }

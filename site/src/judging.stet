@@ -9,7 +9,7 @@ import ./rules/client { Client }
 import ./rules/errand { Errand }
 import ./rules/keepsake { Keepsake, Press }
 import ./rules/scorecard { favorites, presses_in }
-import ./saving
+import ./slices
 import ./trials
 
 // These are judged from the last. A trial has its own copy of each press, in case a slice is lost.
@@ -25,7 +25,7 @@ task judge_saved {
   restart on progress.presses, meetings.called, trials.cards
 
   for errand in Errand.all {
-    tick = favorite(saving.entries, errand) else continue
+    tick = favorite(slices.entries, errand) else continue
     if known.judgments.find(Press { client: :citizen(errand), tick }) is none {
       known.add_judgment(Keepsake(known.commission_from(:citizen(errand)), tick))
     }

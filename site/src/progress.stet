@@ -5,11 +5,11 @@ import ./rules/commission { Commission }
 import ./rules/keepsake { Keepsake }
 import ./rules/ledger { Ledger }
 import ./rules/round { FreshSlice }
-import ./saving
+import ./slices
 import ./stores
 import ./trials
 
-pub live presses = saving.entries.map(entry => entry.press())
+pub live presses = slices.entries.map(entry => entry.press())
 
 // A trial's travelers have been met, even if their meetings were lost.
 live called = meetings.called + trials.cards.flat_map(card => card.turns.map(turn => turn.traveler))
@@ -29,10 +29,10 @@ pub fn meet(commission: Commission) {
 }
 
 pub fn record(take fresh: FreshSlice) -> Keepsake {
-  claim result == fresh.keepsake and saving.add(kept: result) called
+  claim result == fresh.keepsake and slices.add(kept: result) called
 
   keepsake = fresh.hand_in()
   known.add_judgment(keepsake)
-  saving.add(keepsake)
+  slices.add(keepsake)
   keepsake
 }

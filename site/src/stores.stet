@@ -2,7 +2,7 @@
 import ./meetings
 import ./preferences
 import ./rules/reading { Reading, worst_of }
-import ./saving
+import ./slices
 import ./trials
 
 // The warning lists them by these names, and in this order.
@@ -16,7 +16,7 @@ pub live has_unsaved = not @unsaved.is_empty()
 
 pub fn reading_of(store: Store) -> Reading {
   match store {
-    :slices => saving.reading
+    :slices => slices.reading
     :meetings => meetings.reading
     :trials => trials.reading
     // They're read as the page opens, and have their defaults if they can't be.
@@ -26,7 +26,7 @@ pub fn reading_of(store: Store) -> Reading {
 
 fn is_refused(store: Store) -> Bool {
   match store {
-    :slices => saving.is_refused
+    :slices => slices.is_refused
     :meetings => meetings.is_refused
     :trials => trials.is_refused
     :settings => preferences.is_refused

@@ -100,12 +100,14 @@ pub proof fn stars_are_never_lost(earlier: Ledger, later: Ledger, errand: Errand
   claim later.stars(errand) >= earlier.stars(errand)
 }
 
-// The errands that still wait for a slice, in order.
-pub fn Ledger.waiting(self) -> List<Errand> { Errand.all.filter(errand => @stars(errand) == 0) }
+// The errands that have no accepted slice yet, in order.
+pub fn Ledger.open_errands(self) -> List<Errand> {
+  Errand.all.filter(errand => @stars(errand) == 0)
+}
 
-// The next one after this that's still waiting, going round to the start if need be.
-fn Ledger.waiting_after(self, errand: Errand) -> Errand? {
-  others = @waiting().filter(other => other != errand)
+// The next one after this that's still open, going round to the start if need be.
+fn Ledger.open_errand_after(self, errand: Errand) -> Errand? {
+  others = @open_errands().filter(other => other != errand)
   others.first_where(other => Int(other) > Int(errand)) else others.first()
 }
 
@@ -170,7 +172,11 @@ pub fn Ledger.is_new(self, number: TravelerNumber) -> Bool {
 pub fn Ledger.first_client(self) -> Client {
   claim if result is :traveler(number) { @reading == :complete and not @met.has(number) }
 
-  if @waiting().first() is some(errand) { :citizen(errand) } else { @traveler_after(0) }
+  if @open_errands().first() is some(errand) {
+    :citizen(errand)
+  } else {
+    @new_traveler_or_citizen(after: 0)
+  }
 }
 
 // Who comes after this client. The citizens go first, and then the travelers.
@@ -178,23 +184,23 @@ pub fn Ledger.next_after(self, client: Client) -> Client {
   claim if result is :traveler(number) { @reading == :complete and not @met.has(number) }
 
   match client {
-    :citizen(errand) => if @waiting_after(errand) is some(next) {
+    :citizen(errand) => if @open_errand_after(errand) is some(next) {
       :citizen(next)
     } else {
-      @traveler_after(0)
+      @new_traveler_or_citizen(after: 0)
     }
-    :traveler(number) => @traveler_after(number)
+    :traveler(number) => @new_traveler_or_citizen(after: number)
   }
 }
 
 // The first traveler after this one who hasn't been met. After the last comes the first again.
 // While there's no telling who's been met, a citizen comes instead.
-pub fn Ledger.traveler_after(self, number: Int) -> Client {
+pub fn Ledger.new_traveler_or_citizen(self, after: Int) -> Client {
   claim (result is :traveler(_)) == (@reading == :complete)
   claim if result is :traveler(offered) { not @met.has(offered) }
 
-  if @reading != :complete { return :citizen(@waiting().first() else :rug) }
-  var next: TravelerNumber = TravelerNumber.of(number + 1) else 1
+  if @reading != :complete { return :citizen(@open_errands().first() else :rug) }
+  var next: TravelerNumber = TravelerNumber.of(after + 1) else 1
   while @met.has(next) { next = TravelerNumber.of(next + 1) else 1 }
   :traveler(next)
 }

@@ -33,19 +33,21 @@ test "the next traveler is a new one, and only those who accept count as served"
   ledger =
     ledger_of([kept_for(:traveler(1), 5), kept_for(:traveler(1), 0), kept_for(:traveler(2), 400)])
   expect ledger.keepsakes.map(keepsake => keepsake.verdict.is_accepted()) == [true, true, false]
-  expect ledger.traveler_after(0) == :traveler(3)
+  expect ledger.new_traveler_or_citizen(after: 0) == :traveler(3)
     and ledger.next_after(:traveler(3)) == :traveler(4)
   expect ledger.travelers_served().size == 1
 }
 
 test "a traveler whose slice hasn't been judged has been met, but not yet served" {
   ledger = Ledger([kept_for(:traveler(1), 0).press()], Judgments(), [], :complete)
-  expect ledger.traveler_after(0) == :traveler(2) and ledger.travelers_served().size == 0
+  expect ledger.new_traveler_or_citizen(after: 0) == :traveler(2)
+    and ledger.travelers_served().size == 0
 }
 
 test "a traveler who was only called is skipped too, even when the numbers start again" {
   ledger = Ledger([], Judgments(), [4, 1, 1_000_000_000, 2], :complete)
-  expect ledger.traveler_after(0) == :traveler(3) and ledger.traveler_after(3) == :traveler(5)
+  expect ledger.new_traveler_or_citizen(after: 0) == :traveler(3)
+    and ledger.new_traveler_or_citizen(after: 3) == :traveler(5)
   expect ledger.next_after(:traveler(999_999_999)) == :traveler(3)
 }
 

@@ -12,7 +12,7 @@ import ../words { best_in_words, waiting_in_words }
 import ./figures { Figure, StarRow }
 
 pub view Errands() {
-  live done = Errand.all.size - progress.ledger.waiting().size
+  live done = Errand.all.size - progress.ledger.open_errands().size
   live stars = Errand.all.sum(errand => Int(progress.ledger.stars(errand)))
 
   <section aria-label="The town's requests">

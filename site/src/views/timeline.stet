@@ -1,9 +1,9 @@
 // Lets the player wind a revealed pass back and forth, over a graph of what each moment would earn.
 import icons { Icon }
 import ../game
-import ../review
 import ../rules/pass { Tick, last_tick }
 import ../rules/verdict { Verdict, judge, one_star }
+import ../timeline
 import ../words { counts_in_words }
 
 pub view Timeline() {
@@ -12,10 +12,10 @@ pub view Timeline() {
   <section class="timeline" aria-label="The whole pass">
     <button
       class="icon"
-      aria-label={if review.is_playing { "Pause" } else { "Play the pass" }}
-      on.click={review.play_or_pause()}
+      aria-label={if timeline.is_playing { "Pause" } else { "Play the pass" }}
+      on.click={timeline.play_or_pause()}
     >
-      <Icon name={if review.is_playing { icons.pause } else { icons.play }}/>
+      <Icon name={if timeline.is_playing { icons.pause } else { icons.play }}/>
     </button>
     <div class="track">
       if game.round.fog is some(fog) and fog.hides(game.attempt.tick) {
@@ -28,7 +28,7 @@ pub view Timeline() {
         ></div>
       }
       <svg viewBox="0 0 {last_tick} 100" preserveAspectRatio="none" aria-hidden="true">
-        <path class="graph" d={graph_of(review.survey)}/>
+        <path class="graph" d={graph_of(timeline.survey)}/>
         <path class="threshold" d="M0 {100 - one_star}H{last_tick}"/>
       </svg>
       <input
@@ -36,10 +36,10 @@ pub view Timeline() {
         aria-label="Moment in the pass"
         min="0"
         max={last_tick}
-        value={Int(review.tick)}
-        on.input={review.seek(value)}
+        value={Int(timeline.tick)}
+        on.input={timeline.seek(value)}
       />
-      <div class="needle" style.left="{percent_of_pass(review.tick)}%"></div>
+      <div class="needle" style.left="{percent_of_pass(timeline.tick)}%"></div>
       <Marker name="wanted" tick={game.request.tick}/>
       if game.attempt.outcome is :kept(_) { <Marker name="yours" tick={game.attempt.tick}/> }
     </div>
@@ -56,7 +56,7 @@ view Marker(name: Literal, tick: Tick) {
   <button
     class="plain marker {name}"
     style.left="{percent_of_pass(tick)}%"
-    on.click={review.seek(tick)}
+    on.click={timeline.seek(tick)}
   >
     {name}
   </button>
@@ -69,7 +69,7 @@ fn graph_of(survey: [Verdict]) -> Text {
   var path = "M0 100"
   for i, verdict in survey {
     height = if verdict is :scored(likeness) { likeness } else { 0 }
-    path.add("L{i * review.survey_step} {100 - height}")
+    path.add("L{i * timeline.survey_step} {100 - height}")
   }
 
   "{path}V100Z"

@@ -1,4 +1,4 @@
-// Looking back over a pass once it has been revealed. Nothing here can change what was kept.
+// The state of the reveal's timeline. Nothing here can change what was kept.
 import ./rules/pass { Tick, last_tick, ticks_per_second }
 import ./rules/request { Request }
 import ./rules/verdict { Verdict }
