@@ -1,5 +1,5 @@
-// The fading outlines that a pass leaves behind it. They're kept here, so that they aren't cut again
-// in every frame.
+// The fading outlines that a pass leaves behind it. They're kept here, so that they aren't cut
+// again in every frame.
 import ./game
 import ./rules/pass { Tick }
 import ./rules/slice { Slice }

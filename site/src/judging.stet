@@ -4,10 +4,10 @@ import ./game
 import ./known
 import ./meetings
 import ./progress
-import ./rules/archive { favorite }
 import ./rules/client { Client }
 import ./rules/errand { Errand }
 import ./rules/keepsake { Keepsake, Press }
+import ./rules/records { favorite }
 import ./rules/scorecard { favorites, presses_in }
 import ./slices
 import ./trials

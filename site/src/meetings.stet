@@ -1,8 +1,8 @@
 // Where meetings with travelers are saved.
 import storage
-import ./rules/archive { Meeting }
 import ./rules/client { TravelerNumber }
 import ./rules/reading { Reading }
+import ./rules/records { Meeting }
 
 live records = storage.records<Meeting>("meetings", shows_notice: false)
 

@@ -1,5 +1,5 @@
-test "an archive reads back as it was saved" (keepsakes: List<Entry>) {
-  expect read_archive(json.encode(Archive { keepsakes }))?.keepsakes == keepsakes
+test "an old list reads back as it was saved" (keepsakes: List<Entry>) {
+  expect read_old_list(json.encode(OldList { keepsakes }))?.keepsakes == keepsakes
 }
 
 test "an entry that can't be read hides no other, and is set aside as it was" {
@@ -13,16 +13,16 @@ test "an entry that can't be read hides no other, and is set aside as it was" {
     `null`,
     `[[]]`,
   )
-  archive = read_archive("\{\"keepsakes\":[{odd},{table_entry},{odd}]\}") else panic("not read")
-  expect archive.keepsakes.map(kept => kept.tick) == [300]
-  saved = json.encode(archive)
+  old_list = read_old_list("\{\"keepsakes\":[{odd},{table_entry},{odd}]\}") else panic("not read")
+  expect old_list.keepsakes.map(kept => kept.tick) == [300]
+  saved = json.encode(old_list)
   expect saved == "\{\"keepsakes\":[{table_entry}],\"unreadable\":[{odd},{odd}]\}"
-  expect read_archive(saved).map(again => json.encode(again)) == saved
+  expect read_old_list(saved).map(again => json.encode(again)) == saved
 }
 
 test "an entry that another version set aside comes back if it can be read" {
   saved = `{"unreadable":[{"client":{"traveler":3},"tick":9,"verdict":"miscounted"}]}`
-  expect read_archive(saved)?.keepsakes.size == 1
+  expect read_old_list(saved)?.keepsakes.size == 1
 }
 
 type Name = keepsakes | unreadable | other
@@ -53,5 +53,5 @@ test "every good entry in a list is read, whatever stands beside the list" (
 ) {
   list = "\"{each("keepsakes", "unreadable")}\":{json.encode(entries)}"
   members = junk_members(before) + [list] + junk_members(after)
-  expect read_archive("\{{members.join(",")}\}")?.keepsakes == entries
+  expect read_old_list("\{{members.join(",")}\}")?.keepsakes == entries
 }
