@@ -18,7 +18,7 @@ import ./sound { Speaker, WebAudio }
 import ./stage { Stage }
 import ./stores
 import ./trials
-import ./views/briefing { Briefing, Watching, Welcome }
+import ./views/briefing { Briefing }
 import ./views/cabinet { Cabinet }
 import ./views/naming { Naming }
 import ./views/result { Result }
@@ -27,6 +27,8 @@ import ./views/summary { Summary }
 import ./views/tally { Tally }
 import ./views/timeline { Timeline }
 import ./views/warning { Warning }
+import ./views/watching { Watching }
+import ./views/welcome { Welcome }
 
 // Whichever handler or task it is, the solid and its slice are only painted by `paint_scene`.
 claim never uses glaze.paint_facets except [scene.paint_scene]

@@ -2,8 +2,8 @@
 import ../game
 import ../rules/verdict { Verdict, one_star, three_stars, two_stars }
 import ../words { answer_in_words, reply_to, timing_in_words }
-import ./briefing { Speech }
 import ./figures { Comparison, Figure, StarRow }
+import ./speech { Speech }
 import ./tally { Tally }
 
 pub view Result() {

@@ -4,8 +4,8 @@ import ../rules/fog { round_count }
 import ../rules/trial { Trial }
 import ../stores
 import ../words { points_in_words }
-import ./briefing { Call, RequestCard }
 import ./options { Options }
+import ./request { Call, RequestCard }
 import ./warning { Unopened }
 
 pub view TrialBar(trial: Trial) {
