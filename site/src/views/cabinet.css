@@ -20,5 +20,5 @@ li {
   text-align: center;
 }
 
-li small { color: var(--faint-ink); font-size: 0.75rem; }
+li :global(small) { color: var(--faint-ink); font-size: 0.75rem; }
 .refused { --figure-fill: #c9bfb0; }

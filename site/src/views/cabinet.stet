@@ -5,10 +5,9 @@ import ../progress
 import ../rules/keepsake { Press }
 import ../rules/slice { Slice }
 import ../rules/traveler
-import ../rules/verdict { Verdict }
 import ../solids/solid { Solid }
 import ../stores
-import ./figures { Figure, StarRow }
+import ./figures { Figure, Grade }
 import ./warning { Warning }
 
 // Each slice is cut again when it's shown, so they come a shelf at a time.
@@ -75,13 +74,5 @@ fn cut_again(press: Press) -> (Solid, Slice) {
       pass = traveler.pass_of(number)
       (pass.solid, pass.slice_at(press.tick))
     }
-  }
-}
-
-pub view Grade(verdict: Verdict) {
-  if verdict is :scored(likeness) {
-    <small><StarRow stars={verdict.stars()}/> " {likeness}%"</small>
-  } else {
-    <small>"not scored"</small>
   }
 }

@@ -3,7 +3,7 @@ import math { tau }
 import ../points { Point2, polygon }
 import ../rules/likeness { best_fit }
 import ../rules/slice { Slice }
-import ../rules/verdict { Stars }
+import ../rules/verdict { Stars, Verdict }
 
 pub view Figure(slice: Slice) {
   <svg class="figure" viewBox={box_round([slice])} aria-hidden="true">
@@ -41,6 +41,14 @@ pub view StarRow(stars: Stars) {
       if i < stars { <span class="earned">"★"</span> } else { <span>"☆"</span> }
     }
   </span>
+}
+
+pub view Grade(verdict: Verdict) {
+  if verdict is :scored(likeness) {
+    <small><StarRow stars={verdict.stars()}/> " {likeness}%"</small>
+  } else {
+    <small>"not scored"</small>
+  }
 }
 
 // An SVG's y runs down the page, and the town's runs up it.

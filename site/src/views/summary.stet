@@ -3,24 +3,57 @@ import fields { Fields }
 import extra/data_table
 import ../bests
 import ../game
-import ../rules/client { Client }
+import ../rules/attempt { Outcome }
+import ../rules/client { Client, TravelerNumber }
+import ../rules/slice { Slice }
 import ../rules/trial { Mark, Trial, perfect_total }
+import ../solids/solid { Solid }
 import ../stores
 import ../words { record_in_words }
-import ./cabinet { Grade }
-import ./figures { Figure }
+import ./figures { Figure, Grade }
 
-// The marks hold whole passes, so the table is only given their places.
-data Row { index: Int }
+table Column | heading: Str {
+  request    | "Request"
+  slice      | "Your slice"
+  solid      | "Solid"
+  answer     | "Answer"
+  points     | "Points"
+}
+
+// What the table shows of one round.
+data Row {
+  traveler: TravelerNumber,
+  wanted: Slice,
+  slice: Slice,
+  outcome: Outcome,
+  solid: Solid,
+  answer: Solid,
+  is_right: Bool,
+  points: Int,
+}
+
 Row is Fields
 
+fn Row.new(mark: Mark) -> Row {
+  Row {
+    traveler: mark.traveler,
+    wanted: mark.attempt.request.wanted,
+    slice: mark.attempt.slice,
+    outcome: mark.attempt.outcome,
+    solid: mark.solid(),
+    answer: mark.answer,
+    is_right: mark.is_right(),
+    points: mark.points(),
+  }
+}
+
 pub view Summary(trial: Trial) {
-  live columns = ["Request", "Your slice", "Solid", "Answer", "Points"].map(label => {
-    data_table.column(label, label, cell_class: "wrap", has_data: false)
+  live columns = Column.all.map(column => {
+    data_table.column(column.name, column.heading, cell_class: "wrap", has_data: false)
   })
 
-  live rows = List.filled_by(trial.marks.size, index => Row { index })
-  live table = data_table.table(@rows, row => "{row.index}", @columns, is_paged: false)
+  live rows = trial.marks.map(mark => Row(mark))
+  live table = data_table.table(@rows, row => "{row.traveler}", @columns, is_paged: false)
 
   <hgroup>
     <h2 tabindex="-1" autofocus><em>"{trial.total()}"</em>" of {perfect_total}"</h2>
@@ -33,7 +66,9 @@ pub view Summary(trial: Trial) {
     </p>
   </hgroup>
   <data_table.Table table={@table} label="The five rounds" class="rounds" cards={false}>
-    view cell(row, field) { <Cell mark={trial.marks[row.index]} field={field}/> }
+    view cell(row, field) {
+      <Cell row={row} column={Column.from_name(field) else panic("there's no such column")}/>
+    }
   </data_table.Table>
   if game.has_settled {
     <div class="actions">
@@ -42,24 +77,22 @@ pub view Summary(trial: Trial) {
   }
 }
 
-view Cell(mark: Mark, field: Str) {
-  wanted = mark.attempt.request.wanted
-
-  match field {
-    "Request" => <div class="request">
-      <Figure slice={wanted}/>
-      <small>{Client.traveler(mark.traveler).thing(wanted.counts())}</small>
+view Cell(row: Row, column: Column) {
+  match column {
+    :request => <div class="request">
+      <Figure slice={row.wanted}/>
+      <small>{Client.traveler(row.traveler).thing(row.wanted.counts())}</small>
     </div>
-    "Your slice" => if mark.attempt.outcome is :kept(verdict) {
-      <Figure slice={mark.attempt.slice}/>
+    :slice => if row.outcome is :kept(verdict) {
+      <Figure slice={row.slice}/>
       <Grade verdict={verdict}/>
     } else {
       <small>"It got away"</small>
     }
-    "Solid" => "{mark.solid().title}"
-    "Answer" => <span class={if mark.is_right() { "right" } else { "wrong" }}>
-      {mark.answer.title}
+    :solid => "{row.solid.title}"
+    :answer => <span class={if row.is_right { "right" } else { "wrong" }}>
+      {row.answer.title}
     </span>
-    else => <strong>"{mark.points()}"</strong>
+    :points => <strong>"{row.points}"</strong>
   }
 }
